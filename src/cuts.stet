@@ -28,14 +28,15 @@ pub fn Cut.mark(self, shard: ShardId) -> Mark {
 
 pub fn Cut.length(self, shard: ShardId) -> Size { @mark(shard).length }
 
-pub fn Cut.follows(self, earlier: Cut) -> Bool {
-  // No shard is dropped or moves backward, and a retired one doesn't move at all.
-  claim if result {
-    every shard: ShardId {
-      @length(shard) >= earlier.length(shard)
-        and (not earlier.mark(shard).is_final or @mark(shard) == earlier.mark(shard))
-    }
+// No shard is dropped or moves backward, and a retired one doesn't move at all.
+pub spec fn Cut.extends(self, earlier: Cut) -> Bool {
+  @marks.size >= earlier.marks.size and every shard, mark in earlier.marks {
+    @length(shard) >= mark.length and (not mark.is_final or @mark(shard) == mark)
   }
+}
+
+pub fn Cut.follows(self, earlier: Cut) -> Bool {
+  claim result == @extends(earlier)
 
   @marks.size >= earlier.marks.size
     and every shard in 0..earlier.marks.size { @marks[shard].follows(earlier.marks[shard]) }
