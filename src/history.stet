@@ -30,6 +30,13 @@ pub fn History.add(edit self, cut: Cut) {
   @cuts.push(cut)
 }
 
+// Adds what's new in a run of another node's cuts, unless that would leave a gap.
+pub fn History.learn(edit self, first: Size, batch: [Cut]) {
+  for at, cut in batch {
+    if first + at == @cuts.size { @add(cut) }
+  }
+}
+
 // Returns the number of the cut that gave out this position, if any has.
 pub fn History.cut_number(self, position: Int) -> Size? {
   claim (result is not none) == (0 <= position < @feed_size())

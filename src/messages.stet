@@ -1,0 +1,29 @@
+// The nodes' addresses, and all that they say to each other.
+//
+// A node never waits for a reply. It repeats its requests at every tick, so any message may be
+// lost, repeated or late.
+import ./cuts { Cut, Mark, ShardId }
+
+pub type GroupSize = Int where 1 <= it <= 99
+
+// Every node knows how many voters there are, and how many replicas each shard has.
+pub data Layout { voters: GroupSize = 3, replicas: GroupSize = 2 }
+
+pub type VoterId = Size
+
+// Replica 0 is the shard's primary, which takes in its records. The others are backups.
+pub data ReplicaId { shard: ShardId, index: Size }
+
+pub type Node = voter(VoterId) | replica(ReplicaId)
+
+// The most records or cuts in one reply. A node that's further behind asks again.
+pub const batch_size = 1024
+
+pub type Message =
+  | fetch_records(first: Size)
+  | records(first: Size, batch: List<Text>, ends_log: Bool)
+  | report(Mark)
+  | fetch_cuts(first: Size)
+  | cuts(first: Size, batch: List<Cut>)
+
+pub data Envelope { from: Node, to: Node, message: Message }

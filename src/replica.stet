@@ -1,0 +1,84 @@
+// The rules that each replica of a shard follows. All of its state survives a crash.
+import ./cuts { Mark }
+import ./history { History }
+import ./messages { Envelope, Layout, Message, Node, ReplicaId, batch_size }
+
+pub type Replica {
+  pub readonly id: ReplicaId,
+  pub readonly layout: Layout,
+  pub readonly log: List<Text> = [],
+  // The shard is retiring, and this replica has the whole of its log.
+  pub readonly is_sealed: Bool = false,
+  pub readonly history: History,
+  voter_to_ask: Size = 0,
+}
+
+pub fn Replica.new(id: ReplicaId, layout: Layout) -> Replica {
+  Replica { id, layout, history: History() }
+}
+
+pub fn Replica.mark(self) -> Mark { Mark { length: @log.size, is_final: @is_sealed } }
+
+// Returns the record's offset, or none if the shard has stopped taking records.
+pub fn Replica.append(edit self, record: Str) -> Size? {
+  require @id.index == 0
+
+  if @is_sealed { return none }
+  @log.push(record)
+  @log.size - 1
+}
+
+// Begins to retire the shard. It has retired once a cut gives it a final mark.
+pub fn Replica.seal(edit self) {
+  require @id.index == 0
+
+  @is_sealed = true
+}
+
+pub fn Replica.has_retired(self) -> Bool { @history.latest().mark(@id.shard).is_final }
+
+pub fn Replica.tick(edit self) -> List<Envelope> {
+  if @has_retired() { return [] }
+
+  var sent = List.filled_by(@layout.voters, voter => @address(:voter(voter), :report(@mark())))
+  if @id.index > 0 and not @is_sealed {
+    primary = ReplicaId { shard: @id.shard, index: 0 }
+    sent.push(@address(:replica(primary), :fetch_records(@log.size)))
+  }
+
+  // Any voter can pass on committed cuts, and asking each in turn gets past one that's down.
+  sent.push(@address(:voter(@voter_to_ask), :fetch_cuts(@history.cuts.size)))
+  @voter_to_ask = (@voter_to_ask + 1) % @layout.voters
+  sent
+}
+
+pub fn Replica.receive(edit self, from: Node, message: Message) -> List<Envelope> {
+  match message {
+    :fetch_records(first) => if @records_from(first) is some(reply) {
+      return [@address(from, reply)]
+    }
+    :records(first, batch, ends_log) => @store(first, batch, ends_log)
+    :cuts(first, batch) => @history.learn(first, batch)
+    :report(_) | :fetch_cuts(_) => {}  // These are for voters.
+  }
+
+  []
+}
+
+// Returns none if there's nothing new to tell a backup that has `first` records.
+fn Replica.records_from(self, first: Size) -> Message? {
+  if first > @log.size or (first == @log.size and not @is_sealed) { return none }
+  end = min(first + batch_size, @log.size)
+  :records(first, @log[first..end], @is_sealed and end == @log.size)
+}
+
+// A batch that was repeated or late overlaps the log, and only the rest of it is stored.
+fn Replica.store(edit self, first: Size, batch: [Text], ends_log: Bool) {
+  if @is_sealed or not first <= @log.size <= first + batch.size { return }
+  @log.extend(batch[@log.size - first..])
+  @is_sealed = ends_log
+}
+
+fn Replica.address(self, to: Node, take message: Message) -> Envelope {
+  Envelope { from: :replica(@id), to, message }
+}

@@ -1,0 +1,56 @@
+import ./cuts { Cut }
+import ./helpers { cut_of }
+
+const primary_node: Node = :replica(ReplicaId { shard: 0, index: 0 })
+
+fn new_replica(index: Size) -> Replica { Replica(ReplicaId { shard: 0, index }, Layout {}) }
+
+// The backup asks once, and the primary answers.
+fn copy_once(edit primary: Replica, edit backup: Replica) {
+  for request in backup.tick().filter(sent => sent.to == primary_node) {
+    for reply in primary.receive(request.from, request.message) {
+      _ = backup.receive(reply.from, reply.message)
+    }
+  }
+}
+
+test "a backup copies a long log in batches, and is sealed only by the last" {
+  var primary = new_replica(0), backup = new_replica(1)
+  for offset in 0..=batch_size { expect primary.append("record {offset}") == offset }
+  primary.seal()
+  expect primary.append("too late") is none
+
+  copy_once(edit primary, edit backup)
+  expect backup.mark() == Mark { length: batch_size }
+  copy_once(edit primary, edit backup)
+  expect backup.log == primary.log and backup.is_sealed
+}
+
+test "batches may overlap, repeat or come early" {
+  var backup = new_replica(1)
+  _ = backup.receive(primary_node, :records(2, ["c"], true))
+  expect backup.mark() == Mark {}
+
+  _ = backup.receive(primary_node, :records(0, ["a", "b"], false))
+  _ = backup.receive(primary_node, :records(0, ["a"], false))
+  _ = backup.receive(primary_node, :records(1, ["b", "c"], false))
+  expect backup.log == ["a", "b", "c"] and not backup.is_sealed
+}
+
+test "every voter is told the log's length, and none of its records" {
+  var primary = new_replica(0)
+  _ = primary.append("a")
+  report: Message = :report(Mark { length: 1 })
+  expect primary.tick().map(sent => (sent.to, sent.message))
+    == [(:voter(0), report), (:voter(1), report), (:voter(2), report), (:voter(0), :fetch_cuts(1))]
+}
+
+test "a replica learns cuts in order, and goes quiet once one retires its shard" {
+  var backup = new_replica(1)
+  last = Cut([Mark { length: 1, is_final: true }])
+  _ = backup.receive(:voter(0), :cuts(2, [last]))
+  expect backup.history.cuts.size == 1 and not backup.tick().is_empty()
+
+  _ = backup.receive(:voter(0), :cuts(1, [cut_of([1]), last]))
+  expect backup.has_retired() and backup.tick().is_empty()
+}
