@@ -1,0 +1,45 @@
+// What a voter has heard of the replicas' logs, and the cut that this allows.
+import ./cuts { Cut, Mark, ShardId }
+import ./messages { GroupSize, ReplicaId }
+
+pub type Reports {
+  pub readonly replicas: GroupSize,
+  // A shard joins just by reporting, so this is one more than the highest that has.
+  shard_count: Size = 0,
+  marks: Map<ReplicaId, Mark> = Map(),
+}
+
+pub fn Reports.new(replicas: GroupSize) -> Reports { Reports { replicas } }
+
+// A replica that hasn't reported counts as holding nothing.
+pub fn Reports.mark(self, id: ReplicaId) -> Mark { @marks.get(id) else Mark {} }
+
+// Ignores a report that a later one has overtaken.
+pub fn Reports.note(edit self, id: ReplicaId, mark: Mark) {
+  @shard_count = max(@shard_count, id.shard + 1)
+  if mark.follows(@mark(id)) { @marks[id] = mark }
+}
+
+pub fn Reports.next_cut(self, previous: Cut) -> Cut {
+  shard_count = max(@shard_count, previous.marks.size)
+  Cut(List.filled_by(shard_count, shard => @next_mark(shard, previous.mark(shard))))
+}
+
+// The reports may be behind the previous cut, if another voter proposed it.
+fn Reports.next_mark(self, shard: ShardId, previous: Mark) -> Mark {
+  reached = @reached_by_all(shard)
+  if reached.follows(previous) { reached } else { previous }
+}
+
+fn Reports.reached_by_all(self, shard: ShardId) -> Mark {
+  var reached = @mark(ReplicaId { shard, index: 0 })
+  for index in 1..@replicas {
+    mark = @mark(ReplicaId { shard, index })
+    reached = Mark {
+      length: min(reached.length, mark.length),
+      is_final: reached.is_final and mark == reached,
+    }
+  }
+
+  reached
+}
