@@ -1,0 +1,166 @@
+// How the voters agree on each cut. This is Multi-Paxos, with one cut in flight at a time.
+//
+// A member becomes the leader when a majority promise to ignore ballots below its own. It then
+// offers cuts, and commits each one that a majority accept. A member votes only on the cut that
+// comes next in its own history, so it has at most one vote to remember.
+import ./cuts { Cut }
+import ./history { History }
+import ./messages { GroupSize, VoterId }
+
+pub data Ballot { round: Size, owner: VoterId }
+
+pub fn Ballot.is_below(self, other: Ballot) -> Bool {
+  @round < other.round or (@round == other.round and @owner < other.owner)
+}
+
+pub data Vote { ballot: Ballot, cut: Cut }
+
+// `number` is the number of the cut that the message is about.
+pub type Message =
+  | prepare(ballot: Ballot)
+  | promise(ballot: Ballot, number: Size, vote: Vote?)
+  | offer(ballot: Ballot, number: Size, cut: Cut)
+  | accept(ballot: Ballot, number: Size)
+  | heartbeat(ballot: Ballot)
+
+pub fn Message.ballot(self) -> Ballot {
+  match self {
+    :prepare(ballot)
+      | :promise(ballot, _, _)
+      | :offer(ballot, _, _)
+      | :accept(ballot, _)
+      | :heartbeat(ballot) => ballot
+  }
+}
+
+// `backers` says, for each member, whether it has promised or accepted.
+pub type Role =
+  | follower
+  | candidate(backers: List<Bool>, latest_vote: Vote?)
+  | idle_leader
+  | offering_leader(backers: List<Bool>, cut: Cut)
+
+// Everything but `role` survives a crash.
+pub type Member {
+  pub readonly id: VoterId,
+  pub readonly group_size: GroupSize,
+  pub readonly history: History,
+  // The highest ballot that it has seen. Unless it's a follower, this is its own.
+  pub readonly promised: Ballot = Ballot { round: 0, owner: 0 },
+  vote: Vote? = none,
+  pub readonly role: Role = :follower,
+}
+
+pub fn Member.new(id: VoterId, group_size: GroupSize) -> Member {
+  Member { id, group_size, history: History() }
+}
+
+pub fn Member.next_number(self) -> Size { @history.cuts.size }
+
+pub fn Member.restart(edit self) { @role = :follower }
+
+pub fn Member.campaign(edit self) {
+  @promised = Ballot { round: @promised.round + 1, owner: @id }
+  @role = :candidate(@no_backers(), none)
+}
+
+pub fn Member.propose(edit self, cut: Cut) {
+  require @role is :idle_leader
+
+  @role = :offering_leader(@no_backers(), cut)
+}
+
+// What it has to keep telling every member, including itself.
+pub fn Member.announcement(self) -> Message? {
+  match @role {
+    :follower => none
+    :candidate(_, _) => :prepare(@promised)
+    :idle_leader => :heartbeat(@promised)
+    :offering_leader(_, cut) => :offer(@promised, @next_number(), cut)
+  }
+}
+
+// Returns the reply, if there is one.
+pub fn Member.receive(edit self, from: VoterId, message: Message) -> Message? {
+  if message.ballot().is_below(@promised) { return none }
+  if @promised.is_below(message.ballot()) {
+    @promised = message.ballot()
+    @role = :follower
+  }
+
+  match message {
+    :prepare(ballot) => return :promise(ballot, @next_number(), @vote)
+    :promise(_, number, vote) => @count_promise(from, number, vote)
+    :offer(ballot, number, cut) => if number == @next_number() {
+      @vote = Vote { ballot, cut }
+      return :accept(ballot, number)
+    }
+    :accept(_, number) => @count_acceptance(from, number)
+    :heartbeat(_) => {}
+  }
+
+  none
+}
+
+// Takes in cuts that another member has committed.
+pub fn Member.learn(edit self, first: Size, batch: [Cut]) {
+  number = @next_number()
+  @history.learn(first, batch)
+  if @next_number() > number { @leave_settled_cut() }
+}
+
+fn Member.count_promise(edit self, from: VoterId, number: Size, vote: Vote?) {
+  :candidate(earlier_backers, earlier_vote) = @role else return
+
+  // A member that's ahead no longer has its vote on our next cut, so we have to catch up first.
+  if number > @next_number() { return }
+
+  backers = with_backer(earlier_backers, from)
+  latest_vote = if number == @next_number() { later_of(earlier_vote, vote) } else { earlier_vote }
+  @role = if not is_majority(backers) {
+    :candidate(backers, latest_vote)
+  } else if latest_vote is some(latest) {
+    // An earlier leader may have committed this cut, so no other may take its place.
+    :offering_leader(@no_backers(), latest.cut)
+  } else {
+    :idle_leader
+  }
+}
+
+fn Member.count_acceptance(edit self, from: VoterId, number: Size) {
+  :offering_leader(earlier_backers, cut) = @role else return
+  if number != @next_number() { return }
+
+  backers = with_backer(earlier_backers, from)
+  if is_majority(backers) {
+    @history.add(cut)
+    @leave_settled_cut()
+  } else {
+    @role = :offering_leader(backers, cut)
+  }
+}
+
+// Forgets the votes on a cut that's now in the history. Promises cover later cuts too, and stay.
+fn Member.leave_settled_cut(edit self) {
+  @vote = none
+  match @role {
+    :candidate(backers, _) => @role = :candidate(backers, none)
+    :offering_leader(_, _) => @role = :idle_leader
+    :follower | :idle_leader => {}
+  }
+}
+
+fn Member.no_backers(self) -> List<Bool> { List.filled(@group_size, false) }
+
+fn with_backer(take backers: List<Bool>, backer: VoterId) -> List<Bool> {
+  backers[backer] = true
+  backers
+}
+
+fn is_majority(backers: [Bool]) -> Bool { 2 * backers.count(backs => backs) > backers.size }
+
+fn later_of(first: Vote?, second: Vote?) -> Vote? {
+  a = first else return second
+  b = second else return first
+  if a.ballot.is_below(b.ballot) { second } else { first }
+}
