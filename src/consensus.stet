@@ -80,13 +80,18 @@ pub fn Member.announcement(self) -> Message? {
   }
 }
 
+// Gives way to a higher ballot.
+pub fn Member.notice(edit self, ballot: Ballot) {
+  if @promised.is_below(ballot) {
+    @promised = ballot
+    @role = :follower
+  }
+}
+
 // Returns the reply, if there is one.
 pub fn Member.receive(edit self, from: VoterId, message: Message) -> Message? {
   if message.ballot().is_below(@promised) { return none }
-  if @promised.is_below(message.ballot()) {
-    @promised = message.ballot()
-    @role = :follower
-  }
+  @notice(message.ballot())
 
   match message {
     :prepare(ballot) => return :promise(ballot, @next_number(), @vote)

@@ -2,6 +2,7 @@
 //
 // A node never waits for a reply. It repeats its requests at every tick, so any message may be
 // lost, repeated or late.
+import ./consensus { Ballot }
 import ./cuts { Cut, Mark, ShardId }
 
 pub type GroupSize = Int where 1 <= it <= 99
@@ -25,5 +26,8 @@ pub type Message =
   | report(Mark)
   | fetch_cuts(first: Size)
   | cuts(first: Size, batch: List<Cut>)
+  | consensus(consensus.Message)
+  | leader_is_silent(Ballot)
+  | silent_here_too(Ballot)
 
 pub data Envelope { from: Node, to: Node, message: Message }

@@ -59,7 +59,8 @@ pub fn Replica.receive(edit self, from: Node, message: Message) -> List<Envelope
     }
     :records(first, batch, ends_log) => @store(first, batch, ends_log)
     :cuts(first, batch) => @history.learn(first, batch)
-    :report(_) | :fetch_cuts(_) => {}  // These are for voters.
+    // These are for voters.
+    :report(_) | :fetch_cuts(_) | :consensus(_) | :leader_is_silent(_) | :silent_here_too(_) => {}
   }
 
   []

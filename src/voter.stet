@@ -1,0 +1,106 @@
+// The rules that each voter follows: when to seek the lead, what to propose, and whom to tell.
+import ./consensus { Ballot, Member }
+import ./messages { Envelope, Layout, Message, Node, VoterId, batch_size }
+import ./reports { Reports }
+
+// How many ticks a follower waits to hear from the leader, at first.
+const first_patience = 10
+
+// Only the member's durable part survives a crash.
+pub type Voter {
+  pub readonly member: Member,
+  pub readonly reports: Reports,
+  patience: Size = first_patience,
+  ticks_to_wait: Size = 0,
+  // The voters that have said that they can't hear the leader either.
+  doubters: Set<VoterId> = Set(),
+  peer_to_ask: Size = 0,
+}
+
+pub fn Voter.new(id: VoterId, layout: Layout) -> Voter {
+  Voter { member: Member(id, layout.voters), reports: Reports(layout.replicas) }
+}
+
+pub fn Voter.restart(edit self) {
+  @member.restart()
+  self = Voter { member: @member, reports: Reports(@reports.replicas) }
+}
+
+pub fn Voter.tick(edit self) -> List<Envelope> {
+  if @ticks_to_wait > 0 { @ticks_to_wait -= 1 }
+  if @member.role is :idle_leader { @propose_if_advanced() }
+
+  var sent: List<Envelope> = [@address(:voter(@peer_to_ask), :fetch_cuts(@member.next_number()))]
+  @peer_to_ask = (@peer_to_ask + 1) % @member.group_size
+  if @member.announcement() is some(announcement) {
+    sent.append(@to_every_voter(:consensus(announcement)))
+  } else if @misses_leader() {
+    sent.append(@to_every_voter(:leader_is_silent(@member.promised)))
+  }
+
+  sent
+}
+
+pub fn Voter.receive(edit self, from: Node, message: Message) -> List<Envelope> {
+  match (from, message) {
+    (:replica(id), :report(mark)) => @reports.note(id, mark)
+    (_, :fetch_cuts(first)) => if first < @member.next_number() {
+      return [@address(from, @cuts_from(first))]
+    }
+    (_, :cuts(first, batch)) => @member.learn(first, batch)
+    (:voter(peer), :consensus(inner)) => return @take_part(peer, inner)
+    (_, :leader_is_silent(ballot)) => {
+      @member.notice(ballot)
+      if @misses_leader() { return [@address(from, :silent_here_too(ballot))] }
+    }
+    (:voter(peer), :silent_here_too(ballot)) => @count_doubter(peer, ballot)
+    else => {}  // No node sends a voter anything else.
+  }
+
+  []
+}
+
+fn Voter.propose_if_advanced(edit self) {
+  cut = @reports.next_cut(@member.history.latest())
+  if cut != @member.history.latest() { @member.propose(cut) }
+}
+
+fn Voter.take_part(edit self, peer: VoterId, message: consensus.Message) -> List<Envelope> {
+  number = @member.next_number()
+  reply = @member.receive(peer, message)
+  if message.ballot() == @member.promised {
+    @ticks_to_wait = @patience
+    @doubters.clear()
+  }
+
+  if reply is some(answer) { return [@address(:voter(peer), :consensus(answer))] }
+
+  // The others can't vote on the next cut until they have the one that was just committed.
+  if @member.next_number() > number { @to_every_voter(@cuts_from(number)) } else { [] }
+}
+
+fn Voter.misses_leader(self) -> Bool { @member.role is :follower and @ticks_to_wait == 0 }
+
+// A voter seeks the lead only if a majority miss the leader. Otherwise one that's slow or cut off
+// would keep taking over from one that works.
+fn Voter.count_doubter(edit self, peer: VoterId, ballot: Ballot) {
+  if not @misses_leader() or ballot != @member.promised { return }
+  @doubters.add(peer)
+  if 2 * @doubters.size <= @member.group_size { return }
+
+  @member.campaign()
+  @doubters.clear()
+  @patience += first_patience  // On a bad network, this ends a run of elections.
+}
+
+fn Voter.cuts_from(self, first: Size) -> Message {
+  :cuts(first, @member.history.cuts[first..].first_items(batch_size))
+}
+
+fn Voter.to_every_voter(self, message: Message) -> List<Envelope> {
+  List.filled_by(@member.group_size, peer => @address(:voter(peer), message))
+}
+
+fn Voter.address(self, to: Node, take message: Message) -> Envelope {
+  Envelope { from: :voter(@member.id), to, message }
+}
