@@ -1,0 +1,70 @@
+test "every kind of line is read" {
+  scenario = parse("""
+    # A comment.
+    voters 2
+    replicas 3
+
+    0s add books
+    0s send books  Ito  cites #4
+    5ms stream any 10 every 2ms
+    1s slow books/2 1.5s
+    1s crash voter
+    1s restart voter/1
+    1s isolate books/2
+    1s reconnect books/2
+    1m lose 10%
+    1m duplicate 100%
+    1m jitter 0s
+    1h retire books
+    """)
+
+  backup: Node = :replica(ReplicaId { shard: 0, index: 2 })
+  expect scenario.layout == Layout { voters: 2, replicas: 3 } and scenario.shard_names == ["books"]
+  expect scenario.steps.map(step => (step.time, step.action)) == [
+    (0s, :add_shard),
+    (0s, :send(:shard(0), "Ito  cites #4")),
+    (5ms, :stream(:any_shard, 10, 2ms)),
+    (1s, :slow([backup], 1500ms)),
+    (1s, :crash([:voter(0), :voter(1)])),
+    (1s, :restart([:voter(1)])),
+    (1s, :isolate([backup])),
+    (1s, :reconnect([backup])),
+    (1m, :lose(10)),
+    (1m, :duplicate(100)),
+    (1m, :jitter(0s)),
+    (1h, :retire(0)),
+  ]
+  expect scenario.node_name(backup) == "books/2"
+}
+
+fn mistake_in(second_line: Str) -> Text {
+  _ = parse("1s add books\n{second_line}") catch e {
+    expect e.number == 2
+    return e.reason
+  }
+
+  "none"
+}
+
+test mistake_in {
+  "hello"                     => "expected 'TIME ACTION', 'voters N' or 'replicas N'"
+  "voters 3"                  => "'voters' and 'replicas' have to come before the first step"
+  "soon add maps"             => "expected a time such as 250ms or 2s, not 'soon'"
+  "999ms add maps"            => "999ms is earlier than the step above it"
+  "1s burn books"             => "there's no action called 'burn'"
+  "1s add books"              => "shard 'books' has already been added"
+  "1s add any"                => "a shard can't be called 'any'"
+  "1s add a/b"                => "a shard's name is a letter followed by letters, digits, - and _"
+  "1s send books"             => "expected 'TIME send SHARD RECORD'"
+  "1s send maps x"            => "no shard called 'maps' has been added"
+  "1s stream any -1 every 1s" => "expected a number of records, not '-1'"
+  "1s crash books/2"          => "there's no node 'books/2': the last is books/1"
+  "1s crash voter/-1"         => "there's no node 'voter/-1': the last is voter/2"
+  "1s jitter -1s"             => "a time can't be negative"
+  "1s lose 101%"              => "expected a percentage from 0% to 100%, not '101%'"
+}
+
+test "a group has from 1 to 99 nodes" {
+  expect parse("voters {each(0, 100)}") fails InvalidLine { number: 1, .. }
+  expect parse("replicas {each(1, 99)}") succeeds
+}
