@@ -3,7 +3,7 @@
 // Whoever drives a cluster chooses which node ticks and which message arrives, how often, or never.
 // It can't forge a message or reach into a node.
 import ./cuts { ShardId }
-import ./history { History }
+import ./history { History, Source }
 import ./messages { Envelope, Layout, Node, ReplicaId, VoterId }
 import ./replica { Replica }
 import ./voter { Voter }
@@ -38,6 +38,8 @@ pub fn Cluster.history_of(self, node: Node) -> read History {
     :replica(id) => @shards[id.shard][id.index].history
   }
 }
+
+pub fn Cluster.record(self, source: Source) -> Str { @shards[source.shard][0].log[source.offset] }
 
 // Nobody else is told. The voters hear of the shard when its replicas report.
 pub fn Cluster.add_shard(edit self) {

@@ -1,0 +1,225 @@
+// Plays a scenario on a cluster, in simulated time. The same seed always gives the same run.
+import ./cluster { Cluster, MessageId }
+import ./cuts { ShardId }
+import ./history { History }
+import ./messages { Node, ReplicaId }
+import ./network { Network }
+import ./scenario { Action, Destination, Scenario }
+
+const tick_interval = 10ms
+
+type Event = perform(Action) | tick | arrive(MessageId, is_last_copy: Bool)
+
+// Events at the same time happen in the order that they were scheduled.
+data Appointment { time: Duration, order: Size, event: Event }
+
+fn is_sooner(a: Appointment, b: Appointment) -> Bool { (a.time, a.order) < (b.time, b.order) }
+
+// When a cut was first committed, and by which voter.
+pub data Commit { time: Duration, leader: Node }
+
+pub type Ending = settled | stalled | out_of_time
+
+pub type Simulation {
+  pub readonly cluster: Cluster,
+  pub readonly network: Network,
+  pub readonly now: Duration = 0s,
+  // The first is for cut 1.
+  pub readonly commits: List<Commit> = [],
+  pub readonly crashed: Set<Node> = Set(),
+  // The shards that have been told to retire, even if a crashed primary hasn't heard yet.
+  pub readonly retiring: Set<ShardId> = Set(),
+  pub readonly refused: Size = 0,
+  agenda: Heap<Appointment> = Heap(),
+  scheduled_count: Size = 0,
+  actions_left: Size = 0,
+  routed_count: Size = 0,
+  streamed_count: Size = 0,
+  next_shard: ShardId = 0,
+  progress: Int = 0,
+  last_change: Duration = 0s,
+}
+
+pub fn Simulation.new(scenario: Scenario, seed: Int) -> Simulation {
+  var simulation = Simulation { cluster: Cluster(scenario.layout), network: Network(seed) }
+  for step in scenario.steps { simulation.plan(step.time, step.action) }
+  simulation.schedule(0s, :tick)
+  simulation
+}
+
+// Runs to the end of the scenario, and on until the cluster has settled or stalled.
+pub fn Simulation.run(edit self, until: Duration? = none) -> Ending {
+  loop {
+    next = @agenda.peek() else panic("the next tick is always on the agenda")
+    if until is some(deadline) and next.time > deadline {
+      @now = deadline
+      return :out_of_time
+    }
+
+    if @step() is some(ending) { return ending }
+  }
+}
+
+// The history of whichever voter knows the most cuts.
+pub fn Simulation.history(self) -> read History {
+  @cluster.history_of(@commits.last()?.leader else :voter(0))
+}
+
+fn Simulation.step(edit self) -> Ending? {
+  Appointment { time, event, .. } =
+    @agenda.pop(is_sooner) else panic("the next tick is always on the agenda")
+  @now = time
+  match event {
+    :perform(action) => {
+      @actions_left -= 1
+      @last_change = @now
+      @perform(action)
+    }
+    :arrive(id, is_last_copy) => @arrive(id, is_last_copy)
+    :tick => {
+      @tick()
+      return @ending()
+    }
+  }
+
+  none
+}
+
+fn Simulation.perform(edit self, action: Action) {
+  match action {
+    :add_shard => @cluster.add_shard()
+    :retire(shard) => {
+      @retiring.add(shard)
+      @seal_retiring()
+    }
+    :send(destination, record) => @take_in(destination, record)
+    :stream(destination, count, gap) => if count > 0 {
+      @streamed_count += 1
+      @take_in(destination, "citation {@streamed_count}")
+      if count > 1 { @plan(@now + gap, :stream(destination, count - 1, gap)) }
+    }
+    :slow(nodes, delay) => for node in nodes { @network.slow(node, delay) }
+    :crash(nodes) => @crashed.extend(nodes)
+    :restart(nodes) => for node in nodes { @restart(node) }
+    :isolate(nodes) => for node in nodes { @network.isolate(node) }
+    :reconnect(nodes) => for node in nodes { @network.reconnect(node) }
+    :lose(percent) => @network.loss = percent
+    :duplicate(percent) => @network.duplication = percent
+    :jitter(delay) => @network.jitter = delay
+  }
+}
+
+fn Simulation.restart(edit self, node: Node) {
+  _ = @crashed.swap_remove(node)
+  match node {
+    :voter(id) => @cluster.restart_voter(id)
+    :replica(_) => @seal_retiring()
+  }
+}
+
+fn Simulation.seal_retiring(edit self) {
+  for shard in @retiring {
+    if not @crashed.has(primary_of(shard)) { @cluster.seal(shard) }
+  }
+}
+
+fn Simulation.take_in(edit self, destination: Destination, record: Str) {
+  is_stored = match destination {
+    :shard(shard) => @try_append(shard, record)
+    :any_shard => @try_each_shard(record)
+  }
+
+  if not is_stored { @refused += 1 }
+}
+
+// The shards take turns, and one that refuses is passed over.
+fn Simulation.try_each_shard(edit self, record: Str) -> Bool {
+  for _ in 0..@cluster.shards.size {
+    shard = @next_shard % @cluster.shards.size
+    @next_shard = shard + 1
+    if @try_append(shard, record) { return true }
+  }
+
+  false
+}
+
+fn Simulation.try_append(edit self, shard: ShardId, record: Str) -> Bool {
+  not @crashed.has(primary_of(shard)) and @cluster.append(shard, record) is not none
+}
+
+fn Simulation.tick(edit self) {
+  for node in @cluster.nodes() {
+    if not @crashed.has(node) { @cluster.tick(node) }
+  }
+
+  @route_new_messages()
+  @schedule(@now + tick_interval, :tick)
+}
+
+fn Simulation.arrive(edit self, id: MessageId, is_last_copy: Bool) {
+  to = copy @cluster.in_flight[id].to
+  if not @crashed.has(to) { @cluster.deliver(id) }
+  if is_last_copy { @cluster.discard(id) }
+  @route_new_messages()
+
+  if @cluster.history_of(to).cuts.size - 1 > @commits.size {
+    @commits.push(Commit { time: @now, leader: to })
+  }
+}
+
+fn Simulation.route_new_messages(edit self) {
+  for id in @routed_count..@cluster.sent_count {
+    envelope = @cluster.in_flight[id]
+    delays = @network.delays(envelope.from, envelope.to)
+    if delays.is_empty() { @cluster.discard(id) }
+    for at, delay in delays { @schedule(@now + delay, :arrive(id, at == delays.size - 1)) }
+  }
+
+  @routed_count = @cluster.sent_count
+}
+
+fn Simulation.ending(edit self) -> Ending? {
+  if @actions_left > 0 { return none }
+  if @is_settled() { return :settled }
+
+  progress = @measure_progress()
+  if progress != @progress { (@progress, @last_change) = (progress, @now) }
+
+  // An election and a commit take about seven trips, and this leaves room for some to be lost.
+  if @now - @last_change >= 10s + @network.longest_delay() * 20 { :stalled } else { none }
+}
+
+// Every stored record is in the feed, and every node that can hear knows all that concerns it.
+fn Simulation.is_settled(self) -> Bool {
+  latest = @history().latest()
+  for shard, replicas in @cluster.shards {
+    mark = latest.mark(shard)
+    if mark.length < replicas[0].log.size or mark.is_final != @retiring.has(shard) { return false }
+  }
+
+  @cluster.nodes().all(node => {
+    known = @cluster.history_of(node)
+    @crashed.has(node)
+      or @network.is_isolated(node)
+      or known.cuts.size == @history().cuts.size
+      or (node is :replica(id) and known.latest().mark(id.shard).is_final)
+  })
+}
+
+// This grows whenever a node stores a record, is sealed or learns a cut.
+fn Simulation.measure_progress(self) -> Int {
+  @cluster.nodes().sum(node => @cluster.history_of(node).cuts.size)
+    + @cluster.shards.sum(shard => shard.sum(replica => replica.log.size + Int(replica.is_sealed)))
+}
+
+fn Simulation.plan(edit self, time: Duration, take action: Action) {
+  @actions_left += 1
+  @schedule(time, :perform(action))
+}
+
+fn Simulation.schedule(edit self, time: Duration, take event: Event) {
+  @agenda.push(Appointment { time, order: @scheduled_count, event }, is_sooner)
+  @scheduled_count += 1
+}
+
+fn primary_of(shard: ShardId) -> Node { :replica(ReplicaId { shard, index: 0 }) }

@@ -1,0 +1,100 @@
+data Outcome { feed: Text, ending: Ending = :settled, refused: Size = 0 }
+
+// A semicolon stands for a line break.
+fn simulation_of(script: Str, seed: Int = 1) -> Simulation {
+  Simulation(scenario.parse(script.replace(";", "\n")), seed)
+}
+
+fn Simulation.feed(self) -> List<Text> {
+  List.filled_by(@history().feed_size(), position => {
+    source = @history().locate(position) else panic("positions are consecutive")
+    copy @cluster.record(source)
+  })
+}
+
+fn play(script: Str, until: Duration? = none) -> Outcome {
+  var simulation = simulation_of("0s add a; 0s add b; {script}")
+  ending = simulation.run(until)
+  Outcome { feed: simulation.feed().join(" "), ending, refused: simulation.refused }
+}
+
+test "a slow backup holds up its own shard alone" {
+  script = "0s slow a/1 1s; 0s send a a0; 1s send b b0"
+  expect play(script, until: 1100ms) == Outcome { feed: "b0", ending: :out_of_time }
+  expect play(script) == Outcome { feed: "b0 a0" }
+}
+
+test "a slow voter holds up nothing" {
+  script = "100ms slow voter/{each(0..3)} 2s; 5s send a a0"
+  expect play(script, until: 5050ms).feed == "a0"
+}
+
+test "a record waits for a crashed or isolated replica" {
+  (fault, cure) = each(("crash", "restart"), ("isolate", "reconnect"))
+  script = "0s {fault} a/1; 0s send a a0; 0s send b b0"
+  expect play(script) == Outcome { feed: "b0", ending: :stalled }
+  expect play("{script}; 20s {cure} a/1") == Outcome { feed: "b0 a0" }
+}
+
+test "an added shard's records come after all that was numbered before" {
+  expect play("0s send b b0; 1s add c; 1s send c c0; 1s send a a0") == Outcome { feed: "b0 a0 c0" }
+}
+
+test "a retiring shard keeps what it took in, and refuses the rest" {
+  expect play("0s slow a 200ms; 0s send a a0; 0s retire a; 0s send a a1; 0s send any b0")
+    == Outcome { feed: "b0 a0", refused: 1 }
+}
+
+test "a crashed primary refuses records, and retires once it's back" {
+  script = "0s send a a0; 0s crash a/0; 0s send a a1; 0s retire a"
+  expect play(script) == Outcome { feed: "", ending: :stalled, refused: 1 }
+  expect play("{script}; 1s restart a/0; 1s send a a2") == Outcome { feed: "a0", refused: 2 }
+}
+
+test "the shards take turns at a stream, until none is open" {
+  expect play("0s stream any 4 every 1s; 2500ms retire a; 2500ms retire b")
+    == Outcome { feed: "citation 1 citation 2 citation 3", refused: 1 }
+}
+
+test "cuts go on with a majority of voters, and wait without one" {
+  expect play("1s crash voter/{each(0..3)}; 1s send a a0") == Outcome { feed: "a0" }
+
+  script = "0s send b b0; 1s crash voter; 1s send a a0; 2s restart voter/0"
+  expect play(script) == Outcome { feed: "b0", ending: :stalled }
+  expect play("{script}; 3s restart voter/1") == Outcome { feed: "b0 a0" }
+}
+
+test "voters that are far apart still elect a leader" {
+  expect play("0s slow voter 1s; 0s send a a0") == Outcome { feed: "a0" }
+}
+
+const storm = """
+  voters 5; replicas 3; 0s add a; 0s add b; 0s lose 30%; 0s duplicate 20%; 0s jitter 40ms
+  0s stream any 150 every 10ms; 300ms crash voter/4; 400ms add c; 500ms isolate voter/3
+  600ms slow b/2 100ms; 700ms retire a; 800ms restart voter/4; 900ms crash c/1
+  1s reconnect voter/3; 1100ms restart voter; 1300ms restart c/1
+  """
+
+test "in a storm the feed only grows, and ends with every record once" (seed: Int) {
+  var simulation = simulation_of(storm, seed), earlier = List<Text>()
+  for tenths in 1..15 {
+    expect simulation.run(100ms * tenths) == :out_of_time
+    feed = simulation.feed()
+    expect feed.first_items(earlier.size) == earlier
+    earlier = feed
+  }
+
+  expect simulation.run() == :settled
+  expect simulation.feed().first_items(earlier.size) == earlier
+  expect simulation.feed().sorted() == List.filled_by(150, at => "citation {at + 1}").sorted()
+}
+
+test "a run depends on its seed, and on nothing else" {
+  runs = [7, 7, 8].map(seed => {
+    var simulation = simulation_of(storm, seed)
+    _ = simulation.run()
+    (simulation.feed(), simulation.now)
+  })
+
+  expect runs[0] == runs[1] and runs[0] != runs[2]
+}
