@@ -51,7 +51,7 @@ const name_characters = ascii_set_where(c => c is 'a'..='z' | 'A'..='Z' | '0'..=
 
 pub fn parse(text: Str) -> Scenario {
   var scenario = Scenario {}
-  for index, line in text.lines() {
+  for index, line in text.trim_prefix("\u{feff}").lines() {
     scenario.read_line(line) catch e { fail InvalidLine { number: index + 1, reason: e.reason } }
   }
 

@@ -68,3 +68,7 @@ test "a group has from 1 to 99 nodes" {
   expect parse("voters {each(0, 100)}") fails InvalidLine { number: 1, .. }
   expect parse("replicas {each(1, 99)}") succeeds
 }
+
+test "a file from Windows reads the same" {
+  expect parse("\u{feff}0s add a\r\n0s send a x\r\n") == parse("0s add a\n0s send a x")
+}

@@ -1,0 +1,117 @@
+// What the command prints about a finished run.
+import unicode
+import ./history { Source }
+import ./scenario { Scenario }
+import ./simulation { Ending, Simulation }
+
+pub type Run { pub readonly scenario: Scenario, simulation: Simulation, ending: Ending }
+
+// A question that the feed has no answer to.
+pub data NotFound { reason: Text }
+
+pub fn Run.new(take scenario: Scenario, seed: Int, until: Duration?) -> Run {
+  var simulation = Simulation(scenario, seed)
+  ending = simulation.run(until)
+  Run { scenario, simulation, ending }
+}
+
+pub fn Run.feed(self) -> Text {
+  @feed_rows(List.filled_by(@simulation.history().feed_size(), position => position))
+}
+
+// The feed's rows for just these positions.
+pub fn Run.feed_rows(self, positions: [Int]) -> Text {
+  history = @simulation.history()
+  var rows: List<List<Text>> = [["position", "cut", "shard", "offset", "record"]]
+  for position in positions {
+    (some(number), some(source)) = (history.cut_number(position), history.locate(position))
+      else fail NotFound {
+        reason: "there's no position {position}: the feed has {records(history.feed_size())}",
+      }
+
+    shard = @scenario.shard_names[source.shard]
+    record = @simulation.cluster.record(source)
+    rows.push(["{position}", "{number}", shard, "{source.offset}", record])
+  }
+
+  unicode.format_table(rows, [:right, :right, :left, :right])
+}
+
+pub fn Run.position_of(self, shard_name: Str, offset: Size) -> Size {
+  shard = @scenario.find_shard(shard_name)
+    else fail NotFound { reason: "the scenario has no shard called '{shard_name}'" }
+
+  if @simulation.history().position_of(Source { shard, offset }) is some(position) {
+    return position
+  }
+
+  is_stored =
+    @simulation.cluster.shards.get(shard) is some(replicas) and offset < replicas[0].log.size
+  fail NotFound {
+    reason: if is_stored {
+      "{shard_name} has a record at offset {offset}, but no cut includes it yet"
+    } else {
+      "{shard_name} has no record at offset {offset}"
+    },
+  }
+}
+
+pub fn Run.cuts(self) -> Text {
+  names = @scenario.shard_names[..@simulation.cluster.shards.size]
+  heading: List<Text> = ["cut", "time", "leader", "positions"]
+  var rows: List<List<Text>> = [heading + names]
+  cuts = @simulation.history().cuts
+  for number in 1..cuts.size {
+    (cut, first, commit) = (cuts[number], cuts[number - 1].total, @simulation.commits[number - 1])
+    positions = match cut.total - first {
+      0 => "none"
+      1 => "{first}"
+      else => "{first}-{cut.total - 1}"
+    }
+
+    row: List<Text> = ["{number}", "{commit.time}", @scenario.node_name(commit.leader), positions]
+    rows.push(
+      row + cut.marks.map(mark => if mark.is_final {
+        "{mark.length} retired"
+      } else {
+        "{mark.length}"
+      })
+    )
+  }
+
+  unicode.format_table(rows, [:right, :right])
+}
+
+// How the run ended, and whatever didn't reach the feed.
+pub fn Run.summary(self) -> List<Text> {
+  history = @simulation.history()
+  verb = match @ending {
+    :settled => "settled"
+    :stalled => "stalled, and gave up"
+    :out_of_time => "stopped"
+  }
+
+  cuts = (history.cuts.size - 1).with_noun("cut", "cuts")
+  var lines: List<Text> = [
+    "{verb} at {@simulation.now}, with {records(history.feed_size())} in {cuts}",
+  ]
+  if @simulation.refused > 0 { lines.push("{records(@simulation.refused)} refused") }
+
+  for shard, replicas in @simulation.cluster.shards {
+    name = @scenario.shard_names[shard]
+    mark = history.latest().mark(shard)
+    waiting = replicas[0].log.size - mark.length
+    if waiting > 0 {
+      held = replicas.map(replica => "{replica.log.size}").join(", ")
+      lines.push("{name} has {records(waiting)} waiting for a cut, and its replicas hold {held}")
+    }
+
+    if @simulation.retiring.has(shard) and not mark.is_final {
+      lines.push("{name} is still retiring")
+    }
+  }
+
+  lines
+}
+
+fn records(count: Int) -> Text { count.with_noun("record", "records") }
