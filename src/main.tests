@@ -55,9 +55,9 @@ test "cuts shows shards lagging, joining and retiring" with scenarios {
 
 test "locate and position convert both ways" with scenarios {
   rows = """
-    position  cut  shard     offset  record
-           5    6  books          1  Marsh 2001 cites Duval 1964
-           0    2  journals       0  Ito 2024 cites Okafor 2019
+    position  cut  shard      offset  record
+           5    6  books           1  Marsh 2001 cites Duval 1964
+           0    2  journals        0  Ito 2024 cites Okafor 2019
     """
   with_tool(() => {
     expect run_command("locate library 5 0") == success(rows)
@@ -121,5 +121,12 @@ test "a bad scenario or command line exits with 2" with scenarios {
     expect run_command(
       each("locate library", "feed library --until=-1s", "position library books -1")
     ).exit_code == 2
+  })
+}
+
+test "a record can't send control codes to the terminal" with scenarios {
+  with_tool(() => {
+    printed = run_command("feed -", input: "0s add a\n0s send a Müller\u{1b}[2J").stdout
+    expect printed.ends_with("  Müller\u{fffd}[2J\n")
   })
 }

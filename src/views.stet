@@ -1,4 +1,5 @@
 // What the command prints about a finished run.
+import printf
 import unicode
 import ./history { Source }
 import ./scenario { Scenario }
@@ -19,22 +20,49 @@ pub fn Run.feed(self) -> Text {
   @feed_rows(List.filled_by(@simulation.history().feed_size(), position => position))
 }
 
-// The feed's rows for just these positions.
+// The feed's rows for just these positions. There may be millions, and `format_table` would keep
+// every cell, so the columns are sized from the history instead.
 pub fn Run.feed_rows(self, positions: [Int]) -> Text {
   history = @simulation.history()
-  var rows: List<List<Text>> = [["position", "cut", "shard", "offset", "record"]]
+  widths = [
+    "{history.feed_size()}".size,
+    "{history.cuts.size}".size,
+    @scenario.shard_names.map(name => name.size).max() else 0,
+    "{history.feed_size()}".size,
+  ]
+
+  var text = feed_row(widths, feed_headings, "record")
   for position in positions {
     (some(number), some(source)) = (history.cut_number(position), history.locate(position))
       else fail NotFound {
         reason: "there's no position {position}: the feed has {records(history.feed_size())}",
       }
 
-    shard = @scenario.shard_names[source.shard]
-    record = @simulation.cluster.record(source)
-    rows.push(["{position}", "{number}", shard, "{source.offset}", record])
+    cells: [Str; 4] = [
+      "{position}",
+      "{number}",
+      @scenario.shard_names[source.shard],
+      "{source.offset}",
+    ]
+    text.add(feed_row(widths, cells, @simulation.cluster.record(source)))
   }
 
-  unicode.format_table(rows, [:right, :right, :left, :right])
+  text
+}
+
+const feed_headings: [Str; 4] = ["position", "cut", "shard", "offset"]
+
+fn feed_row(widths: [Int], cells: [Str], record: Str) -> Text {
+  var row = ""
+  for column, cell in cells {
+    width = max(widths[column], feed_headings[column].size)
+    row.add(
+      if feed_headings[column] == "shard" { cell.pad_end(width) } else { cell.pad_start(width) }
+    )
+    row.add("  ")
+  }
+
+  "{row}{printf.replace_control_chars(record)}\n"
 }
 
 pub fn Run.position_of(self, shard_name: Str, offset: Size) -> Size {
