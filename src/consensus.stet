@@ -47,7 +47,7 @@ pub type Member {
   pub readonly history: History,
   // The highest ballot that it has seen. Unless it's a follower, this is its own.
   pub readonly promised: Ballot = Ballot { round: 0, owner: 0 },
-  vote: Vote? = none,
+  pub readonly vote: Vote? = none,
   pub readonly role: Role = :follower,
 }
 
