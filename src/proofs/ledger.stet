@@ -1,7 +1,9 @@
 // The ledger is all that the voters have ever promised, offered, accepted and committed. No node
 // has it: it exists only to show why they agree. This file has its rules, and shows that they
 // allow only one cut under each number.
-import ../consensus { Ballot }
+part voting
+
+import ../consensus { Ballot, Member, Role, Vote }
 import ../cuts { Cut }
 import ../messages { VoterId }
 
