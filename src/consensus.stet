@@ -6,6 +6,9 @@
 import ./cuts { Cut }
 import ./history { History }
 import ./messages { GroupSize, VoterId }
+import ./proofs/ledger {
+  Ledger, is_batch_of, is_said_by, keeps_rules, backers_win, majority_elects,
+}
 
 pub data Ballot { round: Size, owner: VoterId }
 
@@ -57,21 +60,30 @@ pub fn Member.new(id: VoterId, group_size: GroupSize) -> Member {
 
 pub fn Member.next_number(self) -> Size { @history.cuts.size }
 
-pub fn Member.restart(edit self) { @role = :follower }
+pub fn Member.restart(edit self) {
+  claim keeps_rules(old self, self)
+
+  @role = :follower
+}
 
 pub fn Member.campaign(edit self) {
+  claim keeps_rules(old self, self)
+
   @promised = Ballot { round: @promised.round + 1, owner: @id }
   @role = :candidate(@no_backers(), none)
 }
 
 pub fn Member.propose(edit self, cut: Cut) {
   require @role is :idle_leader
+  claim keeps_rules(old self, self)
 
   @role = :offering_leader(@no_backers(), cut)
 }
 
 // What it has to keep telling every member, including itself.
 pub fn Member.announcement(self) -> Message? {
+  claim if result is some(message) { is_said_by(message, self) }
+
   match @role {
     :follower => none
     :candidate(_, _) => :prepare(@promised)
@@ -82,6 +94,8 @@ pub fn Member.announcement(self) -> Message? {
 
 // Gives way to a higher ballot.
 pub fn Member.notice(edit self, ballot: Ballot) {
+  claim keeps_rules(old self, self)
+
   if @promised.is_below(ballot) {
     @promised = ballot
     @role = :follower
@@ -90,6 +104,14 @@ pub fn Member.notice(edit self, ballot: Ballot) {
 
 // Returns the reply, if there is one.
 pub fn Member.receive(edit self, from: VoterId, message: Message) -> Message? {
+  claim every ledger: Ledger {
+    if ledger.is_sound() and ledger.describes(old self) and ledger.bears_out(from, message) {
+      ledger.allows(old self, self)
+    }
+  }
+
+  claim if result is some(reply) { is_said_by(reply, self) }
+
   if message.ballot().is_below(@promised) { return none }
   @notice(message.ballot())
 
@@ -109,12 +131,30 @@ pub fn Member.receive(edit self, from: VoterId, message: Message) -> Message? {
 
 // Takes in cuts that another member has committed.
 pub fn Member.learn(edit self, first: Size, batch: [Cut]) {
+  claim every ledger: Ledger {
+    if ledger.is_sound()
+        and ledger.describes(old self)
+        and is_batch_of(ledger.committed, first, batch) {
+      ledger.allows(old self, self)
+    }
+  }
+
   number = @next_number()
   @history.learn(first, batch)
   if @next_number() > number { @leave_settled_cut() }
 }
 
 fn Member.count_promise(edit self, from: VoterId, number: Size, vote: Vote?) {
+  claim self == Member { ..old self, role: @role }
+  claim if old @role is :follower { @role is :follower }
+  claim every ledger: Ledger {
+    if ledger.is_sound()
+        and ledger.describes(old self)
+        and ledger.bears_out(from, :promise(@promised, number, vote)) {
+      ledger.allows(old self, self)
+    }
+  }
+
   :candidate(earlier_backers, earlier_vote) = @role else return
 
   // A member that's ahead no longer has its vote on our next cut, so we have to catch up first.
@@ -122,6 +162,28 @@ fn Member.count_promise(edit self, from: VoterId, number: Size, vote: Vote?) {
 
   backers = with_backer(earlier_backers, from)
   latest_vote = if number == @next_number() { later_of(earlier_vote, vote) } else { earlier_vote }
+  prove every ledger: Ledger {
+    if ledger.describes(self) and ledger.bears_out(from, :promise(@promised, number, vote)) {
+      ledger.supports_role(:candidate(backers, latest_vote), @promised, @next_number())
+    }
+  }
+
+  prove every ledger: Ledger {
+    if ledger.is_sound()
+        and is_majority(backers)
+        and ledger.describes(self)
+        and ledger.supports_role(:candidate(backers, latest_vote), @promised, @next_number()) {
+      ledger.is_free_after(@next_number(), @promised)
+        and if latest_vote is some(latest) {
+          ledger.is_safe(@next_number(), @promised, latest.cut)
+        } else {
+          ledger.is_free_after(@next_number() - 1, @promised)
+        }
+    }
+  } by {
+    majority_elects(ledger, backers, latest_vote, @promised, @next_number())
+  }
+
   @role = if not is_majority(backers) {
     :candidate(backers, latest_vote)
   } else if latest_vote is some(latest) {
@@ -133,12 +195,29 @@ fn Member.count_promise(edit self, from: VoterId, number: Size, vote: Vote?) {
 }
 
 fn Member.count_acceptance(edit self, from: VoterId, number: Size) {
+  claim if old @role is :follower { self == old self }
+  claim every ledger: Ledger {
+    if ledger.is_sound()
+        and ledger.describes(old self)
+        and ledger.has_voted(from, number, old @promised) {
+      ledger.allows(old self, self)
+    }
+  }
+
   :offering_leader(earlier_backers, cut) = @role else return
   if number != @next_number() { return }
 
   backers = with_backer(earlier_backers, from)
   if is_majority(backers) {
-    @history.add(cut)
+    prove every ledger: Ledger {
+      if ledger.describes(self) and ledger.has_voted(from, number, @promised) {
+        ledger.is_chosen(number, cut)
+      }
+    } by {
+      backers_win(ledger, backers, number, @promised)
+    }
+
+    @history.add(cut)  // allow(slow-guard): it's one pass over the shards for each cut
     @leave_settled_cut()
   } else {
     @role = :offering_leader(backers, cut)

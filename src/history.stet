@@ -32,7 +32,22 @@ pub fn History.add(edit self, cut: Cut) {
 
 // Adds what's new in a run of another node's cuts, unless that would leave a gap.
 pub fn History.learn(edit self, first: Size, batch: [Cut]) {
+  claim @cuts
+    == if first <= old @cuts.size <= first + batch.size {
+      old @cuts + batch[old @cuts.size - first..]
+    } else {
+      old @cuts
+    }
+
   for at, cut in batch {
+    invariant @cuts
+      == if first <= old @cuts.size <= first + at {
+        old @cuts + batch[old @cuts.size - first..at]
+      } else {
+        old @cuts
+      }
+
+    // allow(slow-guard): it's one pass over the shards for each cut
     if first + at == @cuts.size { @add(cut) }
   }
 }

@@ -117,6 +117,16 @@ pub spec fn Ledger.allows(self, before: Member, after: Member) -> Bool {
     }
 }
 
+pub spec fn keeps_rules(before: Member, after: Member) -> Bool {
+  every ledger: Ledger {
+    if ledger.is_sound() and ledger.describes(before) { ledger.allows(before, after) }
+  }
+}
+
+pub spec fn is_batch_of<T: Exact>(whole: [T], first: Size, batch: [T]) -> Bool {
+  first + batch.size <= whole.size and every at, item in batch { whole[first + at] == item }
+}
+
 // The ledger, brought up to date with a member that has taken a step.
 pub spec fn Ledger.noting(self, member: Member) -> Ledger {
   number = member.next_number()
@@ -152,6 +162,34 @@ pub spec fn is_said_by(message: consensus.Message, member: Member) -> Bool {
     :accept(ballot, number) =>
       number == member.next_number() and member.vote is some(vote) and vote.ballot == ballot
     :prepare(_) | :heartbeat(_) => true
+  }
+}
+
+// A majority's promises rule out every lower ballot that could have chosen another cut.
+pub proof fn majority_elects(
+  ledger: Ledger,
+  backers: List<Bool>,
+  latest: Vote?,
+  ballot: Ballot,
+  number: Size,
+) {
+  require ledger.offers_are_safe(),
+    backers.size <= 99,
+    2 * backers.count(backs => backs) > backers.size
+  require ledger.supports_role(:candidate(backers, latest), ballot, number)
+  claim ledger.is_free_after(number, ballot)
+  claim if latest is some(vote) {
+    ledger.is_safe(number, ballot, vote.cut)
+  } else {
+    ledger.is_free_after(number - 1, ballot)
+  }
+
+  prove every other: Size, lower: Ballot {
+    if lower.is_below(ballot) and not accounts_for(number, latest, other, lower) {
+      ledger.has_lost(other, lower)
+    }
+  } by {
+    backers_defeat(ledger, backers, other, lower)
   }
 }
 
