@@ -5,6 +5,7 @@
 import ./cuts { ShardId }
 import ./history { History, Source }
 import ./messages { Envelope, Layout, Node, ReplicaId, VoterId }
+import ./proofs/ledger { Ledger, voter_step }
 import ./replica { Replica }
 import ./voter { Voter }
 
@@ -17,10 +18,17 @@ pub type Cluster {
   pub readonly shards: List<List<Replica>> = [],
   pub readonly in_flight: Map<MessageId, Envelope> = Map(),
   pub readonly sent_count: Size = 0,
+  ledger: ProofOnly<Ledger>,
 }
+  claim @ledger.is_sound() and @ledger.describes_voters(@voters)
+  claim every shard in @shards {
+    every replica in shard { replica.history.cuts.is_prefix_of(@ledger.committed) }
+  }
+  claim every _, envelope in @in_flight { @ledger.vouches_for(envelope.from, envelope.message) }
 
 pub fn Cluster.new(layout: Layout) -> Cluster {
-  Cluster { layout, voters: List.filled_by(layout.voters, id => Voter(id, layout)) }
+  voters = List.filled_by(layout.voters, id => Voter(id, layout))
+  Cluster { layout, ledger: proof_only(Ledger.blank(voters)), voters }
 }
 
 pub fn Cluster.nodes(self) -> List<Node> {
@@ -56,33 +64,80 @@ pub fn Cluster.append(edit self, shard: ShardId, record: Str) -> Size? {
 
 pub fn Cluster.seal(edit self, shard: ShardId) { @shards[shard][0].seal() }
 
-pub fn Cluster.restart_voter(edit self, id: VoterId) { @voters[id].restart() }
+pub fn Cluster.restart_voter(edit self, id: VoterId) {
+  @voters[id].restart()
+  proof voter_step(@ledger, old @voters, id, @voters[id], [])
+  @ledger = proof_only(@ledger.noting(@voters[id].member))
+}
 
 pub fn Cluster.tick(edit self, node: Node) {
-  sent = match node {
-    :voter(id) => @voters[id].tick()
-    :replica(id) => @shards[id.shard][id.index].tick()
+  match node {
+    :voter(id) => @tick_voter(id)
+    :replica(id) => @tick_replica(id)
   }
-
-  @post(sent)
 }
 
 // The message stays in flight, and may be delivered again, until it's discarded.
 pub fn Cluster.deliver(edit self, message_id: MessageId) {
-  envelope = @in_flight[message_id]
-  sent = match envelope.to {
-    :voter(id) => @voters[id].receive(envelope.from, envelope.message)
-    :replica(id) => @shards[id.shard][id.index].receive(envelope.from, envelope.message)
+  match @in_flight[message_id].to {
+    :voter(id) => @deliver_to_voter(id, message_id)
+    :replica(id) => @deliver_to_replica(id, message_id)
   }
-
-  @post(sent)
 }
 
 pub fn Cluster.discard(edit self, message_id: MessageId) { _ = @in_flight.swap_remove(message_id) }
 
-fn Cluster.post(edit self, take sent: List<Envelope>) {
+fn Cluster.tick_voter(edit self, id: VoterId) {
+  sent = @voters[id].tick()
+  proof voter_step(@ledger, old @voters, id, @voters[id], sent)
+  @ledger = proof_only(@ledger.noting(@voters[id].member))
+  post(edit @in_flight, edit @sent_count, sent)
+}
+
+fn Cluster.deliver_to_voter(edit self, id: VoterId, message_id: MessageId) {
+  envelope = @in_flight[message_id]
+  sent = @voters[id].receive(envelope.from, envelope.message)
+  proof voter_step(@ledger, old @voters, id, @voters[id], sent)
+  @ledger = proof_only(@ledger.noting(@voters[id].member))
+  post(edit @in_flight, edit @sent_count, sent)
+}
+
+fn Cluster.tick_replica(edit self, id: ReplicaId) {
+  sent = @shards[id.shard][id.index].tick()
+  post(edit @in_flight, edit @sent_count, sent)
+}
+
+fn Cluster.deliver_to_replica(edit self, id: ReplicaId, message_id: MessageId) {
+  envelope = @in_flight[message_id]
+  sent = @shards[id.shard][id.index].receive(envelope.from, envelope.message)
+  post(edit @in_flight, edit @sent_count, sent)
+}
+
+fn post(
+  edit in_flight: Map<MessageId, Envelope>,
+  edit sent_count: Size,
+  take sent: List<Envelope>,
+) {
+  claim every id, envelope in in_flight {
+    (old in_flight).get(id) == envelope or (old sent).has(envelope)
+  }
+
   for envelope in take sent {
-    @in_flight[@sent_count] = envelope
-    @sent_count += 1
+    in_flight[sent_count] = envelope
+    sent_count += 1
+  }
+}
+
+// Everyone sees the same feed. No two nodes ever hold different cuts under one number.
+pub proof fn nodes_agree(cluster: Cluster, one: Node, other: Node) {
+  require cluster.has(one), cluster.has(other)
+  claim cluster.history_of(one).cuts.is_prefix_of(cluster.history_of(other).cuts)
+    or cluster.history_of(other).cuts.is_prefix_of(cluster.history_of(one).cuts)
+}
+
+pub spec fn Cluster.has(self, node: Node) -> Bool {
+  match node {
+    :voter(id) => id < @voters.size
+    :replica(id) => id.shard < @shards.size and id.index < @shards[id.shard].size
   }
 }

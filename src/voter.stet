@@ -1,6 +1,7 @@
 // The rules that each voter follows: when to seek the lead, what to propose, and whom to tell.
 import ./consensus { Ballot, Member }
 import ./messages { Envelope, Layout, Message, Node, VoterId, batch_size }
+import ./proofs/ledger { Ledger, is_from_voter, keeps_rules }
 import ./reports { Reports }
 
 // How many ticks a follower waits to hear from the leader, at first.
@@ -22,11 +23,16 @@ pub fn Voter.new(id: VoterId, layout: Layout) -> Voter {
 }
 
 pub fn Voter.restart(edit self) {
+  claim keeps_rules(old @member, @member)
+
   @member.restart()
   self = Voter { member: @member, reports: Reports(@reports.replicas) }
 }
 
 pub fn Voter.tick(edit self) -> List<Envelope> {
+  claim keeps_rules(old @member, @member)
+  claim every envelope in result { is_from_voter(envelope, @member) }
+
   if @ticks_to_wait > 0 { @ticks_to_wait -= 1 }
   if @member.role is :idle_leader { @propose_if_advanced() }
 
@@ -42,6 +48,14 @@ pub fn Voter.tick(edit self) -> List<Envelope> {
 }
 
 pub fn Voter.receive(edit self, from: Node, message: Message) -> List<Envelope> {
+  claim every ledger: Ledger {
+    if ledger.is_sound() and ledger.describes(old @member) and ledger.vouches_for(from, message) {
+      ledger.allows(old @member, @member)
+    }
+  }
+
+  claim every envelope in result { is_from_voter(envelope, @member) }
+
   match (from, message) {
     (:replica(id), :report(mark)) => @reports.note(id, mark)
     (_, :fetch_cuts(first)) => if first < @member.next_number() {

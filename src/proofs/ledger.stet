@@ -1,11 +1,13 @@
 // The ledger is all that the voters have ever promised, offered, accepted and committed. No node
 // has it: it exists only to show why they agree. This file has its rules, and shows that they
 // allow only one cut under each number.
-part voting
+part voting, agreement
 
 import ../consensus { Ballot, Member, Role, Vote }
 import ../cuts { Cut }
-import ../messages { VoterId }
+import ../history { History }
+import ../messages { Envelope, Message, Node, VoterId }
+import ../voter { Voter }
 
 pub spec data Ledger {
   promised: List<Ballot>,
@@ -67,6 +69,7 @@ pub spec fn Ledger.offers_are_safe(self) -> Bool {
 pub spec fn Ledger.is_sound(self) -> Bool {
   @offers_are_safe()
     and 0 < @committed.size <= 1 << 48
+    and @committed[0].marks.is_empty()
     and every number in 1..@committed.size { @is_chosen(number, @committed[number]) }
 }
 
