@@ -6,6 +6,10 @@ import ./cuts { ShardId }
 import ./history { History, Source }
 import ./messages { Envelope, Layout, Node, ReplicaId, VoterId }
 import ./proofs/ledger { Ledger, voter_step }
+import ./proofs/storage {
+  committed_cuts_are_held, growth_keeps_truth, is_held, is_true_report, offer_is_held,
+  offers_are_held, reports_are_true,
+}
 import ./replica { Replica }
 import ./voter { Voter }
 
@@ -25,6 +29,15 @@ pub type Cluster {
     every replica in shard { replica.history.cuts.is_prefix_of(@ledger.committed) }
   }
   claim every _, envelope in @in_flight { @ledger.vouches_for(envelope.from, envelope.message) }
+  claim every shard, replicas in @shards {
+    replicas.size == @layout.replicas
+      and every index, replica in replicas { replica.id == ReplicaId { shard, index } }
+  }
+  claim every voter in @voters {
+    voter.reports.replicas == @layout.replicas and reports_are_true(voter, @shards)
+  }
+  claim every _, envelope in @in_flight { is_true_report(envelope, @shards) }
+  claim offers_are_held(@ledger, @shards, @layout.replicas)
 
 pub fn Cluster.new(layout: Layout) -> Cluster {
   voters = List.filled_by(layout.voters, id => Voter(id, layout))
@@ -55,18 +68,25 @@ pub fn Cluster.add_shard(edit self) {
   @shards.push(
     List.filled_by(@layout.replicas, index => Replica(ReplicaId { shard, index }, @layout))
   )
+  proof growth_keeps_truth(old @shards, @shards)
 }
 
 // Returns the record's offset, or none if the shard has stopped taking records.
 pub fn Cluster.append(edit self, shard: ShardId, record: Str) -> Size? {
-  @shards[shard][0].append(record)
+  offset = @shards[shard][0].append(record)
+  proof growth_keeps_truth(old @shards, @shards)
+  offset
 }
 
-pub fn Cluster.seal(edit self, shard: ShardId) { @shards[shard][0].seal() }
+pub fn Cluster.seal(edit self, shard: ShardId) {
+  @shards[shard][0].seal()
+  proof growth_keeps_truth(old @shards, @shards)
+}
 
 pub fn Cluster.restart_voter(edit self, id: VoterId) {
   @voters[id].restart()
   proof voter_step(@ledger, old @voters, id, @voters[id], [])
+  proof offer_is_held(@ledger, @voters[id], @shards)
   @ledger = proof_only(@ledger.noting(@voters[id].member))
 }
 
@@ -90,6 +110,7 @@ pub fn Cluster.discard(edit self, message_id: MessageId) { _ = @in_flight.swap_r
 fn Cluster.tick_voter(edit self, id: VoterId) {
   sent = @voters[id].tick()
   proof voter_step(@ledger, old @voters, id, @voters[id], sent)
+  proof offer_is_held(@ledger, @voters[id], @shards)
   @ledger = proof_only(@ledger.noting(@voters[id].member))
   post(edit @in_flight, edit @sent_count, sent)
 }
@@ -98,18 +119,21 @@ fn Cluster.deliver_to_voter(edit self, id: VoterId, message_id: MessageId) {
   envelope = @in_flight[message_id]
   sent = @voters[id].receive(envelope.from, envelope.message)
   proof voter_step(@ledger, old @voters, id, @voters[id], sent)
+  proof offer_is_held(@ledger, @voters[id], @shards)
   @ledger = proof_only(@ledger.noting(@voters[id].member))
   post(edit @in_flight, edit @sent_count, sent)
 }
 
 fn Cluster.tick_replica(edit self, id: ReplicaId) {
   sent = @shards[id.shard][id.index].tick()
+  proof growth_keeps_truth(old @shards, @shards)
   post(edit @in_flight, edit @sent_count, sent)
 }
 
 fn Cluster.deliver_to_replica(edit self, id: ReplicaId, message_id: MessageId) {
   envelope = @in_flight[message_id]
   sent = @shards[id.shard][id.index].receive(envelope.from, envelope.message)
+  proof growth_keeps_truth(old @shards, @shards)
   post(edit @in_flight, edit @sent_count, sent)
 }
 
@@ -133,6 +157,24 @@ pub proof fn nodes_agree(cluster: Cluster, one: Node, other: Node) {
   require cluster.has(one), cluster.has(other)
   claim cluster.history_of(one).cuts.is_prefix_of(cluster.history_of(other).cuts)
     or cluster.history_of(other).cuts.is_prefix_of(cluster.history_of(one).cuts)
+}
+
+// No cut at any node goes past the log of any replica. If it retires a shard, every replica of that
+// shard has stopped at exactly that length, so no record is left behind.
+pub proof fn cuts_are_held(cluster: Cluster, node: Node, id: ReplicaId) {
+  require cluster.has(node), cluster.has(:replica(id))
+
+  spec replica = cluster.shards[id.shard][id.index]
+  claim every cut in cluster.history_of(node).cuts {
+    cut.length(id.shard) <= replica.log.size
+      and (not cut.mark(id.shard).is_final
+        or (replica.is_sealed and cut.length(id.shard) == replica.log.size))
+  }
+
+  committed_cuts_are_held(cluster.ledger, cluster.shards, cluster.layout.replicas)
+  prove every cut in cluster.history_of(node).cuts {
+    is_held(cut, cluster.shards, cluster.layout.replicas)
+  }
 }
 
 pub spec fn Cluster.has(self, node: Node) -> Bool {

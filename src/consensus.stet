@@ -106,7 +106,7 @@ pub fn Member.notice(edit self, ballot: Ballot) {
 pub fn Member.receive(edit self, from: VoterId, message: Message) -> Message? {
   claim every ledger: Ledger {
     if ledger.is_sound() and ledger.describes(old self) and ledger.bears_out(from, message) {
-      ledger.allows(old self, self)
+      ledger.allows(old self, self) and ledger.repeats_an_offer(self)
     }
   }
 
@@ -135,7 +135,7 @@ pub fn Member.learn(edit self, first: Size, batch: [Cut]) {
     if ledger.is_sound()
         and ledger.describes(old self)
         and is_batch_of(ledger.committed, first, batch) {
-      ledger.allows(old self, self)
+      ledger.allows(old self, self) and ledger.repeats_an_offer(self)
     }
   }
 
@@ -151,7 +151,7 @@ fn Member.count_promise(edit self, from: VoterId, number: Size, vote: Vote?) {
     if ledger.is_sound()
         and ledger.describes(old self)
         and ledger.bears_out(from, :promise(@promised, number, vote)) {
-      ledger.allows(old self, self)
+      ledger.allows(old self, self) and ledger.repeats_an_offer(self)
     }
   }
 
@@ -200,7 +200,7 @@ fn Member.count_acceptance(edit self, from: VoterId, number: Size) {
     if ledger.is_sound()
         and ledger.describes(old self)
         and ledger.has_voted(from, number, old @promised) {
-      ledger.allows(old self, self)
+      ledger.allows(old self, self) and ledger.repeats_an_offer(self)
     }
   }
 

@@ -6,6 +6,10 @@ pub type ShardId = Size
 // A point in one shard's log. It's final if the log ends there for good.
 pub data Mark { length: Size = 0, is_final: Bool = false }
 
+pub spec fn Mark.extends(self, earlier: Mark) -> Bool {
+  @length >= earlier.length and (not earlier.is_final or self == earlier)
+}
+
 pub fn Mark.follows(self, earlier: Mark) -> Bool {
   if earlier.is_final { self == earlier } else { @length >= earlier.length }
 }
@@ -30,9 +34,8 @@ pub fn Cut.length(self, shard: ShardId) -> Size { @mark(shard).length }
 
 // No shard is dropped or moves backward, and a retired one doesn't move at all.
 pub spec fn Cut.extends(self, earlier: Cut) -> Bool {
-  @marks.size >= earlier.marks.size and every shard, mark in earlier.marks {
-    @length(shard) >= mark.length and (not mark.is_final or @mark(shard) == mark)
-  }
+  @marks.size >= earlier.marks.size
+    and every shard, mark in earlier.marks { @mark(shard).extends(mark) }
 }
 
 pub fn Cut.follows(self, earlier: Cut) -> Bool {

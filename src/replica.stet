@@ -1,7 +1,8 @@
 // The rules that each replica of a shard follows. All of its state survives a crash.
-import ./cuts { Mark }
+import ./cuts { Cut, Mark }
 import ./history { History }
 import ./messages { Envelope, Layout, Message, Node, ReplicaId, batch_size }
+import ./proofs/ledger { is_batch_of }
 
 pub type Replica {
   pub readonly id: ReplicaId,
@@ -38,6 +39,9 @@ pub fn Replica.seal(edit self) {
 pub fn Replica.has_retired(self) -> Bool { @history.latest().mark(@id.shard).is_final }
 
 pub fn Replica.tick(edit self) -> List<Envelope> {
+  claim self == Replica { ..old self, voter_to_ask: @voter_to_ask }
+  claim every envelope in result { @stands_by(envelope) }
+
   if @has_retired() { return [] }
 
   var sent = List.filled_by(@layout.voters, voter => @address(:voter(voter), :report(@mark())))
@@ -53,6 +57,16 @@ pub fn Replica.tick(edit self) -> List<Envelope> {
 }
 
 pub fn Replica.receive(edit self, from: Node, message: Message) -> List<Envelope> {
+  claim @id == old @id and @mark().extends((old self).mark())
+  claim every envelope in result { @stands_by(envelope) }
+  claim every committed: List<Cut> {
+    if (old @history.cuts).is_prefix_of(committed)
+        and (message is not :cuts(_, _)
+          or (message is :cuts(first, batch) and is_batch_of(committed, first, batch))) {
+      @history.cuts.is_prefix_of(committed)
+    }
+  }
+
   match message {
     :fetch_records(first) => if @records_from(first) is some(reply) {
       return [@address(from, reply)]
@@ -64,6 +78,15 @@ pub fn Replica.receive(edit self, from: Node, message: Message) -> List<Envelope
   }
 
   []
+}
+
+// The replica signs its own name, and reports only what it holds.
+pub spec fn Replica.stands_by(self, envelope: Envelope) -> Bool {
+  envelope.from == :replica(@id) and match envelope.message {
+    :report(mark) => mark == @mark()
+    :cuts(_, _) => false
+    else => true
+  }
 }
 
 // Returns none if there's nothing new to tell a backup that has `first` records.

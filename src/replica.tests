@@ -1,4 +1,3 @@
-import ./cuts { Cut }
 import ./helpers { cut_of }
 
 const primary_node: Node = :replica(ReplicaId { shard: 0, index: 0 })

@@ -8,6 +8,7 @@ pub type Reports {
   shard_count: Size = 0,
   marks: Map<ReplicaId, Mark> = Map(),
 }
+  claim every id, _ in @marks { id.shard < @shard_count }
 
 pub fn Reports.new(replicas: GroupSize) -> Reports { Reports { replicas } }
 
@@ -16,11 +17,39 @@ pub fn Reports.mark(self, id: ReplicaId) -> Mark { @marks.get(id) else Mark {} }
 
 // Ignores a report that a later one has overtaken.
 pub fn Reports.note(edit self, id: ReplicaId, mark: Mark) {
+  claim @replicas == old @replicas
+  claim every other: ReplicaId {
+    @mark(other)
+      == if other == id and mark.extends((old self).mark(id)) {
+        mark
+      } else {
+        (old self).mark(other)
+      }
+  }
+
   @shard_count = max(@shard_count, id.shard + 1)
   if mark.follows(@mark(id)) { @marks[id] = mark }
 }
 
+// Each shard either stands still, or moves to a mark that all of its replicas have reported.
+pub spec fn Reports.justify(self, previous: Cut, cut: Cut) -> Bool {
+  every id: ReplicaId {
+    id.index >= @replicas
+      or cut.mark(id.shard) == previous.mark(id.shard)
+      or @mark(id).extends(cut.mark(id.shard))
+  }
+}
+
 pub fn Reports.next_cut(self, previous: Cut) -> Cut {
+  claim result.extends(previous) and @justify(previous, result)
+
+  // A shard is held up by nothing but its own slowest replica.
+  claim every shard: ShardId {
+    previous.mark(shard).is_final or any index in 0..@replicas {
+      result.length(shard) >= @mark(ReplicaId { shard, index }).length
+    }
+  }
+
   shard_count = max(@shard_count, previous.marks.size)
   Cut(List.filled_by(shard_count, shard => @next_mark(shard, previous.mark(shard))))
 }
@@ -32,8 +61,16 @@ fn Reports.next_mark(self, shard: ShardId, previous: Mark) -> Mark {
 }
 
 fn Reports.reached_by_all(self, shard: ShardId) -> Mark {
+  claim every index in 0..@replicas { @mark(ReplicaId { shard, index }).extends(result) }
+  claim any index in 0..@replicas { @mark(ReplicaId { shard, index }).length == result.length }
+
   var reached = @mark(ReplicaId { shard, index: 0 })
   for index in 1..@replicas {
+    invariant every seen in 0..index { @mark(ReplicaId { shard, index: seen }).extends(reached) }
+    invariant any seen in 0..index {
+      @mark(ReplicaId { shard, index: seen }).length == reached.length
+    }
+
     mark = @mark(ReplicaId { shard, index })
     reached = Mark {
       length: min(reached.length, mark.length),

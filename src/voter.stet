@@ -1,7 +1,8 @@
 // The rules that each voter follows: when to seek the lead, what to propose, and whom to tell.
 import ./consensus { Ballot, Member }
-import ./messages { Envelope, Layout, Message, Node, VoterId, batch_size }
+import ./messages { Envelope, Layout, Message, Node, ReplicaId, VoterId, batch_size }
 import ./proofs/ledger { Ledger, is_from_voter, keeps_rules }
+import ./proofs/storage { has_fair_offer }
 import ./reports { Reports }
 
 // How many ticks a follower waits to hear from the leader, at first.
@@ -31,6 +32,11 @@ pub fn Voter.restart(edit self) {
 
 pub fn Voter.tick(edit self) -> List<Envelope> {
   claim keeps_rules(old @member, @member)
+  claim every ledger: Ledger {
+    if ledger.describes(old @member) { has_fair_offer(ledger, self) }
+  }
+
+  claim identical(@reports, old @reports) and @member.history == old @member.history
   claim every envelope in result { is_from_voter(envelope, @member) }
 
   if @ticks_to_wait > 0 { @ticks_to_wait -= 1 }
@@ -50,11 +56,16 @@ pub fn Voter.tick(edit self) -> List<Envelope> {
 pub fn Voter.receive(edit self, from: Node, message: Message) -> List<Envelope> {
   claim every ledger: Ledger {
     if ledger.is_sound() and ledger.describes(old @member) and ledger.vouches_for(from, message) {
-      ledger.allows(old @member, @member)
+      ledger.allows(old @member, @member) and ledger.repeats_an_offer(@member)
     }
   }
 
   claim every envelope in result { is_from_voter(envelope, @member) }
+  claim @reports.replicas == old @reports.replicas
+  claim every id: ReplicaId {
+    @reports.mark(id) == (old @reports).mark(id)
+      or (from == :replica(id) and message == :report(@reports.mark(id)))
+  }
 
   match (from, message) {
     (:replica(id), :report(mark)) => @reports.note(id, mark)

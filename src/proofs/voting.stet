@@ -117,6 +117,16 @@ pub spec fn Ledger.allows(self, before: Member, after: Member) -> Bool {
     }
 }
 
+// If the member is offering a cut, it didn't make that cut up.
+pub spec fn Ledger.repeats_an_offer(self, member: Member) -> Bool {
+  if member.role is :offering_leader(_, cut) {
+    member.history.cuts.is_prefix_of(@committed)
+      and any ballot: Ballot { @offer(member.next_number(), ballot) == cut }
+  } else {
+    true
+  }
+}
+
 pub spec fn keeps_rules(before: Member, after: Member) -> Bool {
   every ledger: Ledger {
     if ledger.is_sound() and ledger.describes(before) { ledger.allows(before, after) }
