@@ -2,12 +2,14 @@
 //
 // Whoever drives a cluster chooses which node ticks and which message arrives, how often, or never.
 // It can't forge a message or reach into a node.
+part proofs/guarantees
+
 import ./cuts { ShardId }
-import ./history { History, Source }
+import ./history { History, Source, positions_are_permanent }
 import ./messages { Envelope, Layout, Node, ReplicaId, VoterId }
 import ./proofs/ledger { Ledger, voter_step }
 import ./proofs/storage {
-  committed_cuts_are_held, growth_keeps_truth, is_held, is_true_report, offer_is_held,
+  committed_cuts_are_held, growth_keeps_truth, is_held, is_true_copy, is_true_report, offer_is_held,
   offers_are_held, reports_are_true,
 }
 import ./replica { Replica }
@@ -24,20 +26,45 @@ pub type Cluster {
   pub readonly sent_count: Size = 0,
   ledger: ProofOnly<Ledger>,
 }
+  // No step changes or drops a cut or a record, at any node.
+  claim every method { @continues(old self) }
+  // The rest hold between steps, and proofs/guarantees.stet draws the conclusions from them.
+  claim every shard, replicas in @shards {
+    replicas.size == @layout.replicas
+      and every index, replica in replicas { replica.id == ReplicaId { shard, index } }
+  }
+  // Every node and message agrees with the ledger.
   claim @ledger.is_sound() and @ledger.describes_voters(@voters)
   claim every shard in @shards {
     every replica in shard { replica.history.cuts.is_prefix_of(@ledger.committed) }
   }
   claim every _, envelope in @in_flight { @ledger.vouches_for(envelope.from, envelope.message) }
-  claim every shard, replicas in @shards {
-    replicas.size == @layout.replicas
-      and every index, replica in replicas { replica.id == ReplicaId { shard, index } }
-  }
+  // No report or offer goes past what the replicas hold.
+  claim every _, envelope in @in_flight { is_true_report(envelope, @shards) }
   claim every voter in @voters {
     voter.reports.replicas == @layout.replicas and reports_are_true(voter, @shards)
   }
-  claim every _, envelope in @in_flight { is_true_report(envelope, @shards) }
   claim offers_are_held(@ledger, @shards, @layout.replicas)
+  // A backup's log is the start of its primary's.
+  claim every _, envelope in @in_flight { is_true_copy(envelope, @shards) }
+  claim every shard in @shards {
+    every replica in shard { replica.log.is_prefix_of(shard[0].log) }
+  }
+
+// No node has gone, and none has changed or dropped a cut or a record.
+pub spec fn Cluster.continues(self, earlier: Cluster) -> Bool {
+  @voters.size == earlier.voters.size
+    and @shards.size >= earlier.shards.size
+    and (every id, voter in earlier.voters {
+      voter.member.history.cuts.is_prefix_of(@voters[id].member.history.cuts)
+    })
+    and every shard, replicas in earlier.shards {
+      @shards[shard].size == replicas.size and every index, replica in replicas {
+        replica.log.is_prefix_of(@shards[shard][index].log)
+          and replica.history.cuts.is_prefix_of(@shards[shard][index].history.cuts)
+      }
+    }
+}
 
 pub fn Cluster.new(layout: Layout) -> Cluster {
   voters = List.filled_by(layout.voters, id => Voter(id, layout))
@@ -53,7 +80,17 @@ pub fn Cluster.nodes(self) -> List<Node> {
   nodes
 }
 
+pub fn Cluster.has(self, node: Node) -> Bool {
+  match node {
+    :voter(id) => id < @voters.size
+    :replica(id) => id.shard < @shards.size and id.index < @shards[id.shard].size
+  }
+}
+
 pub fn Cluster.history_of(self, node: Node) -> read History {
+  require @has(node)
+  claim never panics
+
   match node {
     :voter(id) => @voters[id].member.history
     :replica(id) => @shards[id.shard][id.index].history
@@ -73,6 +110,9 @@ pub fn Cluster.add_shard(edit self) {
 
 // Returns the record's offset, or none if the shard has stopped taking records.
 pub fn Cluster.append(edit self, shard: ShardId, record: Str) -> Size? {
+  claim (result is none) == old @shards[shard][0].is_sealed
+  claim if result is some(offset) { @record(Source { shard, offset }) == record }
+
   offset = @shards[shard][0].append(record)
   proof growth_keeps_truth(old @shards, @shards)
   offset
@@ -131,6 +171,8 @@ fn Cluster.tick_replica(edit self, id: ReplicaId) {
 }
 
 fn Cluster.deliver_to_replica(edit self, id: ReplicaId, message_id: MessageId) {
+  proved require @in_flight.get(message_id)?.to == :replica(id)
+
   envelope = @in_flight[message_id]
   sent = @shards[id.shard][id.index].receive(envelope.from, envelope.message)
   proof growth_keeps_truth(old @shards, @shards)
@@ -149,37 +191,5 @@ fn post(
   for envelope in take sent {
     in_flight[sent_count] = envelope
     sent_count += 1
-  }
-}
-
-// Everyone sees the same feed. No two nodes ever hold different cuts under one number.
-pub proof fn nodes_agree(cluster: Cluster, one: Node, other: Node) {
-  require cluster.has(one), cluster.has(other)
-  claim cluster.history_of(one).cuts.is_prefix_of(cluster.history_of(other).cuts)
-    or cluster.history_of(other).cuts.is_prefix_of(cluster.history_of(one).cuts)
-}
-
-// No cut at any node goes past the log of any replica. If it retires a shard, every replica of that
-// shard has stopped at exactly that length, so no record is left behind.
-pub proof fn cuts_are_held(cluster: Cluster, node: Node, id: ReplicaId) {
-  require cluster.has(node), cluster.has(:replica(id))
-
-  spec replica = cluster.shards[id.shard][id.index]
-  claim every cut in cluster.history_of(node).cuts {
-    cut.length(id.shard) <= replica.log.size
-      and (not cut.mark(id.shard).is_final
-        or (replica.is_sealed and cut.length(id.shard) == replica.log.size))
-  }
-
-  committed_cuts_are_held(cluster.ledger, cluster.shards, cluster.layout.replicas)
-  prove every cut in cluster.history_of(node).cuts {
-    is_held(cut, cluster.shards, cluster.layout.replicas)
-  }
-}
-
-pub spec fn Cluster.has(self, node: Node) -> Bool {
-  match node {
-    :voter(id) => id < @voters.size
-    :replica(id) => id.shard < @shards.size and id.index < @shards[id.shard].size
   }
 }

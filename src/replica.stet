@@ -23,6 +23,11 @@ pub fn Replica.mark(self) -> Mark { Mark { length: @log.size, is_final: @is_seal
 // Returns the record's offset, or none if the shard has stopped taking records.
 pub fn Replica.append(edit self, record: Str) -> Size? {
   require @id.index == 0
+  claim if old @is_sealed {
+    result is none and self == old self
+  } else {
+    result == old @log.size and @log.size == old @log.size + 1 and @log[@log.size - 1] == record
+  }
 
   if @is_sealed { return none }
   @log.push(record)
@@ -40,7 +45,9 @@ pub fn Replica.has_retired(self) -> Bool { @history.latest().mark(@id.shard).is_
 
 pub fn Replica.tick(edit self) -> List<Envelope> {
   claim self == Replica { ..old self, voter_to_ask: @voter_to_ask }
-  claim every envelope in result { @stands_by(envelope) }
+  claim every envelope in result {
+    @stands_by(envelope) and envelope.message is not :records(_, _, _)
+  }
 
   if @has_retired() { return [] }
 
@@ -58,11 +65,19 @@ pub fn Replica.tick(edit self) -> List<Envelope> {
 
 pub fn Replica.receive(edit self, from: Node, message: Message) -> List<Envelope> {
   claim @id == old @id and @mark().extends((old self).mark())
-  claim every envelope in result { @stands_by(envelope) }
+  claim (old @log).is_prefix_of(@log) and (old @history.cuts).is_prefix_of(@history.cuts)
+  claim every envelope in result {
+    @stands_by(envelope) and envelope.to == from and message is :fetch_records(_)
+  }
+
+  claim every original: List<Text> {
+    if (old @log).is_prefix_of(original) and has_only_records_of(original, message) {
+      @log.is_prefix_of(original)
+    }
+  }
+
   claim every committed: List<Cut> {
-    if (old @history.cuts).is_prefix_of(committed)
-        and (message is not :cuts(_, _)
-          or (message is :cuts(first, batch) and is_batch_of(committed, first, batch))) {
+    if (old @history.cuts).is_prefix_of(committed) and has_only_cuts_of(committed, message) {
       @history.cuts.is_prefix_of(committed)
     }
   }
@@ -84,9 +99,19 @@ pub fn Replica.receive(edit self, from: Node, message: Message) -> List<Envelope
 pub spec fn Replica.stands_by(self, envelope: Envelope) -> Bool {
   envelope.from == :replica(@id) and match envelope.message {
     :report(mark) => mark == @mark()
+    :fetch_records(_) => envelope.to is :replica(other) and other.shard == @id.shard
+    :records(first, batch, _) => is_batch_of(@log, first, batch)
     :cuts(_, _) => false
     else => true
   }
+}
+
+pub spec fn has_only_records_of(log: [Text], message: Message) -> Bool {
+  if message is :records(first, batch, _) { is_batch_of(log, first, batch) } else { true }
+}
+
+spec fn has_only_cuts_of(cuts: [Cut], message: Message) -> Bool {
+  if message is :cuts(first, batch) { is_batch_of(cuts, first, batch) } else { true }
 }
 
 // Returns none if there's nothing new to tell a backup that has `first` records.

@@ -4,7 +4,7 @@ import ../cuts { Cut, Mark }
 import ../messages { Envelope, ReplicaId }
 import ../replica { Replica }
 import ../voter { Voter }
-import ./ledger { Ledger }
+import ./ledger { Ledger, is_batch_of }
 
 pub spec fn true_mark(shards: [List<Replica>], id: ReplicaId) -> Mark {
   if id.shard < shards.size and id.index < shards[id.shard].size {
@@ -28,6 +28,19 @@ pub spec fn offers_are_held(ledger: Ledger, shards: [List<Replica>], replicas: S
 
 pub spec fn reports_are_true(voter: Voter, shards: [List<Replica>]) -> Bool {
   every id: ReplicaId { true_mark(shards, id).extends(voter.reports.mark(id)) }
+}
+
+// Records travel only within their shard, and are copies of its primary's.
+pub spec fn is_true_copy(envelope: Envelope, shards: [List<Replica>]) -> Bool {
+  match envelope.message {
+    :fetch_records(_) =>
+      envelope.from is :replica(from) and envelope.to is :replica(to) and from.shard == to.shard
+    :records(first, batch, _) => envelope.to is :replica(to)
+      and to.shard < shards.size
+      and shards[to.shard].size > 0
+      and is_batch_of(shards[to.shard][0].log, first, batch)
+    else => true
+  }
 }
 
 pub spec fn is_true_report(envelope: Envelope, shards: [List<Replica>]) -> Bool {

@@ -1,0 +1,69 @@
+// What holds of every cluster, however it has been driven.
+part of cluster
+
+// Everyone sees the same feed. No two nodes ever hold different cuts under one number.
+pub proof fn nodes_agree(cluster: Cluster, one: Node, other: Node) {
+  require cluster.has(one), cluster.has(other)
+  claim cluster.history_of(one).cuts.is_prefix_of(cluster.history_of(other).cuts)
+    or cluster.history_of(other).cuts.is_prefix_of(cluster.history_of(one).cuts)
+}
+
+// No cut at any node goes past the log of any replica. If it retires a shard, every replica of that
+// shard has stopped at exactly that length, so no record is left behind.
+pub proof fn cuts_are_held(cluster: Cluster, node: Node, id: ReplicaId) {
+  require cluster.has(node), cluster.has(:replica(id))
+
+  spec replica = cluster.shards[id.shard][id.index]
+  claim every cut in cluster.history_of(node).cuts {
+    cut.length(id.shard) <= replica.log.size
+      and (not cut.mark(id.shard).is_final
+        or (replica.is_sealed and cut.length(id.shard) == replica.log.size))
+  }
+
+  committed_cuts_are_held(cluster.ledger, cluster.shards, cluster.layout.replicas)
+  prove every cut in cluster.history_of(node).cuts {
+    is_held(cut, cluster.shards, cluster.layout.replicas)
+  }
+}
+
+// A position has the same source at any two nodes that know it.
+pub proof fn positions_agree(cluster: Cluster, one: Node, other: Node, position: Int) {
+  require cluster.has(one), cluster.has(other)
+
+  spec first = cluster.history_of(one)
+  spec second = cluster.history_of(other)
+
+  require 0 <= position < min(first.feed_size(), second.feed_size())
+
+  claim first.locate(position) == second.locate(position)
+
+  nodes_agree(cluster, one, other)
+  if first.cuts.is_prefix_of(second.cuts) {
+    positions_are_permanent(first, second, position)
+  } else {
+    positions_are_permanent(second, first, position)
+  }
+}
+
+// If any node has given a record a position, every replica of its shard holds that very record.
+pub proof fn feed_is_stored(
+  cluster: Cluster,
+  node: Node,
+  position: Int,
+  source: Source,
+  index: Size,
+) {
+  require cluster.has(node), cluster.history_of(node).locate(position) == source
+  require index < cluster.layout.replicas
+  claim source.shard < cluster.shards.size
+  claim cluster.shards[source.shard][index].log.get(source.offset) is some(record)
+    and record == cluster.record(source)
+
+  spec id = ReplicaId { shard: source.shard, index }
+  committed_cuts_are_held(cluster.ledger, cluster.shards, cluster.layout.replicas)
+  prove every cut in cluster.history_of(node).cuts {
+    is_held(cut, cluster.shards, cluster.layout.replicas)
+  }
+
+  prove source.offset < storage.true_mark(cluster.shards, id).length
+}
