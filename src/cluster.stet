@@ -10,7 +10,7 @@ import ./messages { Envelope, Layout, Node, ReplicaId, VoterId }
 import ./proofs/ledger { Ledger, voter_step }
 import ./proofs/storage {
   committed_cuts_are_held, growth_keeps_truth, is_held, is_true_copy, is_true_report, offer_is_held,
-  offers_are_held, reports_are_true,
+  offer_moves_forward, offers_are_held, offers_move_forward, reports_are_true,
 }
 import ./replica { Replica }
 import ./voter { Voter }
@@ -39,12 +39,13 @@ pub type Cluster {
     every replica in shard { replica.history.cuts.is_prefix_of(@ledger.committed) }
   }
   claim every _, envelope in @in_flight { @ledger.vouches_for(envelope.from, envelope.message) }
-  // No report or offer goes past what the replicas hold.
+  // No report or offer goes past what the replicas hold, and no offer goes backward.
   claim every _, envelope in @in_flight { is_true_report(envelope, @shards) }
   claim every voter in @voters {
     voter.reports.replicas == @layout.replicas and reports_are_true(voter, @shards)
   }
   claim offers_are_held(@ledger, @shards, @layout.replicas)
+  claim offers_move_forward(@ledger)
   // A backup's log is the start of its primary's.
   claim every _, envelope in @in_flight { is_true_copy(envelope, @shards) }
   claim every shard in @shards {
@@ -127,6 +128,7 @@ pub fn Cluster.restart_voter(edit self, id: VoterId) {
   @voters[id].restart()
   proof voter_step(@ledger, old @voters, id, @voters[id], [])
   proof offer_is_held(@ledger, @voters[id], @shards)
+  proof offer_moves_forward(@ledger, @voters[id])
   @ledger = proof_only(@ledger.noting(@voters[id].member))
 }
 
@@ -151,6 +153,7 @@ fn Cluster.tick_voter(edit self, id: VoterId) {
   sent = @voters[id].tick()
   proof voter_step(@ledger, old @voters, id, @voters[id], sent)
   proof offer_is_held(@ledger, @voters[id], @shards)
+  proof offer_moves_forward(@ledger, @voters[id])
   @ledger = proof_only(@ledger.noting(@voters[id].member))
   post(edit @in_flight, edit @sent_count, sent)
 }
@@ -160,6 +163,7 @@ fn Cluster.deliver_to_voter(edit self, id: VoterId, message_id: MessageId) {
   sent = @voters[id].receive(envelope.from, envelope.message)
   proof voter_step(@ledger, old @voters, id, @voters[id], sent)
   proof offer_is_held(@ledger, @voters[id], @shards)
+  proof offer_moves_forward(@ledger, @voters[id])
   @ledger = proof_only(@ledger.noting(@voters[id].member))
   post(edit @in_flight, edit @sent_count, sent)
 }

@@ -26,6 +26,15 @@ pub proof fn cuts_are_held(cluster: Cluster, node: Node, id: ReplicaId) {
   }
 }
 
+// Every node checks that a cut doesn't move backward before it takes it in, but no leader ever
+// offers one that does, even if it took that cut over from an earlier leader.
+pub proof fn offers_never_go_back(cluster: Cluster, id: VoterId) {
+  require id < cluster.voters.size
+
+  spec member = cluster.voters[id].member
+  claim if member.role is :offering_leader(_, cut) { cut.extends(member.history.latest()) }
+}
+
 // A position has the same source at any two nodes that know it.
 pub proof fn positions_agree(cluster: Cluster, one: Node, other: Node, position: Int) {
   require cluster.has(one), cluster.has(other)

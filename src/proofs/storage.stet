@@ -76,11 +76,12 @@ pub proof fn growth_keeps_truth(before: [List<Replica>], after: [List<Replica>])
   }
 }
 
-// A leader offers a cut that was offered before, or one that its reports justify.
+// A leader offers a cut that was offered before, or a step forward that its reports justify.
 pub spec fn has_fair_offer(ledger: Ledger, voter: Voter) -> Bool {
   if voter.member.role is :offering_leader(_, cut) {
     ledger.repeats_an_offer(voter.member)
-      or voter.reports.justify(voter.member.history.latest(), cut)
+      or (voter.reports.justify(voter.member.history.latest(), cut)
+        and cut.extends(voter.member.history.latest()))
   } else {
     true
   }
@@ -101,4 +102,21 @@ pub proof fn offer_is_held(ledger: Ledger, voter: Voter, shards: [List<Replica>]
     prove is_held(voter.member.history.latest(), shards, voter.reports.replicas)
     prove is_held(cut, shards, voter.reports.replicas)
   }
+}
+
+pub spec fn offers_move_forward(ledger: Ledger) -> Bool {
+  every number: Size, ballot: Ballot {
+    if ledger.offer(number, ballot) is some(cut) {
+      0 < number <= ledger.committed.size and cut.extends(ledger.committed[number - 1])
+    }
+  }
+}
+
+pub proof fn offer_moves_forward(ledger: Ledger, voter: Voter) {
+  spec later = ledger.noting(voter.member)
+
+  require offers_move_forward(ledger), has_fair_offer(ledger, voter)
+  require ledger.committed.is_prefix_of(later.committed), later.describes(voter.member)
+
+  claim offers_move_forward(later)
 }
