@@ -114,15 +114,10 @@ pub fn Cluster.append(edit self, shard: ShardId, record: Str) -> Size? {
   claim (result is none) == old @shards[shard][0].is_sealed
   claim if result is some(offset) { @record(Source { shard, offset }) == record }
 
-  offset = @shards[shard][0].append(record)
-  proof growth_keeps_truth(old @shards, @shards)
-  offset
+  @shards[shard][0].append(record)
 }
 
-pub fn Cluster.seal(edit self, shard: ShardId) {
-  @shards[shard][0].seal()
-  proof growth_keeps_truth(old @shards, @shards)
-}
+pub fn Cluster.seal(edit self, shard: ShardId) { @shards[shard][0].seal() }
 
 pub fn Cluster.restart_voter(edit self, id: VoterId) {
   @voters[id].restart()
@@ -170,7 +165,6 @@ fn Cluster.deliver_to_voter(edit self, id: VoterId, message_id: MessageId) {
 
 fn Cluster.tick_replica(edit self, id: ReplicaId) {
   sent = @shards[id.shard][id.index].tick()
-  proof growth_keeps_truth(old @shards, @shards)
   post(edit @in_flight, edit @sent_count, sent)
 }
 

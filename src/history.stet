@@ -40,13 +40,6 @@ pub fn History.learn(edit self, first: Size, batch: [Cut]) {
     }
 
   for at, cut in batch {
-    invariant @cuts
-      == if first <= old @cuts.size <= first + at {
-        old @cuts + batch[old @cuts.size - first..at]
-      } else {
-        old @cuts
-      }
-
     // allow(slow-guard): it's one pass over the shards for each cut
     if first + at == @cuts.size { @add(cut) }
   }
@@ -60,7 +53,6 @@ pub fn History.cut_number(self, position: Int) -> Size? {
   }
 
   if not 0 <= position < @feed_size() { return none }
-  proof totals_rise(self)
   @cuts.partition_point(cut => cut.total <= position)
 }
 
@@ -110,8 +102,6 @@ fn source_between(previous: Cut, cut: Cut, position: Int) -> Source {
   var start: Int = previous.total
   for shard in 0..cut.marks.size {
     invariant start == start_of(previous, cut, shard) and start <= position
-
-    proof starts_rise(previous, cut, shard + 1, cut.marks.size)
 
     added = cut.length(shard) - previous.length(shard)
     if position < start + added {

@@ -66,11 +66,6 @@ fn Reports.reached_by_all(self, shard: ShardId) -> Mark {
 
   var reached = @mark(ReplicaId { shard, index: 0 })
   for index in 1..@replicas {
-    invariant every seen in 0..index { @mark(ReplicaId { shard, index: seen }).extends(reached) }
-    invariant any seen in 0..index {
-      @mark(ReplicaId { shard, index: seen }).length == reached.length
-    }
-
     mark = @mark(ReplicaId { shard, index })
     reached = Mark {
       length: min(reached.length, mark.length),

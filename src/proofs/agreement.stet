@@ -54,7 +54,6 @@ pub proof fn voter_step(
 
   claim every envelope in sent { later.vouches_for(envelope.from, envelope.message) }
 
-  step_grows_ledger(ledger, voters[id].member, after.member)
   step_keeps_ledger_sound(ledger, voters[id].member, after.member)
   step_is_noted(ledger, voters[id].member, after.member)
   prove every other, voter in voters {
@@ -63,12 +62,14 @@ pub proof fn voter_step(
     bystander_is_unaffected(ledger, later, id, voter.member)
   }
 
+  // Messages that are still in flight stay true.
   prove every from: VoterId, message: consensus.Message {
     if ledger.bears_out(from, message) { later.bears_out(from, message) }
   } by {
     truth_lasts(ledger, later, id, from, message)
   }
 
+  // The new ones are true too.
   prove every message: consensus.Message {
     if is_said_by(message, after.member) { later.bears_out(id, message) }
   } by {

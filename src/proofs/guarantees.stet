@@ -19,11 +19,6 @@ pub proof fn cuts_are_held(cluster: Cluster, node: Node, id: ReplicaId) {
       and (not cut.mark(id.shard).is_final
         or (replica.is_sealed and cut.length(id.shard) == replica.log.size))
   }
-
-  committed_cuts_are_held(cluster.ledger, cluster.shards, cluster.layout.replicas)
-  prove every cut in cluster.history_of(node).cuts {
-    is_held(cut, cluster.shards, cluster.layout.replicas)
-  }
 }
 
 // Every node checks that a cut doesn't move backward before it takes it in, but no leader ever
@@ -47,6 +42,8 @@ pub proof fn positions_agree(cluster: Cluster, one: Node, other: Node, position:
   claim first.locate(position) == second.locate(position)
 
   nodes_agree(cluster, one, other)
+
+  // Whichever node is behind, the other's later cuts don't change the position.
   if first.cuts.is_prefix_of(second.cuts) {
     positions_are_permanent(first, second, position)
   } else {

@@ -7,7 +7,6 @@ pub proof fn position_converts_back(history: History, position: Int) {
   claim history.locate(position) is some(source) and history.position_of(source) == position
 
   if history.locate(position) is some(source) {
-    is_in_feed(history, source, position)
     if history.position_of(source) is some(back) {
       is_one_to_one(history, source, position, source, back)
     }
@@ -33,7 +32,6 @@ pub proof fn positions_are_permanent(earlier: History, later: History, position:
   claim later.locate(position) == earlier.locate(position)
 
   if earlier.locate(position) is some(source) {
-    prove later.numbers(source, position)
     is_in_feed(later, source, position)
     if later.locate(position) is some(now) { is_one_to_one(later, source, position, now, position) }
   }
@@ -103,7 +101,6 @@ proof fn totals_rise(history: History) {
     every earlier in 0..later { cuts[earlier].total <= cuts[later].total }
   } by {
     ends_at_total(cuts[earlier], cuts[later])
-    starts_rise(cuts[earlier], cuts[later], 0, cuts[later].marks.size)
   }
 }
 
@@ -111,8 +108,6 @@ proof fn is_within_cut(previous: Cut, cut: Cut, source: Source, position: Int) {
   require cut.extends(previous), adds(previous, cut, source, position)
   claim previous.total <= position < cut.total
 
-  starts_rise(previous, cut, 0, source.shard)
-  starts_rise(previous, cut, source.shard + 1, cut.marks.size)
   ends_at_total(previous, cut)
 }
 

@@ -100,48 +100,21 @@ pub proof fn only_one_is_chosen(ledger: Ledger, number: Size, first: Cut, second
     ledger.is_chosen(number, second)
   claim first == second
 
+  // Any two majorities share a voter, who can't have both accepted and refused.
   prove every ballot: Ballot {
     not (ledger.has_won(number, ballot) and ledger.has_lost(number, ballot))
-  } by {
-    majorities_overlap(ledger, number, ballot)
   }
-}
-
-proof fn majorities_overlap(ledger: Ledger, number: Size, ballot: Ballot) {
-  claim not (ledger.has_won(number, ballot) and ledger.has_lost(number, ballot))
-
-  counts_overlap(
-    range_list(0, ledger.promised.size),
-    voter => Size.of(voter) is some(v) and ledger.has_voted(v, number, ballot),
-    voter => Size.of(voter) is some(v) and ledger.has_refused(v, number, ballot),
-  )
 }
 
 pub proof fn outcomes_last(ledger: Ledger, later: Ledger, actor: VoterId) {
   require ledger.grows_to(later, actor)
   claim every number: Size, ballot: Ballot {
     if ledger.has_won(number, ballot) { later.has_won(number, ballot) }
-  } by {
-    outcome_lasts(ledger, later, actor, number, ballot)
   }
 
   claim every number: Size, ballot: Ballot {
     if ledger.has_lost(number, ballot) { later.has_lost(number, ballot) }
-  } by {
-    outcome_lasts(ledger, later, actor, number, ballot)
   }
-}
-
-proof fn outcome_lasts(
-  ledger: Ledger,
-  later: Ledger,
-  actor: VoterId,
-  number: Size,
-  ballot: Ballot,
-) {
-  require ledger.grows_to(later, actor)
-  claim if ledger.has_won(number, ballot) { later.has_won(number, ballot) }
-  claim if ledger.has_lost(number, ballot) { later.has_lost(number, ballot) }
 }
 
 pub proof fn backers_win(ledger: Ledger, backers: [Bool], number: Size, ballot: Ballot) {

@@ -98,10 +98,6 @@ pub proof fn offer_is_held(ledger: Ledger, voter: Voter, shards: [List<Replica>]
   claim offers_are_held(later, shards, voter.reports.replicas)
 
   committed_cuts_are_held(ledger, shards, voter.reports.replicas)
-  if voter.member.role is :offering_leader(_, cut) {
-    prove is_held(voter.member.history.latest(), shards, voter.reports.replicas)
-    prove is_held(cut, shards, voter.reports.replicas)
-  }
 }
 
 pub spec fn offers_move_forward(ledger: Ledger) -> Bool {

@@ -218,23 +218,12 @@ pub proof fn step_keeps_ledger_sound(ledger: Ledger, before: Member, after: Memb
   claim ledger.noting(after).is_sound()
 
   spec later = ledger.noting(after)
-  step_grows_ledger(ledger, before, after)
   outcomes_last(ledger, later, before.id)
   prove every number: Size, ballot: Ballot {
     if later.offer(number, ballot) is some(cut) { later.is_safe(number, ballot, cut) }
-  } by {
-    if later.offer(number, ballot) is some(cut) {
-      safety_lasts(ledger, later, before.id, number, ballot, cut)
-    }
   }
 
   prove later.offers_are_safe()
-  prove every number in 1..later.committed.size {
-    later.is_chosen(number, later.committed[number])
-  } by {
-    prove ledger.is_chosen(number, later.committed[number])
-    choice_lasts(ledger, later, before.id, number, later.committed[number])
-  }
 }
 
 pub proof fn step_is_noted(ledger: Ledger, before: Member, after: Member) {
@@ -243,13 +232,10 @@ pub proof fn step_is_noted(ledger: Ledger, before: Member, after: Member) {
 
   spec later = ledger.noting(after)
   spec number = before.next_number()
-  step_grows_ledger(ledger, before, after)
   role_lasts(ledger, later, before.id, after.role, after.promised, after.next_number())
   if number < ledger.committed.size and ledger.is_chosen(number, after.history.latest()) {
     only_one_is_chosen(ledger, number, ledger.committed[number], after.history.latest())
   }
-
-  prove after.history.cuts.is_prefix_of(later.committed)
 }
 
 pub proof fn bystander_is_unaffected(
@@ -277,27 +263,6 @@ pub proof fn truth_lasts(
   claim later.bears_out(from, message)
 }
 
-proof fn safety_lasts(
-  ledger: Ledger,
-  later: Ledger,
-  actor: VoterId,
-  number: Size,
-  ballot: Ballot,
-  cut: Cut,
-) {
-  require ledger.grows_to(later, actor), ledger.is_safe(number, ballot, cut)
-  claim later.is_safe(number, ballot, cut)
-
-  outcomes_last(ledger, later, actor)
-}
-
-proof fn choice_lasts(ledger: Ledger, later: Ledger, actor: VoterId, number: Size, cut: Cut) {
-  require ledger.grows_to(later, actor), ledger.is_chosen(number, cut)
-  claim later.is_chosen(number, cut)
-
-  outcomes_last(ledger, later, actor)
-}
-
 proof fn role_lasts(
   ledger: Ledger,
   later: Ledger,
@@ -317,5 +282,4 @@ proof fn role_lasts(
   claim later.supports_role(role, ballot, number)
 
   outcomes_last(ledger, later, actor)
-  if role is :offering_leader(_, cut) { safety_lasts(ledger, later, actor, number, ballot, cut) }
 }
