@@ -15,3 +15,27 @@
 6. No stored record is lost, repeated or overtaken by a later one of its shard, even if the shard
    retires.
 7. A slow or broken shard holds up only its own records.
+
+## Other rules
+- A primary that has crashed or is retiring refuses a record. That's counted, and isn't tried again,
+  except that a record for `any` shard goes to the next one that will take it.
+- A backup never takes over from its primary. A shard that's told to retire while its primary is
+  down begins to when that restarts.
+- A restart loses only a voter's reports, timers and leadership. A node needn't crash first.
+- A message takes 1ms, plus the slowness at both ends and the jitter. Its fate is decided when it's
+  sent, but it's lost if it arrives at a crashed node. Nodes act every 10ms.
+- A leader is replaced when a majority haven't heard from it for 100ms. A voter waits 100ms longer
+  for each election that it has stood in since it started.
+- A cut is committed only if something changed. One that just adds or retires a shard has no
+  positions.
+- After the last step, a run *settles* when every stored record is in the feed, every retirement has
+  finished, and each node that's running and connected has caught up. A retired shard's replicas
+  learn no more cuts.
+- A run *stalls* if nothing changes for 10s plus 20 times the longest delay, which very heavy loss
+  can cause too. It still prints the feed so far and exits with 0, and its summary says what's
+  waiting.
+- The feed that's printed is that of the voter that knows the most cuts, even if it has crashed.
+- There are 1 to 99 voters, and 1 to 99 replicas, the same number for every shard.
+- A shard's name is an ASCII letter followed by letters, digits, `-` and `_`. It can't be `any` or
+  `voter`, and can't be used again after it retires.
+- A record's control characters and direction marks are printed as U+FFFD.
