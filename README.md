@@ -82,8 +82,8 @@ any restarts, and any adding and retiring of shards. It supposes that stored sta
 - Positions are consecutive from 0. Converting one to its shard and offset and back returns the same
   number, and every record that a cut includes has exactly one, in its shard's order.
 - A cut retires a shard only at the very end of its log, so no stored record is left out.
-- A newly planned cut takes each shard that hasn't retired as far as all of its replicas have
-  reported, whatever the other shards are doing.
+- A newly planned cut takes each shard that hasn't retired as far as the leader has heard that all
+  of its replicas have reached, whatever the other shards are doing.
 
 ## What's only tested
 
