@@ -43,29 +43,31 @@ fn meddle(edit cluster: Cluster, edit observer: Observer, edit rng: random.Rng, 
   if rng.below(5) > 0 { cluster.discard(id) }
 }
 
-fn run_calmly(edit cluster: Cluster, ticks: Int) {
+// Every node but those that are down ticks, and hears from the others at once.
+fn run_calmly(edit cluster: Cluster, ticks: Int, down: [Node] = []) {
   for _ in 0..ticks {
-    for node in cluster.nodes() { cluster.tick(node) }
+    for node in cluster.nodes() {
+      if not down.has(node) { cluster.tick(node) }
+    }
+
     while not cluster.in_flight.is_empty() {
       for id in cluster.in_flight.keys() {
-        cluster.deliver(id)
+        if not down.has(cluster.in_flight[id].to) { cluster.deliver(id) }
         cluster.discard(id)
       }
     }
   }
 }
 
-type Few = Int where 1 <= it <= 5
-
-test "whatever the network does, every stored record ends up once in one feed" (
-  seed: u32,
-  voters: Few,
-  replicas: Few,
-) {
-  var rng = random.new(seed), observer = Observer {}, stored = List<(Source, Text)>()
-  var cluster = Cluster(Layout { voters, replicas }), cut_off = List<Node>()
-  cluster.add_shard()
-  for round in 0..150 {
+// Records arrive and shards come and go, while the network does its worst. Returns what was stored.
+fn run_wildly(
+  edit cluster: Cluster,
+  edit observer: Observer,
+  edit rng: random.Rng,
+  rounds: Int,
+) -> List<(Source, Text)> {
+  var stored = List<(Source, Text)>(), cut_off = List<Node>()
+  for round in 0..rounds {
     shard = rng.below(cluster.shards.size)
     if cluster.append(shard, "record {round}") is some(offset) {
       stored.push((Source { shard, offset }, "record {round}"))
@@ -74,7 +76,7 @@ test "whatever the network does, every stored record ends up once in one feed" (
     match rng.below(60) {
       0 | 1 => if cluster.shards.size < 3 { cluster.add_shard() }
       2 => if cluster.shards.size > 1 { cluster.seal(shard) }
-      3..=8 => cluster.restart_voter(rng.below(voters))
+      3..=8 => cluster.restart_voter(rng.below(cluster.voters.size))
       9..=12 => cut_off = cluster.nodes().filter(_ => rng.below(4) == 0)
       else => {}
     }
@@ -89,6 +91,20 @@ test "whatever the network does, every stored record ends up once in one feed" (
     }
   }
 
+  stored
+}
+
+type Few = Int where 1 <= it <= 5
+
+test "whatever the network does, every stored record ends up once in one feed" (
+  seed: u32,
+  voters: Few,
+  replicas: Few,
+) {
+  var rng = random.new(seed), observer = Observer {}, cluster = Cluster(Layout { voters, replicas })
+  cluster.add_shard()
+  stored = run_wildly(edit cluster, edit observer, edit rng, rounds: 150)
+
   run_calmly(edit cluster, 100)
   for node in cluster.nodes() {
     observer.inspect(cluster, node)
@@ -102,5 +118,43 @@ test "whatever the network does, every stored record ends up once in one feed" (
   for voter in cluster.voters { expect voter.member.history.feed_size() == stored.size }
   for shard in cluster.shards {
     expect shard.all(replica => replica.has_retired() == shard[0].is_sealed)
+  }
+}
+
+test "the other shards finish while a replica and a minority of the voters stay down" (
+  seed: u32,
+  voters: Few,
+  replicas: Few,
+) {
+  var rng = random.new(seed), observer = Observer {}, cluster = Cluster(Layout { voters, replicas })
+  for _ in 0..3 { cluster.add_shard() }
+  var stored = run_wildly(edit cluster, edit observer, edit rng, rounds: each(0, 40))
+
+  broken = ReplicaId { shard: rng.below(3), index: rng.below(replicas) }
+  var down = List.filled_by(voters, id => Node.voter(id))
+  rng.shuffle(edit down)
+  down.truncate((voters - 1) / 2)
+  down.push(:replica(broken))
+
+  // There's new work of every kind, some of it for the broken shard.
+  cluster.add_shard()
+  for shard in 0..4 {
+    if cluster.append(shard, "late {shard}") is some(offset) {
+      stored.push((Source { shard, offset }, "late {shard}"))
+    }
+  }
+
+  cluster.seal(broken.shard)
+  cluster.seal((broken.shard + 1) % 4)
+
+  run_calmly(edit cluster, 100, down)
+  for node in cluster.nodes() { observer.inspect(cluster, node) }
+  for shard, group in cluster.shards {
+    if shard == broken.shard { continue }
+    expect observer.feed.filter(entry => entry.0.shard == shard)
+      == stored.filter(entry => entry.0.shard == shard)
+    for replica in group {
+      expect replica.history.latest().mark(shard) == group[0].mark()
+    }
   }
 }

@@ -1,3 +1,6 @@
+import ./cuts { Mark }
+import ./history { Source }
+
 data Outcome { feed: Text, ending: Ending = :settled, refused: Size = 0 }
 
 // A semicolon stands for a line break.
@@ -97,4 +100,62 @@ test "a run depends on its seed, and on nothing else" {
   })
 
   expect runs[0] == runs[1] and runs[0] != runs[2]
+}
+
+type Trio = Int where 0 <= it <= 2
+type Breakage = crash | isolate | slow
+
+// None of these is ever mended, and the slow one outlasts the test.
+fn Breakage.action(self, node: Str) -> Text {
+  if self is :slow { "slow {node} 1h" } else { "{@name} {node}" }
+}
+
+// When each of the shard's records was given its position, for those that have one.
+fn Simulation.commit_times(self, shard: ShardId) -> List<Duration> {
+  List.filled_by(@history().latest().length(shard), offset => {
+    position = @history().position_of(Source { shard, offset }) else panic("a cut includes it")
+    number = @history().cut_number(position) else panic("it's in the feed")
+    @commits[number - 1].time
+  })
+}
+
+test "a broken shard doesn't delay another's records at all" {
+  (broken, healthy) = each((0, 1), (1, 0))
+  (fault, start) = (each(Breakage.all).action("s{broken}/{each(0, 1)}"), each(0ms, 100ms))
+  opening = "0s add s0; 0s add s1; 0s stream s0 9 every 25ms; 0s stream s1 9 every 25ms"
+  var calm = simulation_of(opening)
+  var troubled = simulation_of("{opening}; {start} send s{broken} stranded; {start} {fault}")
+  expect calm.run(300ms) == :settled and troubled.run(300ms) == :out_of_time
+
+  expect troubled.commit_times(broken).size == start.ms() / 25
+  expect troubled.commit_times(healthy) == calm.commit_times(healthy)
+  expect calm.commit_times(healthy).size == 9
+}
+
+test "in a storm that never ends, the healthy shards finish and the broken one waits" (
+  seed: Int,
+  breakage: Breakage,
+  broken: Trio,
+  index: Trio,
+  lost_voter: Trio,
+) {
+  (busy, retiring, added) = ((broken + 1) % 3, (broken + 2) % 3, 3)
+
+  // The voters restart after the break, so that none remembers a report from the broken replica.
+  script = """
+    voters 3; replicas 3; 0s add s0; 0s add s1; 0s add s2; 0s lose 20%; 0s duplicate 20%
+    0s jitter 20ms; 0s stream s0 3 every 50ms; 0s stream s1 3 every 50ms; 0s stream s2 3 every 50ms
+    300ms send s{broken} stranded; 300ms retire s{broken}
+    300ms {breakage.action("s{broken}/{index}")}
+    400ms restart voter; 400ms crash voter/{lost_voter}; 400ms stream s{busy} 5 every 40ms
+    450ms add s{added}; 450ms stream s{added} 4 every 40ms; 500ms send s{retiring} last
+    500ms retire s{retiring}
+    """
+  var simulation = simulation_of(script, seed)
+  expect simulation.run(3s) == :out_of_time
+
+  latest = simulation.history().latest()
+  expect latest.mark(busy) == Mark { length: 8 } and latest.mark(added) == Mark { length: 4 }
+  expect latest.mark(retiring) == Mark { length: 4, is_final: true }
+  expect not simulation.feed().has("stranded") and not latest.mark(broken).is_final
 }
