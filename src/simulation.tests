@@ -1,5 +1,6 @@
 import ./cuts { Mark }
 import ./history { Source }
+import ./messages { batch_size }
 
 data Outcome { feed: Text, ending: Ending = :settled, refused: Size = 0 }
 
@@ -158,4 +159,37 @@ test "in a storm that never ends, the healthy shards finish and the broken one w
   expect latest.mark(busy) == Mark { length: 8 } and latest.mark(added) == Mark { length: 4 }
   expect latest.mark(retiring) == Mark { length: 4, is_final: true }
   expect not simulation.feed().has("stranded") and not latest.mark(broken).is_final
+}
+
+test "nodes that are over two batches of cuts behind catch up on a bad network" {
+  // Each of these records gets a cut of its own.
+  count = 2 * batch_size + 50
+  start = 10ms * count
+  script = """
+    0s add a; 0s crash voter/0; 0s stream a {count} every 10ms
+    {start} lose 20%; {start} duplicate 20%; {start} jitter 30ms
+    {start} restart voter/0; {start} crash voter/2
+    {start} add stays; {start} add retires; {start} send retires last; {start} retire retires
+    """
+  var simulation = simulation_of(script, each(1, 2))
+  expect simulation.run(start - 1ms) == :out_of_time and simulation.commits.size > 2 * batch_size
+  expect simulation.run() == :settled
+  expect simulation.feed().size == count + 1 and simulation.feed().has("last")
+
+  cluster = simulation.cluster
+  expect cluster.voters[0].member.history == simulation.history()
+  expect cluster.shards[1].all(replica => replica.history == simulation.history())
+  expect cluster.shards[2].all(replica => replica.has_retired())
+}
+
+test "a backup that's over two batches of records behind catches up on a bad network" (seed: Int) {
+  count = 2 * batch_size + 1
+  script = """
+    0s add a; 0s stream a {count} every 0s; 0s lose 20%; 0s duplicate 20%; 0s jitter 30ms
+    1ms retire a
+    """
+  var simulation = simulation_of(script, seed)
+  expect simulation.run() == :settled
+  expect simulation.history().latest().mark(0) == Mark { length: count, is_final: true }
+  expect simulation.cluster.shards[0][1].log == List.filled_by(count, at => "citation {at + 1}")
 }

@@ -1,4 +1,5 @@
 import ./cuts { Mark }
+import ./helpers { cut_of }
 import ./messages { ReplicaId }
 
 const layout = Layout { voters: 3, replicas: 1 }
@@ -65,4 +66,48 @@ test "a leader with no majority commits nothing" {
   report(edit voters, 7)
   run(edit voters, [2], 50)
   expect voters[2].member.history.feed_size() == 0
+}
+
+// One follower sleeps while the others commit this many cuts, each with one more record.
+fn group_without(sleeper: VoterId, cut_count: Size) -> List<Voter> {
+  var voters = settled_group()
+  for length in 1..=cut_count {
+    report(edit voters, length)
+    run(edit voters, [1 - sleeper, 2], 1)
+  }
+
+  expect voters[2].member.next_number() == cut_count + 1
+  expect voters[sleeper].member.next_number() == 1
+  voters
+}
+
+test "a voter that's far behind catches up a whole batch at a time" {
+  missed = each(batch_size, batch_size + 1, 2 * batch_size + 1)
+  var voters = group_without(0, missed)
+
+  // It asks each of the three voters in turn, itself included.
+  var known = List<Size>()
+  for _ in 0..6 {
+    run(edit voters, [0, 1, 2], 1)
+    known.push_unique(voters[0].member.history.feed_size())
+  }
+
+  expect known.filter(count => count > 0)
+    == List.filled_by(missed.ceil_div(batch_size), at => min((at + 1) * batch_size, missed))
+  expect voters[0].member.history == voters[2].member.history
+}
+
+test "cuts go on when the majority needs a voter that's far behind" {
+  // It has to vote for the old leader, vote for a new one, or be the new one.
+  (sleeper, partner, leader) = each((0, 2, 2), (0, 1, 1), (1, 0, 1))
+  missed = 2 * batch_size + 1
+  var voters = group_without(sleeper, missed)
+  earlier = copy voters[2].member.history.cuts
+
+  report(edit voters, missed + 1)
+  run(edit voters, [min(sleeper, partner), max(sleeper, partner)], 30)
+  expect voters[leader].member.role is :idle_leader
+  for id in [sleeper, partner] {
+    expect voters[id].member.history.cuts == earlier + [cut_of([missed + 1])]
+  }
 }
