@@ -28,6 +28,8 @@ pub type Cluster {
 }
   // No step changes or drops a cut or a record, at any node.
   claim every method { @continues(old self) }
+  // Only an arrival adds a record to a shard. No message does, however often it's delivered.
+  claim every method except [append] { @stores_same_as(old self) }
   // The rest hold between steps, and proofs/guarantees.stet draws the conclusions from them.
   claim every shard, replicas in @shards {
     replicas.size == @layout.replicas
@@ -67,7 +69,24 @@ pub spec fn Cluster.continues(self, earlier: Cluster) -> Bool {
     }
 }
 
+// The records that a shard has taken in. A backup only ever has the first of these.
+pub spec fn Cluster.stored(self, shard: ShardId) -> [Text] {
+  if shard < @shards.size { @shards[shard][0].log } else { [] }
+}
+
+pub spec fn Cluster.stores_same_as(self, earlier: Cluster) -> Bool {
+  every shard: ShardId { @stored(shard) == earlier.stored(shard) }
+}
+
+// Just one record is new, at the end of this shard alone.
+pub spec fn Cluster.stores_one_more(self, earlier: Cluster, shard: ShardId, record: Text) -> Bool {
+  @stored(shard) == earlier.stored(shard) + [record]
+    and every other: ShardId { other == shard or @stored(other) == earlier.stored(other) }
+}
+
 pub fn Cluster.new(layout: Layout) -> Cluster {
+  claim result.shards.is_empty()
+
   voters = List.filled_by(layout.voters, id => Voter(id, layout))
   Cluster { layout, ledger: proof_only(Ledger.blank(voters)), voters }
 }
@@ -113,6 +132,11 @@ pub fn Cluster.add_shard(edit self) {
 pub fn Cluster.append(edit self, shard: ShardId, record: Str) -> Size? {
   claim (result is none) == old @shards[shard][0].is_sealed
   claim if result is some(offset) { @record(Source { shard, offset }) == record }
+  claim if result is some(offset) {
+    offset == (old self).stored(shard).size and @stores_one_more(old self, shard, record)
+  } else {
+    @stores_same_as(old self)
+  }
 
   @shards[shard][0].append(record)
 }

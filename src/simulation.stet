@@ -124,6 +124,16 @@ fn Simulation.seal_retiring(edit self) {
 }
 
 fn Simulation.take_in(edit self, destination: Destination, record: Str) {
+  // An arrival is either counted as refused, or stored once, by a shard that it was sent to.
+  claim if @refused == old @refused {
+    any shard: ShardId {
+      @cluster.stores_one_more(old @cluster, shard, record)
+        and (destination is :any_shard or destination == :shard(shard))
+    }
+  } else {
+    @refused == old @refused + 1 and @cluster.stores_same_as(old @cluster)
+  }
+
   is_stored = match destination {
     :shard(shard) => @try_append(shard, record)
     :any_shard => @try_each_shard(record)
@@ -134,7 +144,16 @@ fn Simulation.take_in(edit self, destination: Destination, record: Str) {
 
 // The shards take turns, and one that refuses is passed over.
 fn Simulation.try_each_shard(edit self, record: Str) -> Bool {
+  claim @refused == old @refused
+  claim if result {
+    any shard: ShardId { @cluster.stores_one_more(old @cluster, shard, record) }
+  } else {
+    @cluster.stores_same_as(old @cluster)
+  }
+
   for _ in 0..@cluster.shards.size {
+    invariant @cluster.stores_same_as(old @cluster)
+
     shard = @next_shard % @cluster.shards.size
     @next_shard = shard + 1
     if @try_append(shard, record) { return true }
@@ -144,6 +163,12 @@ fn Simulation.try_each_shard(edit self, record: Str) -> Bool {
 }
 
 fn Simulation.try_append(edit self, shard: ShardId, record: Str) -> Bool {
+  claim if result {
+    @cluster.stores_one_more(old @cluster, shard, record)
+  } else {
+    @cluster.stores_same_as(old @cluster)
+  }
+
   not @crashed.has(primary_of(shard)) and @cluster.append(shard, record) is not none
 }
 
