@@ -30,6 +30,10 @@ pub type Cluster {
   claim every method { @continues(old self) }
   // Only an arrival adds a record to a shard. No message does, however often it's delivered.
   claim every method except [append] { @stores_same_as(old self) }
+  // A shard stops taking records only when it's told to.
+  claim every method except [seal] {
+    every shard: ShardId { @is_closed(shard) == (old self).is_closed(shard) }
+  }
   // The rest hold between steps, and proofs/guarantees.stet draws the conclusions from them.
   claim every shard, replicas in @shards {
     replicas.size == @layout.replicas
@@ -53,8 +57,14 @@ pub type Cluster {
   claim every shard in @shards {
     every replica in shard { replica.log.is_prefix_of(shard[0].log) }
   }
+  // A backup is sealed only when its primary is, and it has the whole log.
+  claim every shard in @shards {
+    every replica in shard {
+      if replica.is_sealed { shard[0].is_sealed and replica.log == shard[0].log }
+    }
+  }
 
-// No node has gone, and none has changed or dropped a cut or a record.
+// No node has gone, none has changed or dropped a cut or a record, and a sealed log stays as it is.
 pub spec fn Cluster.continues(self, earlier: Cluster) -> Bool {
   @voters.size == earlier.voters.size
     and @shards.size >= earlier.shards.size
@@ -64,6 +74,7 @@ pub spec fn Cluster.continues(self, earlier: Cluster) -> Bool {
     and every shard, replicas in earlier.shards {
       @shards[shard].size == replicas.size and every index, replica in replicas {
         replica.log.is_prefix_of(@shards[shard][index].log)
+          and @shards[shard][index].mark().extends(replica.mark())
           and replica.history.cuts.is_prefix_of(@shards[shard][index].history.cuts)
       }
     }
@@ -72,6 +83,10 @@ pub spec fn Cluster.continues(self, earlier: Cluster) -> Bool {
 // The records that a shard has taken in. A backup only ever has the first of these.
 pub spec fn Cluster.stored(self, shard: ShardId) -> [Text] {
   if shard < @shards.size { @shards[shard][0].log } else { [] }
+}
+
+pub spec fn Cluster.is_closed(self, shard: ShardId) -> Bool {
+  shard < @shards.size and @shards[shard][0].is_sealed
 }
 
 pub spec fn Cluster.stores_same_as(self, earlier: Cluster) -> Bool {
@@ -141,7 +156,13 @@ pub fn Cluster.append(edit self, shard: ShardId, record: Str) -> Size? {
   @shards[shard][0].append(record)
 }
 
-pub fn Cluster.seal(edit self, shard: ShardId) { @shards[shard][0].seal() }
+pub fn Cluster.seal(edit self, shard: ShardId) {
+  claim every other: ShardId {
+    @is_closed(other) == (other == shard or (old self).is_closed(other))
+  }
+
+  @shards[shard][0].seal()
+}
 
 pub fn Cluster.restart_voter(edit self, id: VoterId) {
   @voters[id].restart()

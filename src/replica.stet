@@ -20,6 +20,8 @@ pub fn Replica.new(id: ReplicaId, layout: Layout) -> Replica {
 
 pub fn Replica.mark(self) -> Mark { Mark { length: @log.size, is_final: @is_sealed } }
 
+pub spec fn Replica.ends_at(self, length: Int) -> Bool { @is_sealed and @log.size == length }
+
 // Returns the record's offset, or none if the shard has stopped taking records.
 pub fn Replica.append(edit self, record: Str) -> Size? {
   require @id.index == 0
@@ -70,6 +72,14 @@ pub fn Replica.receive(edit self, from: Node, message: Message) -> List<Envelope
     @stands_by(envelope) and envelope.to == from and message is :fetch_records(_)
   }
 
+  // It's sealed by a batch that ends the log, once it has stored all of that batch, and by no
+  // other.
+  claim @is_sealed
+    == (old @is_sealed
+      or (message is :records(first, batch, true)
+        and @log.size == first + batch.size
+        and first <= old @log.size))
+
   claim every original: List<Text> {
     if (old @log).is_prefix_of(original) and has_only_records_of(original, message) {
       @log.is_prefix_of(original)
@@ -100,7 +110,8 @@ pub spec fn Replica.stands_by(self, envelope: Envelope) -> Bool {
   envelope.from == :replica(@id) and match envelope.message {
     :report(mark) => mark == @mark()
     :fetch_records(_) => envelope.to is :replica(other) and other.shard == @id.shard
-    :records(first, batch, _) => is_batch_of(@log, first, batch)
+    :records(first, batch, ends_log) =>
+      is_batch_of(@log, first, batch) and ends_log == @ends_at(first + batch.size)
     :cuts(_, _) => false
     else => true
   }

@@ -30,15 +30,17 @@ pub spec fn reports_are_true(voter: Voter, shards: [List<Replica>]) -> Bool {
   every id: ReplicaId { true_mark(shards, id).extends(voter.reports.mark(id)) }
 }
 
-// Records travel only within their shard, and are copies of its primary's.
+// Records travel only within their shard, and are copies of its primary's. A batch ends the log
+// only if the primary's has ended there.
 pub spec fn is_true_copy(envelope: Envelope, shards: [List<Replica>]) -> Bool {
   match envelope.message {
     :fetch_records(_) =>
       envelope.from is :replica(from) and envelope.to is :replica(to) and from.shard == to.shard
-    :records(first, batch, _) => envelope.to is :replica(to)
+    :records(first, batch, ends_log) => envelope.to is :replica(to)
       and to.shard < shards.size
       and shards[to.shard].size > 0
       and is_batch_of(shards[to.shard][0].log, first, batch)
+      and (not ends_log or shards[to.shard][0].ends_at(first + batch.size))
     else => true
   }
 }
