@@ -40,6 +40,10 @@ pub spec fn Reports.justify(self, previous: Cut, cut: Cut) -> Bool {
   }
 }
 
+pub spec fn Reports.all_end_at(self, shard: ShardId, end: Mark) -> Bool {
+  end.is_final and every index in 0..@replicas { @mark(ReplicaId { shard, index }) == end }
+}
+
 pub fn Reports.next_cut(self, previous: Cut) -> Cut {
   claim result.extends(previous) and @justify(previous, result)
 
@@ -48,6 +52,11 @@ pub fn Reports.next_cut(self, previous: Cut) -> Cut {
     previous.mark(shard).is_final or any index in 0..@replicas {
       result.length(shard) >= @mark(ReplicaId { shard, index }).length
     }
+  }
+
+  // It retires once all of its replicas have reported the same end.
+  claim every shard: ShardId, end: Mark {
+    if @all_end_at(shard, end) and end.extends(previous.mark(shard)) { result.mark(shard) == end }
   }
 
   shard_count = max(@shard_count, previous.marks.size)
@@ -63,6 +72,9 @@ fn Reports.next_mark(self, shard: ShardId, previous: Mark) -> Mark {
 fn Reports.reached_by_all(self, shard: ShardId) -> Mark {
   claim every index in 0..@replicas { @mark(ReplicaId { shard, index }).extends(result) }
   claim any index in 0..@replicas { @mark(ReplicaId { shard, index }).length == result.length }
+  claim every end: Mark {
+    if @all_end_at(shard, end) { result == end }
+  }
 
   var reached = @mark(ReplicaId { shard, index: 0 })
   for index in 1..@replicas {

@@ -73,3 +73,27 @@ pub proof fn feed_is_stored(
 
   prove source.offset < storage.true_mark(cluster.shards, id).length
 }
+
+// Once every replica of a shard has told a voter that its log has ended, the cut that this voter
+// plans retires the shard, with all of its records. The replicas can't disagree about the end, and
+// no earlier cut can have passed it.
+pub proof fn reported_ends_retire(cluster: Cluster, id: VoterId, shard: ShardId) {
+  require id < cluster.voters.size
+
+  spec voter = cluster.voters[id]
+
+  require every index in 0..cluster.layout.replicas {
+    voter.reports.mark(ReplicaId { shard, index }).is_final
+  }
+
+  claim if voter.reports.next_cut(voter.member.history.latest()) returns planned {
+    planned.mark(shard).is_final and planned.length(shard) == cluster.stored(shard).size
+  }
+
+  spec primary = ReplicaId { shard, index: 0 }
+  spec end = storage.true_mark(cluster.shards, primary)
+  prove voter.reports.mark(primary) == end
+  prove voter.reports.all_end_at(shard, end)
+  cuts_are_held(cluster, :voter(id), primary)
+  prove end.extends(voter.member.history.latest().mark(shard))
+}
