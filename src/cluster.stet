@@ -36,8 +36,9 @@ pub type Cluster {
   }
   // The rest hold between steps, and proofs/guarantees.stet draws the conclusions from them.
   claim every shard, replicas in @shards {
-    replicas.size == @layout.replicas
-      and every index, replica in replicas { replica.id == ReplicaId { shard, index } }
+    replicas.size == @layout.replicas and every index, replica in replicas {
+      replica.id == ReplicaId { shard, index } and replica.layout == @layout
+    }
   }
   // Every node and message agrees with the ledger.
   claim @ledger.is_sound() and @ledger.describes_voters(@voters)

@@ -51,6 +51,14 @@ pub fn Replica.tick(edit self) -> List<Envelope> {
     @stands_by(envelope) and envelope.message is not :records(_, _, _)
   }
 
+  // Until its shard retires, it reports to every voter, and a backup asks for what it lacks.
+  claim @has_retired()
+    or every voter in 0..@layout.voters { result.has(@address(:voter(voter), :report(@mark()))) }
+
+  claim if not @has_retired() and @id.index > 0 and not @is_sealed {
+    result.has(@address(:replica(ReplicaId { ..@id, index: 0 }), :fetch_records(@log.size)))
+  }
+
   if @has_retired() { return [] }
 
   var sent = List.filled_by(@layout.voters, voter => @address(:voter(voter), :report(@mark())))
@@ -66,7 +74,7 @@ pub fn Replica.tick(edit self) -> List<Envelope> {
 }
 
 pub fn Replica.receive(edit self, from: Node, message: Message) -> List<Envelope> {
-  claim @id == old @id and @mark().extends((old self).mark())
+  claim @id == old @id and @layout == old @layout and @mark().extends((old self).mark())
   claim (old @log).is_prefix_of(@log) and (old @history.cuts).is_prefix_of(@history.cuts)
   claim every envelope in result {
     @stands_by(envelope) and envelope.to == from and message is :fetch_records(_)
@@ -79,6 +87,23 @@ pub fn Replica.receive(edit self, from: Node, message: Message) -> List<Envelope
       or (message is :records(first, batch, true)
         and @log.size == first + batch.size
         and first <= old @log.size))
+
+  // It answers a backup that lacks a record or the seal, with as much as fits in a batch.
+  claim if message is :fetch_records(first) and (first < @log.size or @ends_at(first)) {
+    result.size == 1
+      and result[0].message is :records(start, batch, _)
+      and start == first
+      and batch.size == min(@log.size - first, batch_size)
+  }
+
+  // It takes in all of a batch that leaves no gap.
+  claim if message is :records(first, batch, _) and first <= old @log.size and not old @is_sealed {
+    @log.size == max(old @log.size, first + batch.size)
+  }
+
+  claim if message is :cuts(first, batch) and first <= old @history.cuts.size {
+    @history.cuts.size == max(old @history.cuts.size, first + batch.size)
+  }
 
   claim every original: List<Text> {
     if (old @log).is_prefix_of(original) and has_only_records_of(original, message) {
