@@ -112,6 +112,13 @@ pub fn Member.receive(edit self, from: VoterId, message: Message) -> Message? {
 
   claim if result is some(reply) { is_said_by(reply, self) }
 
+  // It never turns down an offer because of what's in the cut.
+  claim if message is :offer(ballot, number, _) and (old self).is_open_to(ballot, number) {
+    result == :accept(ballot, number)
+  }
+
+  claim if message is :accept(ballot, number) { @has_counted(old self, from, ballot, number) }
+
   if message.ballot().is_below(@promised) { return none }
   @notice(message.ballot())
 
@@ -129,6 +136,30 @@ pub fn Member.receive(edit self, from: VoterId, message: Message) -> Message? {
   none
 }
 
+pub spec fn Member.is_open_to(self, ballot: Ballot, number: Size) -> Bool {
+  not ballot.is_below(@promised) and number == @next_number()
+}
+
+// A leader counts each acceptance of its offer, and commits the cut as soon as it has a majority.
+pub spec fn Member.has_counted(
+  self,
+  earlier: Member,
+  from: VoterId,
+  ballot: Ballot,
+  number: Size,
+) -> Bool {
+  :offering_leader(earlier_backers, cut) = earlier.role else return true
+  if ballot != earlier.promised or number != earlier.next_number() { return true }
+  if from >= earlier_backers.size { return true }
+
+  backers = earlier_backers.with_item_at(from, true)
+  if 2 * backers.count(backs => backs) > backers.size {
+    @history.cuts == earlier.history.cuts + [cut] and @role is :idle_leader
+  } else {
+    @role is :offering_leader(counted, offered) and counted == backers and offered == cut
+  }
+}
+
 // Takes in cuts that another member has committed.
 pub fn Member.learn(edit self, first: Size, batch: [Cut]) {
   claim every ledger: Ledger {
@@ -137,6 +168,10 @@ pub fn Member.learn(edit self, first: Size, batch: [Cut]) {
         and is_batch_of(ledger.committed, first, batch) {
       ledger.allows(old self, self) and ledger.repeats_an_offer(self)
     }
+  }
+
+  claim if first <= (old self).next_number() {
+    @next_number() == max((old self).next_number(), first + batch.size)
   }
 
   number = @next_number()
@@ -196,6 +231,7 @@ fn Member.count_promise(edit self, from: VoterId, number: Size, vote: Vote?) {
 
 fn Member.count_acceptance(edit self, from: VoterId, number: Size) {
   claim if old @role is :follower { self == old self }
+  claim @has_counted(old self, from, old @promised, number)
   claim every ledger: Ledger {
     if ledger.is_sound()
         and ledger.describes(old self)

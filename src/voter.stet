@@ -39,6 +39,27 @@ pub fn Voter.tick(edit self) -> List<Envelope> {
   claim identical(@reports, old @reports) and @member.history == old @member.history
   claim every envelope in result { is_from_voter(envelope, @member) }
 
+  // A leader that's free offers the planned cut at once, whichever shards it leaves behind.
+  claim if old @member.role is :idle_leader {
+    if @reports.next_cut(@member.history.latest()) returns planned {
+      if planned == @member.history.latest() {
+        @member.role is :idle_leader
+      } else {
+        @member.role is :offering_leader(_, cut) and cut == planned
+      }
+    }
+  }
+
+  // It keeps making its offer to every voter.
+  claim if old @member.role is :offering_leader(_, _) { @member == old @member }
+  claim if @member.role is :offering_leader(_, cut) {
+    every peer in 0..@member.group_size {
+      result.has(
+        @address(:voter(peer), :consensus(:offer(@member.promised, @member.next_number(), cut)))
+      )
+    }
+  }
+
   if @ticks_to_wait > 0 { @ticks_to_wait -= 1 }
   if @member.role is :idle_leader { @propose_if_advanced() }
 
@@ -65,6 +86,31 @@ pub fn Voter.receive(edit self, from: Node, message: Message) -> List<Envelope> 
   claim every id: ReplicaId {
     @reports.mark(id) == (old @reports).mark(id)
       or (from == :replica(id) and message == :report(@reports.mark(id)))
+  }
+
+  // It notes each report, and does its part in each vote, whatever any other shard is doing.
+  claim match (from, message) {
+    (:replica(id), :report(mark)) =>
+      @reports.mark(id) == mark or not mark.extends((old @reports).mark(id))
+    (:voter(_), :consensus(:offer(ballot, number, _))) => result.has(
+      @address(from, :consensus(:accept(ballot, number)))
+    ) or not (old @member).is_open_to(ballot, number)
+    (:voter(peer), :consensus(:accept(ballot, number))) =>
+      @member.has_counted(old @member, peer, ballot, number)
+    else => true
+  }
+
+  // However far behind a node is, it's sent the very next cuts, as many as fit in a batch.
+  claim if message is :fetch_cuts(first) and first < @member.next_number() {
+    result.size == 1
+      and result[0].to == from
+      and result[0].message is :cuts(start, batch)
+      and start == first
+      and batch.size == min(@member.next_number() - first, batch_size)
+  }
+
+  claim if message is :cuts(first, batch) and first <= (old @member).next_number() {
+    @member.next_number() == max((old @member).next_number(), first + batch.size)
   }
 
   match (from, message) {
