@@ -49,6 +49,8 @@ pub fn Simulation.new(scenario: Scenario, seed: Int) -> Simulation {
 
 // Runs to the end of the scenario, and on until the cluster has settled or stalled.
 pub fn Simulation.run(edit self, until: Duration? = none) -> Ending {
+  claim if result is :settled { @has_nothing_waiting() }
+
   loop {
     next = @agenda.peek() else panic("the next tick is always on the agenda")
     if until is some(deadline) and next.time > deadline {
@@ -65,7 +67,17 @@ pub fn Simulation.history(self) -> read History {
   @cluster.history_of(@commits.last()?.leader else :voter(0))
 }
 
+// Every stored record has a position, and just the shards that were told to retire have.
+pub spec fn Simulation.has_nothing_waiting(self) -> Bool {
+  every shard in 0..@cluster.shards.size {
+    @history().latest().length(shard) >= @cluster.stored(shard).size
+      and @history().latest().mark(shard).is_final == @retiring.has(shard)
+  }
+}
+
 fn Simulation.step(edit self) -> Ending? {
+  claim if result == :settled { @has_nothing_waiting() }
+
   Appointment { time, event, .. } =
     @agenda.pop(is_sooner) else panic("the next tick is always on the agenda")
   @now = time
@@ -216,6 +228,8 @@ fn Simulation.ending(edit self) -> Ending? {
 
 // Every stored record is in the feed, and every node that can hear knows all that concerns it.
 fn Simulation.is_settled(self) -> Bool {
+  claim if result { @has_nothing_waiting() }
+
   latest = @history().latest()
   for shard, replicas in @cluster.shards {
     mark = latest.mark(shard)
