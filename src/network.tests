@@ -29,3 +29,13 @@ test "messages are lost, repeated and delayed about as often as asked" {
   delays = fates.join([])
   expect delays.min() == 1ms and delays.max() == 6ms and network.longest_delay() == 6ms
 }
+
+test "a node's latest slowness replaces the one before" {
+  var network = Network(1)
+  network.slow(near, 40ms)
+  network.slow(far, 40ms)
+  expect network.delays(near, far) == [81ms] and network.longest_delay() == 81ms
+  network.slow(near, 0s)
+  network.slow(far, 0s)
+  expect network.delays(near, far) == [1ms] and network.longest_delay() == 1ms
+}

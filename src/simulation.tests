@@ -193,3 +193,51 @@ test "a backup that's over two batches of records behind catches up on a bad net
   expect simulation.history().latest().mark(0) == Mark { length: count, is_final: true }
   expect simulation.cluster.shards[0][1].log == List.filled_by(count, at => "citation {at + 1}")
 }
+
+// The storms above would pass just as well on a simulator that left their faults out.
+fn after(script: Str, time: Duration) -> Simulation {
+  var simulation = simulation_of(script)
+  _ = simulation.run(time)
+  simulation
+}
+
+test "a scenario's network faults reach the network" {
+  network = after("0s lose 10%; 0s duplicate 20%; 0s jitter 30ms", 0s).network
+  expect (network.loss, network.duplication, network.jitter) == (10, 20, 30ms)
+  expect play("0s lose 100%; 0s send a a0") == Outcome { feed: "", ending: :stalled }
+}
+
+test "a fault in a group reaches all of its nodes, and so does its cure" {
+  (fault, cure) = each(
+    ("crash voter", "restart voter"),
+    ("isolate voter", "reconnect voter"),
+    ("slow voter 1s", "slow voter 0s"),
+  )
+  script = "0s {fault}; 0s send a a0"
+  expect play(script, until: 900ms).feed == ""
+  expect play("{script}; 500ms {cure}", until: 900ms) == Outcome { feed: "a0" }
+}
+
+test "a message is lost if it arrives at a crashed node" {
+  // The backup asks at 0ms, and the primary's answer reaches it at 2ms.
+  script = "0s add a; 0s send a a0"
+  expect after(script, 2ms).cluster.shards[0][1].log == ["a0"]
+  expect after("{script}; 2ms crash a/1; 3ms restart a/1", 9ms).cluster.shards[0][1].log == []
+}
+
+test "a restart takes effect whether or not the voter has crashed" {
+  script = "0s add a; 0s send a a0; {each("", "100ms crash voter/2;")} 105ms restart voter/2"
+  expect after(script, 104ms).cluster.voters[2].member.role is :idle_leader
+  expect after(script, 105ms).cluster.voters[2].member.role is :follower
+}
+
+test "a crashed primary doesn't hear that it's to retire until it restarts" {
+  script = "0s add a; 0s crash a/0; 0s retire a; 50ms restart a/1; 100ms restart a/0"
+  expect not after(script, 99ms).cluster.shards[0][0].is_sealed
+  expect after(script, 100ms).cluster.shards[0][0].is_sealed
+}
+
+test "a message is forgotten once it has been lost or its last copy has arrived" {
+  simulation = after("0s add a; 0s lose 30%; 0s duplicate 30%; 1s send a a0", 505ms)
+  expect simulation.cluster.sent_count > 500 and simulation.cluster.in_flight.is_empty()
+}
