@@ -111,3 +111,82 @@ test "cuts go on when the majority needs a voter that's far behind" {
     expect voters[id].member.history.cuts == earlier + [cut_of([missed + 1])]
   }
 }
+
+const old_ballot = Ballot { round: 1, owner: 3 }
+const leading_ballot = Ballot { round: 5, owner: 3 }
+
+// Voter 0 of four, which has just heard from the leader.
+fn new_follower() -> Voter {
+  var voter = Voter(0, Layout { voters: 4, replicas: 1 })
+  voter.hear_leader(leading_ballot)
+  voter
+}
+
+fn Voter.hear_leader(edit self, ballot: Ballot) {
+  _ = @receive(:voter(ballot.owner), :consensus(:heartbeat(ballot)))
+}
+
+fn Voter.hear_doubts(edit self, peers: [VoterId], ballot: Ballot = leading_ballot) {
+  for peer in peers { _ = @receive(:voter(peer), :silent_here_too(ballot)) }
+}
+
+// Returns how many ticks it takes to ask the others whether they miss the leader too.
+fn Voter.wait_for_leader(edit self) -> Int? {
+  for ticks in 1..100 {
+    if @tick().any(sent => sent.message is :leader_is_silent(_)) { return ticks }
+  }
+
+  none
+}
+
+test "a follower waits ten ticks for the leader, and ten more once it has stood itself" {
+  var voter = new_follower()
+  expect voter.wait_for_leader() == 10
+  voter.hear_doubts([0, 1, 2])
+  voter.hear_leader(Ballot { round: 9, owner: 3 })
+  expect voter.wait_for_leader() == 20
+
+  voter.restart()
+  voter.hear_leader(Ballot { round: 9, owner: 3 })
+  expect voter.wait_for_leader() == 10
+}
+
+test "a leader that was replaced can't stand in for a silent one" {
+  var voter = new_follower()
+  _ = voter.wait_for_leader()
+  voter.hear_leader(old_ballot)
+  expect voter.wait_for_leader() == 1
+}
+
+test "a voter stands only when more than half miss this leader now" {
+  var voter = new_follower()
+  voter.hear_doubts([1, 2, 3])  // It can still hear the leader itself.
+  _ = voter.wait_for_leader()
+  voter.hear_doubts([1, 2, 3], old_ballot)
+  voter.hear_doubts([1, 2, 2])
+  expect voter.member.role is :follower
+
+  // Those two doubts are out of date once the leader is back.
+  voter.hear_leader(leading_ballot)
+  _ = voter.wait_for_leader()
+  voter.hear_doubts([0, 1])
+  expect voter.member.role is :follower
+  voter.hear_doubts([2])
+  expect voter.member.role is :candidate(_, _)
+}
+
+test "a restart loses a voter's reports and leadership, but not its cuts, promise or vote" {
+  var voters = settled_group()
+  report(edit voters, 7)
+  run(edit voters, [0, 1, 2], 1)
+  report(edit voters, 8)
+  run(edit voters, [2], 1)
+  before = copy voters[2].member
+  expect before.history.feed_size() == 7 and before.vote?.cut == cut_of([8])
+
+  voters[2].restart()
+  after = voters[2].member
+  expect (after.history, after.promised, after.vote)
+    == (before.history, before.promised, before.vote)
+  expect after.role is :follower and voters[2].reports == Reports(1)
+}
