@@ -86,6 +86,10 @@ test "in a storm the feed only grows, and ends with every record once" (seed: In
     feed = simulation.feed()
     expect feed.first_items(earlier.size) == earlier
     earlier = feed
+
+    cluster = simulation.cluster
+    expect cluster.nodes().map(node => cluster.history_of(node).cuts.size).max()
+      == simulation.history().cuts.size
   }
 
   expect simulation.run() == :settled
@@ -240,4 +244,45 @@ test "a crashed primary doesn't hear that it's to retire until it restarts" {
 test "a message is forgotten once it has been lost or its last copy has arrived" {
   simulation = after("0s add a; 0s lose 30%; 0s duplicate 30%; 1s send a a0", 505ms)
   expect simulation.cluster.sent_count > 500 and simulation.cluster.in_flight.is_empty()
+}
+
+test "a record for any shard passes over every one that's closed" {
+  simulation = after(
+    """
+      0s add a; 0s add b; 0s add c; 0s add d; 0s add e; 0s stream any 0 every 1ms
+      0s send any 1; 0s send any 2; 0s send any 3; 0s crash d/0; 0s retire e; 0s retire a
+      0s send any 4; 0s send any 5; 0s send any 6; 1s restart d/0
+      """,
+    2s,
+  )
+  expect simulation.cluster.shards.map(replicas => replicas[0].log.join(" "))
+    == ["1", "2 4 6", "3 5", "", ""]
+  expect simulation.refused == 0 and simulation.feed().size == 6
+  expect simulation.history().latest().marks.map(mark => mark.is_final)
+    == [true, false, false, false, true]
+}
+
+test "the same citation sent twice is two records" {
+  expect play("0s send a x; 0s send a x") == Outcome { feed: "x x" }
+}
+
+test "a run settles without a node that's cut off" {
+  expect play("0s isolate {each("voter/0", "b")}; 0s send a a0") == Outcome { feed: "a0" }
+}
+
+test "the feed includes a cut that only a crashed voter knows" {
+  var simulation = simulation_of("0s add a; 0s send a a0; 23ms crash voter")
+  expect simulation.run() == :stalled and simulation.feed() == ["a0"]
+  expect simulation.cluster.voters.map(voter => voter.member.history.feed_size()) == [0, 0, 1]
+}
+
+test "a run stalls 10s and 20 of the longest delays after the last change" {
+  // The slow backup gets its record or its seal at 202ms, which is noticed at the next tick.
+  (script, last_change, longest_delay) = each(
+    ("0s send a a0; 5s lose 0%", 5s, 1ms),
+    ("0s slow a/1 100ms; 0s send a a0", 210ms, 201ms),
+    ("0s slow a/1 100ms; 0s retire a", 210ms, 201ms),
+  )
+  var simulation = simulation_of("0s add a; 0s crash voter; {script}")
+  expect simulation.run() == :stalled and simulation.now == last_change + 10s + longest_delay * 20
 }
