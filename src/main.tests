@@ -116,6 +116,8 @@ test "a bad scenario or command line exits with 2" with scenarios {
       stderr: "citefeed: line 2: no shard called 'a' has been added\n",
     }
 
+    expect run_command("feed -", input: [0xff])
+      == CommandResult { exit_code: 2, stderr: "citefeed: the scenario isn't UTF-8\n" }
     expect run_command("feed x")
       == CommandResult { exit_code: 2, stderr: "citefeed: \"x\": no such file or folder\n" }
     expect run_command(
@@ -126,7 +128,70 @@ test "a bad scenario or command line exits with 2" with scenarios {
 
 test "a record can't send control codes to the terminal" with scenarios {
   with_tool(() => {
-    printed = run_command("feed -", input: "0s add a\n0s send a Müller\u{1b}[2J").stdout
-    expect printed.ends_with("  Müller\u{fffd}[2J\n")
+    printed = run_command("feed -", input: "0s add a\n0s send a Müller\u{1b}[2J\u{202e}").stdout
+    expect printed.ends_with("  Müller\u{fffd}[2J\u{fffd}\n")
+  })
+}
+
+// The words of each line below the heading.
+fn rows_of(output: Str) -> List<List<Text>> {
+  output.lines()[1..].map(line => line.words().map(word => copy word))
+}
+
+type Shard = a | b | c
+type Arrivals = List<Shard> where it.size <= 12
+
+test "what's printed is what was sent, numbered as the printed cuts say" (
+  seed: u32,
+  arrivals: Arrivals,
+) with scenarios {
+  var input = "0s add a\n0s add b\n0s add c\n0s lose 20%\n0s duplicate 20%\n0s jitter 15ms\n"
+  var sent = List.filled(3, List<Text>())
+  for at, shard in arrivals {
+    input.add("{20 * at}ms send {shard.name} record-{at}\n")
+    sent[Int(shard)].push("record-{at}")
+  }
+
+  with_tool(() => {
+    // Anyone can work the feed out from the cuts.
+    var expected = List<List<Text>>(), reached = [0, 0, 0]
+    for cut in rows_of(run_command("cuts - --seed {seed}", input).stdout) {
+      for shard, length in cut[4..] {
+        while reached[shard] < (length.to_int() else panic("no shard retires")) {
+          offset = reached[shard]
+          expected.push([
+            "{expected.size}",
+            cut[0],
+            Shard.all[shard].name,
+            "{offset}",
+            sent[shard][offset],
+          ])
+          reached[shard] += 1
+        }
+      }
+    }
+
+    expect expected.size == arrivals.size
+    expect rows_of(run_command("feed - --seed {seed}", input).stdout) == expected
+    if expected.get(Int(seed) % max(expected.size, 1)) is some(row) {
+      expect rows_of(run_command("locate - {row[0]} --seed {seed}", input).stdout) == [row]
+      expect run_command("position - {row[2]} {row[3]} --seed {seed}", input).stdout == "{row[0]}\n"
+    }
+  })
+}
+
+test "the seed chooses the faults, and is 1 by default" with scenarios {
+  input = "0s add a\n0s jitter 50ms\n0s stream a 5 every 50ms"
+  with_tool(() => {
+    expect run_command("cuts -", input) == run_command("cuts - --seed 1", input)
+    expect run_command("cuts -", input).stdout != run_command("cuts - --seed 2", input).stdout
+  })
+}
+
+test "a record that only its primary holds is said to be waiting" with scenarios {
+  with_tool(() => {
+    result = run_command("position - a 0", input: "0s add a\n0s crash a/1\n0s send a x")
+    expect result.exit_code == 1 and result.stdout == ""
+    expect result.stderr.ends_with("a has a record at offset 0, but no cut includes it yet\n")
   })
 }

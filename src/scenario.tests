@@ -54,6 +54,9 @@ test mistake_in {
   "1s burn books"             => "there's no action called 'burn'"
   "1s add books"              => "shard 'books' has already been added"
   "1s add any"                => "a shard can't be called 'any'"
+  "1s add voter"              => "a shard can't be called 'voter'"
+  "1s add Maps_2-b"           => "none"
+  "1s add 2nd"                => "a shard's name is a letter followed by letters, digits, - and _"
   "1s add a/b"                => "a shard's name is a letter followed by letters, digits, - and _"
   "1s send books"             => "expected 'TIME send SHARD RECORD'"
   "1s send maps x"            => "no shard called 'maps' has been added"
@@ -62,6 +65,10 @@ test mistake_in {
   "1s crash voter/-1"         => "there's no node 'voter/-1': the last is voter/2"
   "1s jitter -1s"             => "a time can't be negative"
   "1s lose 101%"              => "expected a percentage from 0% to 100%, not '101%'"
+}
+
+test "a retired shard's name can't be used again" {
+  expect parse("0s add a\n0s retire a\n1s add a") fails InvalidLine { number: 3, .. }
 }
 
 test "a group has from 1 to 99 nodes" {

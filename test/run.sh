@@ -32,6 +32,9 @@ awk 'NR == 1 { next }
   { cut = $2 }
   END { exit bad || NR != 200001 }' feed
 
+# The columns are wide enough for the largest numbers.
+awk 'NR == 1 { column = index($0, "record") } NR > 1 && index($0, "citation") != column { exit 1 }' feed
+
 # The feed of an earlier moment is the start of the final one.
 "$PROGRAM" feed scenario --until 10s | awk '{ $1 = $1; print }' > early
 test "$(wc -l < early)" -gt 50000
@@ -40,3 +43,11 @@ awk '{ $1 = $1; print }' feed | head -n "$(wc -l < early)" | cmp - early
 # A position converts to its source and back.
 set -- $("$PROGRAM" locate scenario 123456 | tail -n 1)
 test "$("$PROGRAM" position scenario "$3" "$4")" = 123456
+
+# A feed that couldn't be written isn't a success.
+if [ -w /dev/full ]; then
+  status=0
+  "$PROGRAM" feed scenario > /dev/full 2> summary || status=$?
+  test "$status" = 3
+  grep -q 'output was lost' summary
+fi
