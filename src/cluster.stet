@@ -9,10 +9,12 @@ import ./history { History, Source, positions_are_permanent }
 import ./messages { Envelope, Layout, Node, ReplicaId, VoterId }
 import ./proofs/ledger { Ledger, voter_step }
 import ./proofs/storage {
-  committed_cuts_are_held, growth_keeps_truth, is_held, is_true_copy, is_true_report, offer_is_held,
-  offer_moves_forward, offers_are_held, offers_move_forward, reports_are_true,
+  committed_cuts_are_held, committed_cuts_continue, growth_keeps_truth, is_held, is_true_copy,
+  is_true_report, offer_is_held, offer_moves_forward, offers_are_held, offers_move_forward,
+  reports_are_true,
 }
 import ./replica { Replica }
+import ./reports
 import ./voter { Voter }
 
 // Messages are numbered from 0, in the order that they were sent.
@@ -39,6 +41,12 @@ pub type Cluster {
     replicas.size == @layout.replicas and every index, replica in replicas {
       replica.id == ReplicaId { shard, index } and replica.layout == @layout
     }
+  }
+  claim @voters.size == @layout.voters
+    and every voter in @voters { voter.member.group_size == @layout.voters }
+  // Every message is between nodes that exist.
+  claim every _, envelope in @in_flight {
+    @layout.includes(envelope.from, @shards.size) and @layout.includes(envelope.to, @shards.size)
   }
   // Every node and message agrees with the ledger.
   claim @ledger.is_sound() and @ledger.describes_voters(@voters)
@@ -174,6 +182,11 @@ pub fn Cluster.restart_voter(edit self, id: VoterId) {
 }
 
 pub fn Cluster.tick(edit self, node: Node) {
+  require @has(node)
+
+  // These only panic if a count or a cut's total overflows.
+  claim never panics except [post, cuts.Cut.new, prelude.Slice.sum]
+
   match node {
     :voter(id) => @tick_voter(id)
     :replica(id) => @tick_replica(id)
@@ -182,6 +195,16 @@ pub fn Cluster.tick(edit self, node: Node) {
 
 // The message stays in flight, and may be delivered again, until it's discarded.
 pub fn Cluster.deliver(edit self, message_id: MessageId) {
+  require @in_flight.has(message_id)
+
+  // No message stops a node. These four only panic if a count overflows.
+  claim never panics except [
+    post,
+    reports.Reports.note,
+    consensus.Member.campaign,
+    voter.Voter.count_doubter,
+  ]
+
   match @in_flight[message_id].to {
     :voter(id) => @deliver_to_voter(id, message_id)
     :replica(id) => @deliver_to_replica(id, message_id)
@@ -200,7 +223,10 @@ fn Cluster.tick_voter(edit self, id: VoterId) {
 }
 
 fn Cluster.deliver_to_voter(edit self, id: VoterId, message_id: MessageId) {
+  proved require @in_flight.get(message_id)?.to == :voter(id)
+
   envelope = @in_flight[message_id]
+  proof committed_cuts_continue(@ledger, @voters[id].member.history)
   sent = @voters[id].receive(envelope.from, envelope.message)
   proof voter_step(@ledger, old @voters, id, @voters[id], sent)
   proof offer_is_held(@ledger, @voters[id], @shards)
@@ -218,6 +244,7 @@ fn Cluster.deliver_to_replica(edit self, id: ReplicaId, message_id: MessageId) {
   proved require @in_flight.get(message_id)?.to == :replica(id)
 
   envelope = @in_flight[message_id]
+  proof committed_cuts_continue(@ledger, @shards[id.shard][id.index].history)
   sent = @shards[id.shard][id.index].receive(envelope.from, envelope.message)
   proof growth_keeps_truth(old @shards, @shards)
   post(edit @in_flight, edit @sent_count, sent)

@@ -102,8 +102,19 @@ pub fn Member.notice(edit self, ballot: Ballot) {
   }
 }
 
+// It has a place for this member's backing, and could commit the cut that it's offering.
+pub spec fn Member.can_count(self, from: VoterId) -> Bool {
+  match @role {
+    :candidate(backers, _) => from < backers.size
+    :offering_leader(backers, cut) => from < backers.size and cut.extends(@history.latest())
+    :follower | :idle_leader => true
+  }
+}
+
 // Returns the reply, if there is one.
 pub fn Member.receive(edit self, from: VoterId, message: Message) -> Message? {
+  proved require @can_count(from)
+  claim never panics
   claim every ledger: Ledger {
     if ledger.is_sound() and ledger.describes(old self) and ledger.bears_out(from, message) {
       ledger.allows(old self, self) and ledger.repeats_an_offer(self)
@@ -162,6 +173,7 @@ pub spec fn Member.has_counted(
 
 // Takes in cuts that another member has committed.
 pub fn Member.learn(edit self, first: Size, batch: [Cut]) {
+  proved require @history.is_continued_by(first, batch)
   claim every ledger: Ledger {
     if ledger.is_sound()
         and ledger.describes(old self)

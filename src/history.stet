@@ -30,8 +30,18 @@ pub fn History.add(edit self, cut: Cut) {
   @cuts.push(cut)
 }
 
+// Each cut that's new in this run is a step forward from the one before it.
+pub spec fn History.is_continued_by(self, first: Size, batch: [Cut]) -> Bool {
+  first > @cuts.size or every at, cut in batch {
+    first + at < @cuts.size
+      or cut.extends(if first + at == @cuts.size { @latest() } else { batch[at - 1] })
+  }
+}
+
 // Adds what's new in a run of another node's cuts, unless that would leave a gap.
 pub fn History.learn(edit self, first: Size, batch: [Cut]) {
+  proved require @is_continued_by(first, batch)
+  claim never panics
   claim @cuts
     == if first <= old @cuts.size <= first + batch.size {
       old @cuts + batch[old @cuts.size - first..]

@@ -17,6 +17,13 @@ pub data ReplicaId { shard: ShardId, index: Size }
 
 pub type Node = voter(VoterId) | replica(ReplicaId)
 
+pub spec fn Layout.includes(self, node: Node, shard_count: Int) -> Bool {
+  match node {
+    :voter(id) => id < @voters
+    :replica(id) => id.shard < shard_count and id.index < @replicas
+  }
+}
+
 // The most records or cuts in one reply. A node that's further behind asks again.
 pub const batch_size = 1024
 

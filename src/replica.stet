@@ -13,6 +13,7 @@ pub type Replica {
   pub readonly history: History,
   voter_to_ask: Size = 0,
 }
+  claim @voter_to_ask < @layout.voters
 
 pub fn Replica.new(id: ReplicaId, layout: Layout) -> Replica {
   Replica { id, layout, history: History() }
@@ -51,6 +52,8 @@ pub fn Replica.tick(edit self) -> List<Envelope> {
     @stands_by(envelope) and envelope.message is not :records(_, _, _)
   }
 
+  claim every envelope in result { @layout.includes(envelope.to, @id.shard + 1) }
+
   // Until its shard retires, it reports to every voter, and a backup asks for what it lacks.
   claim @has_retired()
     or every voter in 0..@layout.voters { result.has(@address(:voter(voter), :report(@mark()))) }
@@ -74,6 +77,8 @@ pub fn Replica.tick(edit self) -> List<Envelope> {
 }
 
 pub fn Replica.receive(edit self, from: Node, message: Message) -> List<Envelope> {
+  proved require if message is :cuts(first, batch) { @history.is_continued_by(first, batch) }
+  claim never panics
   claim @id == old @id and @layout == old @layout and @mark().extends((old self).mark())
   claim (old @log).is_prefix_of(@log) and (old @history.cuts).is_prefix_of(@history.cuts)
   claim every envelope in result {

@@ -18,6 +18,7 @@ pub type Voter {
   doubters: Set<VoterId> = Set(),
   peer_to_ask: Size = 0,
 }
+  claim @peer_to_ask < @member.group_size
 
 pub fn Voter.new(id: VoterId, layout: Layout) -> Voter {
   Voter { member: Member(id, layout.voters), reports: Reports(layout.replicas) }
@@ -37,6 +38,7 @@ pub fn Voter.tick(edit self) -> List<Envelope> {
   }
 
   claim identical(@reports, old @reports) and @member.history == old @member.history
+  claim every envelope in result { @is_peer(envelope.to) }
   claim every envelope in result { is_from_voter(envelope, @member) }
 
   // A leader that's free offers the planned cut at once, whichever shards it leaves behind.
@@ -75,6 +77,11 @@ pub fn Voter.tick(edit self) -> List<Envelope> {
 }
 
 pub fn Voter.receive(edit self, from: Node, message: Message) -> List<Envelope> {
+  proved require if from is :voter(peer) { @member.can_count(peer) }
+  proved require if message is :cuts(first, batch) { @member.history.is_continued_by(first, batch) }
+
+  claim never panics except [Reports.note, Member.campaign, Voter.count_doubter]
+  claim every envelope in result { envelope.to == from or @is_peer(envelope.to) }
   claim every ledger: Ledger {
     if ledger.is_sound() and ledger.describes(old @member) and ledger.vouches_for(from, message) {
       ledger.allows(old @member, @member) and ledger.repeats_an_offer(@member)
@@ -131,12 +138,18 @@ pub fn Voter.receive(edit self, from: Node, message: Message) -> List<Envelope> 
   []
 }
 
+pub spec fn Voter.is_peer(self, node: Node) -> Bool {
+  node is :voter(id) and id < @member.group_size
+}
+
 fn Voter.propose_if_advanced(edit self) {
   cut = @reports.next_cut(@member.history.latest())
   if cut != @member.history.latest() { @member.propose(cut) }
 }
 
 fn Voter.take_part(edit self, peer: VoterId, message: consensus.Message) -> List<Envelope> {
+  proved require @member.can_count(peer)
+
   number = @member.next_number()
   reply = @member.receive(peer, message)
   if message.ballot() == @member.promised {

@@ -1,6 +1,7 @@
 // What the replicas really hold, and why no report or cut ever says more.
 import ../consensus { Ballot }
 import ../cuts { Cut, Mark }
+import ../history { History }
 import ../messages { Envelope, ReplicaId }
 import ../replica { Replica }
 import ../voter { Voter }
@@ -117,4 +118,18 @@ pub proof fn offer_moves_forward(ledger: Ledger, voter: Voter) {
   require ledger.committed.is_prefix_of(later.committed), later.describes(voter.member)
 
   claim offers_move_forward(later)
+}
+
+// A node can take in any run of committed cuts, since each was offered as a step forward.
+pub proof fn committed_cuts_continue(ledger: Ledger, history: History) {
+  require ledger.is_sound(),
+    offers_move_forward(ledger),
+    history.cuts.is_prefix_of(ledger.committed)
+  claim every first: Size, batch: List<Cut> {
+    if is_batch_of(ledger.committed, first, batch) { history.is_continued_by(first, batch) }
+  }
+
+  prove every number in 1..ledger.committed.size {
+    ledger.committed[number].extends(ledger.committed[number - 1])
+  }
 }
