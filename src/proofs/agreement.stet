@@ -66,6 +66,7 @@ pub proof fn voter_step(
   prove every from: VoterId, message: consensus.Message {
     if ledger.bears_out(from, message) { later.bears_out(from, message) }
   } by {
+    // The ledger only grew.
     truth_lasts(ledger, later, id, from, message)
   }
 
@@ -73,6 +74,7 @@ pub proof fn voter_step(
   prove every message: consensus.Message {
     if is_said_by(message, after.member) { later.bears_out(id, message) }
   } by {
+    // They say only what the member's state does, and the ledger has noted that.
     members_tell_the_truth(later, after.member, message)
   }
 }

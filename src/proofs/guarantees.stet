@@ -41,6 +41,7 @@ pub proof fn positions_agree(cluster: Cluster, one: Node, other: Node, position:
 
   claim first.locate(position) == second.locate(position)
 
+  // One node's cuts are the start of the other's.
   nodes_agree(cluster, one, other)
 
   // Whichever node is behind, the other's later cuts don't change the position.
@@ -92,8 +93,8 @@ pub proof fn reported_ends_retire(cluster: Cluster, id: VoterId, shard: ShardId)
 
   spec primary = ReplicaId { shard, index: 0 }
   spec end = storage.true_mark(cluster.shards, primary)
-  prove voter.reports.mark(primary) == end
+
+  // Each report is of a sealed log, and every sealed log is the primary's.
   prove voter.reports.all_end_at(shard, end)
   cuts_are_held(cluster, :voter(id), primary)
-  prove end.extends(voter.member.history.latest().mark(shard))
 }

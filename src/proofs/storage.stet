@@ -100,6 +100,7 @@ pub proof fn offer_is_held(ledger: Ledger, voter: Voter, shards: [List<Replica>]
 
   claim offers_are_held(later, shards, voter.reports.replicas)
 
+  // A shard that stands still keeps its mark from a committed cut.
   committed_cuts_are_held(ledger, shards, voter.reports.replicas)
 }
 
@@ -127,9 +128,5 @@ pub proof fn committed_cuts_continue(ledger: Ledger, history: History) {
     history.cuts.is_prefix_of(ledger.committed)
   claim every first: Size, batch: List<Cut> {
     if is_batch_of(ledger.committed, first, batch) { history.is_continued_by(first, batch) }
-  }
-
-  prove every number in 1..ledger.committed.size {
-    ledger.committed[number].extends(ledger.committed[number - 1])
   }
 }
