@@ -107,6 +107,9 @@ pub fn Voter.receive(edit self, from: Node, message: Message) -> List<Envelope> 
     else => true
   }
 
+  // No shard's report disturbs an election or a vote.
+  claim if message is :report(_) { @member == old @member }
+
   // However far behind a node is, it's sent the very next cuts, as many as fit in a batch.
   claim if message is :fetch_cuts(first) and first < @member.next_number() {
     result.size == 1
