@@ -76,20 +76,54 @@ any restarts, and any adding and retiring of shards. It supposes that stored sta
 
 - If any node has given a record a position, every replica of its shard holds that very record.
 - No two nodes hold different cuts under one number, or different sources for one position.
-- No leader offers a cut that moves a shard backward, or that moves a retired shard at all. Each
-  node also checks this whenever it takes in a cut.
+- No leader offers a cut that moves a shard backward, or that moves a retired shard at all.
 - No node changes or drops a record or a cut, and later cuts never change what a position means.
+- An arrival is either counted as refused, or stored once, at the end of one shard that it was sent
+  to. No tick, message or restart adds a record to a shard, and a backup holds only the start of its
+  primary's log.
 - Positions are consecutive from 0. Converting one to its shard and offset and back returns the same
   number, and every record that a cut includes has exactly one, in its shard's order.
+- A primary's log ends only when it's told to retire. A backup's ends only when its primary's has,
+  and it has all of it.
 - A cut retires a shard only at the very end of its log, so no stored record is left out.
-- A newly planned cut takes each shard that hasn't retired as far as the leader has heard that all
-  of its replicas have reached, whatever the other shards are doing.
+- No tick or message makes a node panic, unless a count overflows.
+
+Each of these steps toward the feed is proved to happen, whatever any other shard is doing:
+
+- At every tick until it learns that its shard has retired, a replica reports to every voter, and a
+  backup that hasn't reached the end of the log asks for more. Its primary answers with the next
+  records, a batch at a time, and it stores them.
+- A voter notes each report that hasn't been overtaken. A newly planned cut takes each shard that
+  hasn't retired as far as the leader has heard that all of its replicas have reached, and retires
+  it once they've all reported the end.
+- A leader with no cut in flight offers the planned one at its next tick, if anything changed, and
+  keeps offering it to every voter. A voter accepts it if that's its own next cut and it has seen no
+  later election. The leader counts each acceptance, and commits the cut as soon as it has counted
+  a majority. No shard's report disturbs that.
+- However far behind a node is, a voter that it asks sends the next cuts that it knows, a batch at a
+  time, and the node takes them in.
+
+The proofs stop at single steps. They don't say that the steps add up to progress.
+
+## What's checked as it runs
+
+- A node checks that a cut doesn't move backward before it takes it in. That's proved never to fail.
+- A run counts as settled only after a check, which is proved to pass only if every stored record is
+  in the feed, and just the shards that were told to retire have.
+- A count that overflowed would stop the program.
 
 ## What's only tested
 
-- That anything ever happens: a leader is elected, every stored record reaches the feed and a
-  retirement finishes, once the shard's replicas and a majority of the voters can be reached.
-- Reading scenarios, the simulated network and clock, and printing.
+- That the steps add up: a leader is elected, every stored record reaches the feed and a retirement
+  finishes, once the shard's replicas and a majority of the voters can be reached. That's tested
+  with drawn faults, both when they all heal and when a replica and a minority of the voters stay
+  down. On a calm network, a broken shard doesn't delay another's records at all.
+- That a node which is behind asks for cuts, and catches up. That's tested with a voter, a new shard
+  and a backup that are each over two batches behind.
+- When a voter stands for election, and that a restart loses its reports and leadership.
+- Passing messages between nodes, the simulated faults and clock, and when a run stalls.
+- Which arrivals are refused, and which shard takes a record for `any`.
+- Reading scenarios and printing, including that the feed printed is the longest that any voter has.
 
 A run keeps everything in memory, and takes time even while the scenario is idle. Five million
 records take about 2 s and 700 MB, and each simulated hour of a small cluster takes a second or two.

@@ -33,7 +33,8 @@ awk 'NR == 1 { next }
   END { exit bad || NR != 200001 }' feed
 
 # The columns are wide enough for the largest numbers.
-awk 'NR == 1 { column = index($0, "record") } NR > 1 && index($0, "citation") != column { exit 1 }' feed
+awk 'NR == 1 { column = index($0, "record"); next }
+  index($0, "citation") != column { exit 1 }' feed
 
 # The feed of an earlier moment is the start of the final one.
 "$PROGRAM" feed scenario --until 10s | awk '{ $1 = $1; print }' > early
