@@ -195,3 +195,16 @@ test "a record that only its primary holds is said to be waiting" with scenarios
     expect result.stderr.ends_with("a has a record at offset 0, but no cut includes it yet\n")
   })
 }
+
+test "the columns still line up after a thousand cuts" with scenarios {
+  rows = """
+    position   cut  shard  offset  record
+           0     1  a           0  citation 1
+        1099  1100  a        1099  citation 1100
+
+    """
+  with_tool(() => {
+    expect run_command("locate - 0 1099", input: "0s add a\n0s stream a 1100 every 10ms").stdout
+      == rows
+  })
+}
