@@ -286,3 +286,31 @@ test "a run stalls 10s and 20 of the longest delays after the last change" {
   var simulation = simulation_of("0s add a; 0s crash voter; {script}")
   expect simulation.run() == :stalled and simulation.now == last_change + 10s + longest_delay * 20
 }
+
+test "a run waits for messages that were sent before the network sped up" {
+  script = each(
+    // The backup's report takes a minute to arrive.
+    "0s slow a/1 1m; 0s send a a0; 130s crash a/1; 130s slow a/1 0s",
+    // The crashed leader's heartbeats keep coming for 20s, and put off the election.
+    "1s slow voter 10s; 200s crash voter/2; 200s slow voter 0s; 200s send a a0",
+  )
+  expect play(script) == Outcome { feed: "a0" }
+}
+
+// Voters 2 and 1 are cut off in turn, each time for long enough to be replaced as the leader.
+// Returns the steps, and a time just after the last.
+fn failovers(count: Int) -> (Text, Duration) {
+  var script = "", time = 1s
+  for turn in 0..count {
+    (leader, outage) = ("voter/{2 - turn % 2}", 400ms + 100ms * turn)
+    script.add("{time} isolate {leader}; {time + outage} reconnect {leader};")
+    time += outage + 100ms
+  }
+
+  (script, time)
+}
+
+test "a run waits for an election, however many came before it" {
+  (script, end) = failovers(110)
+  expect play("{script} {end} crash voter/2; {end} send a a0") == Outcome { feed: "a0" }
+}
