@@ -1,4 +1,5 @@
 import ./cuts { Mark }
+import ./helpers { Target, Troubles, steps_at }
 import ./history { Source }
 import ./messages { batch_size }
 
@@ -313,4 +314,35 @@ fn failovers(count: Int) -> (Text, Duration) {
 test "a run waits for an election, however many came before it" {
   (script, end) = failovers(110)
   expect play("{script} {end} crash voter/2; {end} send a a0") == Outcome { feed: "a0" }
+}
+
+// If the run stalls, carrying on for another minute has to change nothing.
+fn Simulation.expect_to_stall_only_if_stuck(edit self) {
+  if @run() is :settled { return }
+
+  (progress, end) = (@measure_progress(), @now + 1m)
+  while @now < end { _ = @step() }
+  expect @measure_progress() == progress
+}
+
+type Seconds = Int where 1 <= it <= 60
+
+test "a run that stalls after a spell of slowness is really stuck" (
+  slow: Target,
+  spell: Seconds,
+  troubles: Troubles,
+) {
+  end = 1s + 1s * spell
+  var simulation = simulation_of("""
+    0s add a; 1s slow {slow.node()} 12s; 1s send a a0
+    {end} slow {slow.node()} 0s; {end} crash {each(slow, Target.first_leader).node()}
+    {steps_at(end, troubles)}
+    """)
+  simulation.expect_to_stall_only_if_stuck()
+}
+
+test "a run that stalls after many elections is really stuck" (troubles: Troubles) {
+  (script, end) = failovers(110)
+  var simulation = simulation_of("0s add a; {script} {end} send a a0; {steps_at(end, troubles)}")
+  simulation.expect_to_stall_only_if_stuck()
 }
