@@ -35,7 +35,9 @@
   finished, and each node that's running and connected has caught up. A retired shard's replicas
   learn no more cuts.
 - A run *stalls* if nothing changes for 10s plus 20 times the longest delay, which very heavy loss
-  can cause too. It still prints the feed so far and exits with 0, and its summary says what's
+  can cause too. That time begins once every message sent before the last step has arrived, and four
+  of a voter's waits for the leader replace the 10s if they're longer.
+- A run that stalls still prints the feed so far and exits with 0, and its summary says what's
   waiting.
 - The feed that's printed is that of the voter that knows the most cuts, even if it has crashed.
 - There are 1 to 99 voters, and 1 to 99 replicas, the same number for every shard.

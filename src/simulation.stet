@@ -37,7 +37,10 @@ pub type Simulation {
   streamed_count: Size = 0,
   next_shard: ShardId = 0,
   progress: Int = 0,
-  last_change: Duration = 0s,
+  // When the last of the messages in flight is due.
+  last_arrival: Duration = 0s,
+  // The time that counts toward a stall begins here, which may still be ahead.
+  quiet_from: Duration = 0s,
 }
 
 pub fn Simulation.new(scenario: Scenario, seed: Int) -> Simulation {
@@ -84,7 +87,9 @@ fn Simulation.step(edit self) -> Ending? {
   match event {
     :perform(action) => {
       @actions_left -= 1
-      @last_change = @now
+
+      // A message that's on its way may have been sent when the network was far slower.
+      @quiet_from = max(@now, @last_arrival)
       @perform(action)
     }
     :arrive(id, is_last_copy) => @arrive(id, is_last_copy)
@@ -209,7 +214,10 @@ fn Simulation.route_new_messages(edit self) {
     envelope = @cluster.in_flight[id]
     delays = @network.delays(envelope.from, envelope.to)
     if delays.is_empty() { @cluster.discard(id) }
-    for at, delay in delays { @schedule(@now + delay, :arrive(id, at == delays.size - 1)) }
+    for at, delay in delays {
+      @schedule(@now + delay, :arrive(id, at == delays.size - 1))
+      @last_arrival = max(@last_arrival, @now + delay)
+    }
   }
 
   @routed_count = @cluster.sent_count
@@ -220,10 +228,19 @@ fn Simulation.ending(edit self) -> Ending? {
   if @is_settled() { return :settled }
 
   progress = @measure_progress()
-  if progress != @progress { (@progress, @last_change) = (progress, @now) }
+  if progress != @progress {
+    (@progress, @quiet_from) = (progress, max(@now, @quiet_from))
+  }
 
-  // An election and a commit take about seven trips, and this leaves room for some to be lost.
-  if @now - @last_change >= 10s + @network.longest_delay() * 20 { :stalled } else { none }
+  if @now >= @quiet_from + @longest_lull() { :stalled } else { none }
+}
+
+// How long a cluster that isn't stuck may go without progress. Before an election, the voters may
+// wait twice for a leader. That and a commit then take about seven trips. This leaves room for some
+// messages to be lost.
+fn Simulation.longest_lull(self) -> Duration {
+  patience = @cluster.voters.map(voter => voter.patience).max() else panic("there's a voter")
+  max(10s, tick_interval * patience * 4) + @network.longest_delay() * 20
 }
 
 // Every stored record is in the feed, and every node that can hear knows all that concerns it.

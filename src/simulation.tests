@@ -341,8 +341,22 @@ test "a run that stalls after a spell of slowness is really stuck" (
   simulation.expect_to_stall_only_if_stuck()
 }
 
-test "a run that stalls after many elections is really stuck" (troubles: Troubles) {
+test "a run that stalls after many elections is really stuck" {
+  // The elections take long to play, so every case starts from a copy of one run.
   (script, end) = failovers(110)
-  var simulation = simulation_of("0s add a; {script} {end} send a a0; {steps_at(end, troubles)}")
-  simulation.expect_to_stall_only_if_stuck()
+  worn = after("0s add a; {script} {end} send a a0", end - 1ms)
+  faults = [0, 1, 2].flat_map(id => {
+    nodes: List<Node> = [:voter(id)]
+    actions: List<Action> = [:crash(nodes), :restart(nodes), :isolate(nodes)]
+    actions
+  })
+
+  for at, first in faults {
+    for second in faults[at..] {
+      var simulation = copy worn
+      simulation.plan(end, first)
+      simulation.plan(end, second)
+      simulation.expect_to_stall_only_if_stuck()
+    }
+  }
 }

@@ -12,7 +12,7 @@ const first_patience = 10
 pub type Voter {
   pub readonly member: Member,
   pub readonly reports: Reports,
-  patience: Size = first_patience,
+  pub readonly patience: Size = first_patience,
   ticks_to_wait: Size = 0,
   // The voters that have said that they can't hear the leader either.
   doubters: Set<VoterId> = Set(),
