@@ -360,3 +360,16 @@ test "a run that stalls after many elections is really stuck" {
     }
   }
 }
+
+// How many records and cuts are held in messages.
+fn Simulation.cargo(self) -> Int {
+  @cluster.in_flight.values().sum(envelope => match envelope.message {
+    :records(_, batch, _) => batch.size
+    :cuts(_, batch) => batch.size
+    else => 0
+  })
+}
+
+test "a slow backup's records are held once, however often it asks for them" {
+  expect after("0s add a; 0s slow a/1 10s; 0s stream a 1000 every 1ms", 19s).cargo() == 1000
+}
