@@ -373,3 +373,27 @@ fn Simulation.cargo(self) -> Int {
 test "a slow backup's records are held once, however often it asks for them" {
   expect after("0s add a; 0s slow a/1 10s; 0s stream a 1000 every 1ms", 19s).cargo() == 1000
 }
+
+type Lag = Int where 0 <= it <= 8
+type Chance = Int where 0 <= it <= 50
+
+test "what's held in messages doesn't grow with a node's slowness" (
+  seed: Int,
+  slow: Target,
+  lag: Lag,
+  chance: Chance,
+) {
+  // The new shard's backup lacks 200 records, and its replicas and voter 0 lack 200 cuts.
+  script = """
+    0s add old; 0s crash voter/0; 0s stream old 200 every 10ms
+    3s add a; 3s slow {slow.node()} {lag}s; 3s restart voter/0; 3s stream a 200 every 0s
+    3s lose {chance}%; 3s duplicate {chance}%; 3s jitter {chance}ms
+    """
+  var simulation = simulation_of(script, seed)
+  for second in 3..20 {
+    _ = simulation.run(1s * second)
+
+    // Each of the three may be sent what it lacks by each voter, as it stood at a few times.
+    expect simulation.cargo() <= 200 + 3 * 3 * 3 * 200
+  }
+}
