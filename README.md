@@ -65,7 +65,7 @@ means the whole group.
 | reports | The next cut takes each shard as far as its slowest replica |
 | consensus, voter | Multi-Paxos on the cuts, and the election of a leader |
 | messages, cluster | What the nodes say, and all of them together |
-| network, scenario, simulation | Delays, faults and simulated time |
+| network, batches, scenario, simulation | Delays, faults and simulated time |
 | views, main | The command |
 | proofs/ | Why the rules hold. Start with guarantees.stet and history.stet |
 

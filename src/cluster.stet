@@ -4,6 +4,7 @@
 // It can't forge a message or reach into a node.
 part proofs/guarantees
 
+import ./batches { label_of }
 import ./cuts { ShardId }
 import ./history { History, Source, positions_are_permanent }
 import ./messages { Envelope, Layout, Node, ReplicaId, VoterId }

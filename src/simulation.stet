@@ -1,4 +1,5 @@
 // Plays a scenario on a cluster, in simulated time. The same seed always gives the same run.
+import ./batches { Batches }
 import ./cluster { Cluster, MessageId }
 import ./cuts { ShardId }
 import ./history { History }
@@ -31,6 +32,7 @@ pub type Simulation {
   pub readonly retiring: Set<ShardId> = Set(),
   pub readonly refused: Size = 0,
   agenda: Heap<Appointment> = Heap(),
+  batches: Batches = Batches(),
   scheduled_count: Size = 0,
   actions_left: Size = 0,
   routed_count: Size = 0,
@@ -201,7 +203,7 @@ fn Simulation.tick(edit self) {
 fn Simulation.arrive(edit self, id: MessageId, is_last_copy: Bool) {
   to = copy @cluster.in_flight[id].to
   if not @crashed.has(to) { @cluster.deliver(id) }
-  if is_last_copy { @cluster.discard(id) }
+  if is_last_copy and @batches.release(@cluster.in_flight[id]) { @cluster.discard(id) }
   @route_new_messages()
 
   if @cluster.history_of(to).cuts.size - 1 > @commits.size {
@@ -213,9 +215,15 @@ fn Simulation.route_new_messages(edit self) {
   for id in @routed_count..@cluster.sent_count {
     envelope = @cluster.in_flight[id]
     delays = @network.delays(envelope.from, envelope.to)
-    if delays.is_empty() { @cluster.discard(id) }
+    if delays.is_empty() {
+      @cluster.discard(id)
+      continue
+    }
+
+    shared_id = @batches.share(id, envelope)
+    if shared_id != id { @cluster.discard(id) }
     for at, delay in delays {
-      @schedule(@now + delay, :arrive(id, at == delays.size - 1))
+      @schedule(@now + delay, :arrive(shared_id, at == delays.size - 1))
       @last_arrival = max(@last_arrival, @now + delay)
     }
   }

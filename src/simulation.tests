@@ -371,7 +371,8 @@ fn Simulation.cargo(self) -> Int {
 }
 
 test "a slow backup's records are held once, however often it asks for them" {
-  expect after("0s add a; 0s slow a/1 10s; 0s stream a 1000 every 1ms", 19s).cargo() == 1000
+  // Each voter is also sending it the one cut.
+  expect after("0s add a; 0s slow a/1 10s; 0s stream a 1000 every 1ms", 19s).cargo() == 1000 + 3
 }
 
 type Lag = Int where 0 <= it <= 8
@@ -396,4 +397,14 @@ test "what's held in messages doesn't grow with a node's slowness" (
     // Each of the three may be sent what it lacks by each voter, as it stood at a few times.
     expect simulation.cargo() <= 200 + 3 * 3 * 3 * 200
   }
+}
+
+test "a batch that was sent many times is forgotten once its last copy has arrived" (seed: Int) {
+  script = """
+    0s add a; 0s slow a/1 300ms; 0s lose 30%; 0s duplicate 30%; 0s jitter 30ms
+    0s stream a 9 every 50ms; 3s slow a/1 0s; 3s jitter 0s; 5s send a last
+    """
+  var simulation = simulation_of(script, seed)
+  _ = simulation.run(4005ms)
+  expect simulation.feed().size == 9 and simulation.cluster.in_flight.is_empty()
 }

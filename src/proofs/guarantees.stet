@@ -98,3 +98,15 @@ pub proof fn reported_ends_retire(cluster: Cluster, id: VoterId, shard: ShardId)
   prove voter.reports.all_end_at(shard, end)
   cuts_are_held(cluster, :voter(id), primary)
 }
+
+// Two batches in flight with one label are the same, so the simulation may deliver one for both.
+pub proof fn labels_tell_batches_apart(cluster: Cluster, one: MessageId, other: MessageId) {
+  require cluster.in_flight.has(one), cluster.in_flight.has(other)
+
+  spec first = cluster.in_flight[one]
+  spec second = cluster.in_flight[other]
+
+  require label_of(first) is not none, label_of(first) == label_of(second)
+
+  claim first == second
+}

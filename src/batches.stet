@@ -1,0 +1,52 @@
+// Lets the simulated network hold a batch once, however many times it's on its way.
+//
+// A slow node asks again at every tick until the first answer arrives, and each answer has the same
+// records or cuts.
+import ./cluster { MessageId }
+import ./messages { Envelope, Node }
+
+pub type Contents = records(ends_log: Bool) | cuts
+
+// Logs and histories only grow, so this tells a batch from every other without reading it.
+pub data Label { from: Node, to: Node, first: Size, size: Size, contents: Contents }
+
+// Returns none for a message with no batch, which is too small to be worth sharing.
+pub fn label_of(envelope: Envelope) -> Label? {
+  Envelope { from, to, .. } = envelope
+  match envelope.message {
+    :records(first, batch, ends_log) => Label {
+      from,
+      to,
+      first,
+      size: batch.size,
+      contents: :records(ends_log),
+    }
+    :cuts(first, batch) => Label { from, to, first, size: batch.size, contents: :cuts }
+    else => none
+  }
+}
+
+data Shared { id: MessageId, sendings: Size = 0 }
+
+pub type Batches { on_the_way: Map<Label, Shared> = Map() }
+
+pub fn Batches.new() -> Batches { Batches {} }
+
+// Returns the message to deliver for this one, which is an earlier one if that says the same.
+pub fn Batches.share(edit self, id: MessageId, envelope: Envelope) -> MessageId {
+  label = label_of(envelope) else return id
+  edit shared = @on_the_way.get_or_insert(label, Shared { id })
+  shared.sendings += 1
+  shared.id
+}
+
+// Notes that one sending has arrived. Returns whether the message can now be discarded.
+pub fn Batches.release(edit self, envelope: Envelope) -> Bool {
+  label = label_of(envelope) else return true
+  edit shared = @on_the_way.get(label) else panic("each batch is shared when it's sent")
+  shared.sendings -= 1
+  if shared.sendings > 0 { return false }
+
+  _ = @on_the_way.swap_remove(label)
+  true
+}
