@@ -208,3 +208,15 @@ test "the columns still line up after a thousand cuts" with scenarios {
       == rows
   })
 }
+
+test "a run that stalls with every record in the feed says which nodes are behind" with scenarios {
+  stderr = """
+    citefeed: stalled, and gave up at 10.05s, with 1 record in 1 cut
+    citefeed: a/0 is 1 cut behind
+    citefeed: a/1 is 1 cut behind
+
+    """
+  with_tool(() => {
+    expect run_command("feed -", input: "0s add a\n0s send a x\n23ms crash voter").stderr == stderr
+  })
+}
