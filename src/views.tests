@@ -1,0 +1,14 @@
+import ./helpers { Troubles, steps_at }
+
+// The first cut is committed at 22ms, and has reached every node by 33ms.
+type Millis = Int where 0 <= it <= 40
+
+test "a run that stalls says what it was waiting for, and one that settles has nothing waiting" (
+  time: Millis,
+  troubles: Troubles,
+) {
+  script = "0s add a\n0s send a x\n{steps_at(1ms * time, troubles)}"
+  run = Run(scenario.parse(script), 1, none)
+  reasons = run.summary()[1..].filter(line => not line.ends_with(" refused"))
+  expect reasons.is_empty() == (run.ending is :settled)
+}
