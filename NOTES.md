@@ -38,7 +38,7 @@
   can cause too. That time begins once every message sent before the last step has arrived, and four
   of a voter's waits for the leader replace the 10s if they're longer.
 - A run that stalls still prints the feed so far and exits with 0, and its summary says what's
-  waiting.
+  waiting: records, retirements, and nodes that are behind.
 - The feed that's printed is that of the voter that knows the most cuts, even if it has crashed.
 - There are 1 to 99 voters, and 1 to 99 replicas, the same number for every shard.
 - A shard's name is an ASCII letter followed by letters, digits, `-` and `_`. It can't be `any` or

@@ -261,13 +261,15 @@ fn Simulation.is_settled(self) -> Bool {
     if mark.length < replicas[0].log.size or mark.is_final != @retiring.has(shard) { return false }
   }
 
-  @cluster.nodes().all(node => {
-    known = @cluster.history_of(node)
-    @crashed.has(node)
-      or @network.is_isolated(node)
-      or known.cuts.size == @history().cuts.size
-      or (node is :replica(id) and known.latest().mark(id.shard).is_final)
-  })
+  @cluster.nodes().all(node => @cuts_awaited_by(node) == 0)
+}
+
+// A node that's down or cut off awaits none, and nor does one that knows its shard has retired.
+pub fn Simulation.cuts_awaited_by(self, node: Node) -> Int {
+  known = @cluster.history_of(node)
+  if @crashed.has(node) or @network.is_isolated(node) { return 0 }
+  if node is :replica(id) and known.latest().mark(id.shard).is_final { return 0 }
+  @history().cuts.size - known.cuts.size
 }
 
 // This grows whenever a node stores a record, is sealed or learns a cut.

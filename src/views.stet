@@ -110,7 +110,7 @@ pub fn Run.cuts(self) -> Text {
   unicode.format_table(rows, [:right, :right])
 }
 
-// How the run ended, and whatever didn't reach the feed.
+// How the run ended, and whatever it was still waiting for.
 pub fn Run.summary(self) -> List<Text> {
   history = @simulation.history()
   verb = match @ending {
@@ -119,7 +119,7 @@ pub fn Run.summary(self) -> List<Text> {
     :out_of_time => "stopped"
   }
 
-  cuts = (history.cuts.size - 1).with_noun("cut", "cuts")
+  cuts = cut_count(history.cuts.size - 1)
   var lines: List<Text> = [
     "{verb} at {@simulation.now}, with {records(history.feed_size())} in {cuts}",
   ]
@@ -139,7 +139,19 @@ pub fn Run.summary(self) -> List<Text> {
     }
   }
 
+  // While a run is going, some node is nearly always behind.
+  if @ending is :stalled {
+    for node in @simulation.cluster.nodes() {
+      behind = @simulation.cuts_awaited_by(node)
+      if behind > 0 {
+        lines.push("{@scenario.node_name(node)} is {cut_count(behind)} behind")
+      }
+    }
+  }
+
   lines
 }
+
+fn cut_count(count: Int) -> Text { count.with_noun("cut", "cuts") }
 
 fn records(count: Int) -> Text { count.with_noun("record", "records") }
