@@ -408,3 +408,9 @@ test "a batch that was sent many times is forgotten once its last copy has arriv
   _ = simulation.run(4005ms)
   expect simulation.feed().size == 9 and simulation.cluster.in_flight.is_empty()
 }
+
+test "a stream's records arrive ahead of a later step at the same time" {
+  expect play("0s stream a 3 every 0s; 0s send a x; 0s retire a")
+    == Outcome { feed: "citation 1 citation 2 citation 3 x" }
+  expect play("0s stream a 2 every 1s; 1s retire a") == Outcome { feed: "citation 1 citation 2" }
+}
