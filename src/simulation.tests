@@ -414,3 +414,30 @@ test "a stream's records arrive ahead of a later step at the same time" {
     == Outcome { feed: "citation 1 citation 2 citation 3 x" }
   expect play("0s stream a 2 every 1s; 1s retire a") == Outcome { feed: "citation 1 citation 2" }
 }
+
+type Few = Int where 0 <= it <= 4
+
+test "a stream is the same as sending each of its records at its line" (
+  seed: Int,
+  count: Few,
+  turn: Few,
+  troubles: Troubles,
+) {
+  // The other steps come at the same time as one of the records, or after them all.
+  gap = each(0ms, 1ms, 5ms, 10ms, 20ms)
+  opening = "0s add a; 0s add b; 0s lose 10%; 0s jitter 5ms"
+  sends = List.filled_by(count, at => "{gap * at} send any citation {at + 1};")
+  steps = steps_at(gap * turn, troubles)
+  split = if gap == 0s { count } else { min(turn + 1, count) }
+
+  runs = [
+    "{opening}; 0s stream any {count} every {gap}; {steps}",
+    "{opening}; {sends[..split].join("")} {steps} {sends[split..].join("")}",
+  ].map(script => {
+    var simulation = simulation_of(script, seed)
+    _ = simulation.run(300ms)
+    (simulation.feed(), simulation.refused, copy simulation.commits)
+  })
+
+  expect runs[0] == runs[1]
+}
