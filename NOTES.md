@@ -25,8 +25,8 @@
 - A message takes 1ms, plus the slowness at both ends and the jitter. Its fate is decided when it's
   sent, but it's lost if it arrives at a crashed node. Nodes act every 10ms.
 - Jitter comes in whole milliseconds, so less than 1ms is none.
-- Steps at the same time happen in the order written, but ahead of any record of a stream other than
-  its first. So `retire` just after `stream … every 0s` lets in one record, and refuses the rest.
+- Steps at the same time happen in the order written, and before any node acts or hears anything.
+  Each record of a stream counts as a step on the stream's line.
 - A leader is replaced when a majority haven't heard from it for 100ms. A voter waits 100ms longer
   for each election that it has stood in since it started.
 - A cut is committed only if something changed. One that just adds or retires a shard has no

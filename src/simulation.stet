@@ -11,7 +11,8 @@ const tick_interval = 10ms
 
 type Event = perform(Action) | tick | arrive(MessageId, is_last_copy: Bool)
 
-// Events at the same time happen in the order that they were scheduled.
+// Events at the same time happen in the order that they were scheduled. All of a stream's records
+// count as scheduled with its step.
 data Appointment { time: Duration, order: Size, event: Event }
 
 fn is_sooner(a: Appointment, b: Appointment) -> Bool { (a.time, a.order) < (b.time, b.order) }
@@ -83,7 +84,7 @@ pub spec fn Simulation.has_nothing_waiting(self) -> Bool {
 fn Simulation.step(edit self) -> Ending? {
   claim if result == :settled { @has_nothing_waiting() }
 
-  Appointment { time, event, .. } =
+  Appointment { time, order, event } =
     @agenda.pop(is_sooner) else panic("the next tick is always on the agenda")
   @now = time
   match event {
@@ -92,7 +93,7 @@ fn Simulation.step(edit self) -> Ending? {
 
       // A message that's on its way may have been sent when the network was far slower.
       @quiet_from = max(@now, @last_arrival)
-      @perform(action)
+      @perform(action, order)
     }
     :arrive(id, is_last_copy) => @arrive(id, is_last_copy)
     :tick => {
@@ -104,7 +105,7 @@ fn Simulation.step(edit self) -> Ending? {
   none
 }
 
-fn Simulation.perform(edit self, action: Action) {
+fn Simulation.perform(edit self, action: Action, order: Size) {
   match action {
     :add_shard => @cluster.add_shard()
     :retire(shard) => {
@@ -115,7 +116,11 @@ fn Simulation.perform(edit self, action: Action) {
     :stream(destination, count, gap) => if count > 0 {
       @streamed_count += 1
       @take_in(destination, "citation {@streamed_count}")
-      if count > 1 { @plan(@now + gap, :stream(destination, count - 1, gap)) }
+      if count > 1 {
+        rest: Event = :perform(:stream(destination, count - 1, gap))
+        @agenda.push(Appointment { time: @now + gap, order, event: rest }, is_sooner)
+        @actions_left += 1
+      }
     }
     :slow(nodes, delay) => for node in nodes { @network.slow(node, delay) }
     :crash(nodes) => @crashed.extend(nodes)
