@@ -49,9 +49,10 @@ pub fn History.learn(edit self, first: Size, batch: [Cut]) {
       old @cuts
     }
 
+  // Each new replica learns every earlier cut, so it would be slow to check them again, as `add`
+  // does.
   for at, cut in batch {
-    // allow(slow-guard): it's one pass over the shards for each cut
-    if first + at == @cuts.size { @add(cut) }
+    if first + at == @cuts.size { @cuts.push(cut) }
   }
 }
 

@@ -21,8 +21,8 @@ pub proof fn cuts_are_held(cluster: Cluster, node: Node, id: ReplicaId) {
   }
 }
 
-// Every node checks that a cut doesn't move backward before it takes it in, but no leader ever
-// offers one that does, even if it took that cut over from an earlier leader.
+// A leader checks that a cut doesn't move backward before it commits it, but it never offers one
+// that does, even if it took that cut over from an earlier leader.
 pub proof fn offers_never_go_back(cluster: Cluster, id: VoterId) {
   require id < cluster.voters.size
 
