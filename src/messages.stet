@@ -27,6 +27,9 @@ pub spec fn Layout.includes(self, node: Node, shard_count: Int) -> Bool {
 // The most records or cuts in one reply. A node that's further behind asks again.
 pub const batch_size = 1024
 
+// The claims that a node is sent a batch would also hold of empty ones.
+claim batch_size > 0
+
 pub type Message =
   | fetch_records(first: Size)
   | records(first: Size, batch: List<Text>, ends_log: Bool)

@@ -135,10 +135,10 @@ pub fn Replica.receive(edit self, from: Node, message: Message) -> List<Envelope
   []
 }
 
-// The replica signs its own name, and reports only what it holds.
+// The replica signs its own name, and reports just what it holds.
 pub spec fn Replica.stands_by(self, envelope: Envelope) -> Bool {
   envelope.from == :replica(@id) and match envelope.message {
-    :report(mark) => mark == @mark()
+    :report(mark) => mark.length == @log.size and mark.is_final == @is_sealed
     :fetch_records(_) => envelope.to is :replica(other) and other.shard == @id.shard
     :records(first, batch, ends_log) =>
       is_batch_of(@log, first, batch) and ends_log == @ends_at(first + batch.size)
