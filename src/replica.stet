@@ -55,11 +55,16 @@ pub fn Replica.tick(edit self) -> List<Envelope> {
   claim every envelope in result { @layout.includes(envelope.to, @id.shard + 1) }
 
   // Until its shard retires, it reports to every voter, and a backup asks for what it lacks.
-  claim @has_retired()
-    or every voter in 0..@layout.voters { result.has(@address(:voter(voter), :report(@mark()))) }
+  claim @history.latest().mark(@id.shard).is_final or every voter in 0..@layout.voters {
+    result.has(Envelope { from: :replica(@id), to: :voter(voter), message: :report(@mark()) })
+  }
 
-  claim if not @has_retired() and @id.index > 0 and not @is_sealed {
-    result.has(@address(:replica(ReplicaId { ..@id, index: 0 }), :fetch_records(@log.size)))
+  claim if not @history.latest().mark(@id.shard).is_final and @id.index > 0 and not @is_sealed {
+    result.has(Envelope {
+      from: :replica(@id),
+      to: :replica(ReplicaId { ..@id, index: 0 }),
+      message: :fetch_records(@log.size),
+    })
   }
 
   if @has_retired() { return [] }

@@ -56,9 +56,11 @@ pub fn Voter.tick(edit self) -> List<Envelope> {
   claim if old @member.role is :offering_leader(_, _) { @member == old @member }
   claim if @member.role is :offering_leader(_, cut) {
     every peer in 0..@member.group_size {
-      result.has(
-        @address(:voter(peer), :consensus(:offer(@member.promised, @member.next_number(), cut)))
-      )
+      result.has(Envelope {
+        from: :voter(@member.id),
+        to: :voter(peer),
+        message: :consensus(:offer(@member.promised, @member.next_number(), cut)),
+      })
     }
   }
 
@@ -99,9 +101,11 @@ pub fn Voter.receive(edit self, from: Node, message: Message) -> List<Envelope> 
   claim match (from, message) {
     (:replica(id), :report(mark)) =>
       @reports.mark(id) == mark or not mark.extends((old @reports).mark(id))
-    (:voter(_), :consensus(:offer(ballot, number, _))) => result.has(
-      @address(from, :consensus(:accept(ballot, number)))
-    ) or not (old @member).is_open_to(ballot, number)
+    (:voter(_), :consensus(:offer(ballot, number, _))) => result.has(Envelope {
+      from: :voter(@member.id),
+      to: from,
+      message: :consensus(:accept(ballot, number)),
+    }) or not (old @member).is_open_to(ballot, number)
     (:voter(peer), :consensus(:accept(ballot, number))) =>
       @member.has_counted(old @member, peer, ballot, number)
     else => true
