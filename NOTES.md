@@ -5,6 +5,22 @@
   what every replica holds, and doesn't speak of replacing one. So that shard's later records wait
   for ever, and it can't finish retiring. The other shards carry on.
 - **Is the same citation, sent twice, one record or two?** Here it's two, since records are opaque.
+- **Should a record for `any` avoid a shard whose backup is down?** Here only the primary matters,
+  so such a shard still takes its turn, and those records wait with it.
+- **Should a run that stalls exit with an error?** Here it prints the feed so far and exits with 0,
+  so a script that ignores the summary takes a partial feed for a whole one.
+- **How long should a run keep trying under very heavy loss?** With `lose 99%` it gives up after
+  about 17s, though it would finish in the end. Waiting longer would slow every run that's stuck.
+- **Should a voter's wait for the leader ever shrink?** Here only a restart resets it, so after a
+  hundred elections, replacing a leader takes 10s.
+- **Should a leader that's slow but steady be replaced?** Here only silence replaces it. One that
+  slows to 2s a little at a time keeps the lead, and each record then takes 6s to reach the feed.
+- **Should there be a way to print a record exactly?** Here a tab, or a direction mark in a Hebrew
+  or Arabic citation, is printed as U+FFFD, even into a file.
+- **Should jitter under 1ms count?** Here it's accepted and does nothing. Drawing it in microseconds
+  would change what every seed gives.
+- **Do scenarios need to span days?** Here every tick is played, so an idle day takes about 20 s,
+  and a delay of a year runs out of memory. Skipping idle ticks would change what every seed gives.
 
 ## Rules that must always hold
 1. A record gets a position only once every replica of its shard holds it.

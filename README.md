@@ -34,7 +34,8 @@ Okafor's record arrived first, but its shard was slow, and the others didn't wai
 
 `--seed N` chooses the network's random faults, and the same seed gives the same run. A scenario
 named `-` is read from standard input. The summary of the run goes to standard error. The exit code
-is 1 if what you asked for isn't in the feed, and 2 for a bad scenario or command line.
+is 1 if what you asked for isn't in the feed, 2 for a bad scenario or command line, and 3 if the
+output couldn't be written. A run that stalls exits with 0, and only its summary says so.
 
 ## Scenarios
 
@@ -86,13 +87,14 @@ any restarts, and any adding and retiring of shards. It supposes that stored sta
 - A primary's log ends only when it's told to retire. A backup's ends only when its primary's has,
   and it has all of it.
 - A cut retires a shard only at the very end of its log, so no stored record is left out.
-- No tick or message makes a node panic, unless a count overflows.
+- No tick or message makes a node panic, outside the few short functions that add to a count, such
+  as the one that notes a report. The proof leaves those out, since a count could overflow.
 
 Each of these steps toward the feed is proved to happen, whatever any other shard is doing:
 
-- At every tick until it learns that its shard has retired, a replica reports to every voter, and a
-  backup that hasn't reached the end of the log asks for more. Its primary answers with the next
-  records, a batch at a time, and it stores them.
+- At every tick until it learns that its shard has retired, a replica reports its log's length to
+  every voter, and a backup that hasn't reached the end of the log asks for more. Its primary
+  answers with the next records, a batch at a time, and it stores them.
 - A voter notes each report that hasn't been overtaken. A newly planned cut takes each shard that
   hasn't retired as far as the leader has heard that all of its replicas have reached, and retires
   it once they've all reported the end.
@@ -121,9 +123,12 @@ The proofs stop at single steps. They don't say that the steps add up to progres
 - That a node which is behind asks for cuts, and catches up. That's tested with a voter, a new shard
   and a backup that are each over two batches behind.
 - When a voter stands for election, and that a restart loses its reports and leadership.
-- Passing messages between nodes, the simulated faults and clock, and when a run stalls.
+- Playing a scenario's steps, passing messages between nodes, and the simulated faults and clock.
+- That a run which stalls says why, and is really stuck. With very heavy loss it may not be.
 - Which arrivals are refused, and which shard takes a record for `any`.
 - Reading scenarios and printing, including that the feed printed is the longest that any voter has.
 
 A run keeps everything in memory, and takes time even while the scenario is idle. Five million
-records take about 2 s and 700 MB, and each simulated hour of a small cluster takes a second or two.
+records take about 3 s and 700 MB, and each simulated hour of a small cluster takes a second or two.
+Long delays cost more, since nodes repeat their requests at every tick: a backup that's an hour slow
+takes about 20 s and 350 MB.
