@@ -109,7 +109,8 @@ The proofs stop at single steps. They don't say that the steps add up to progres
 
 ## What's checked as it runs
 
-- A leader checks that a cut doesn't move backward before it commits it. That's proved never to fail.
+- A leader checks that a cut doesn't move backward before it commits it. That's proved never to
+  fail.
 - A run counts as settled only after a check, which is proved to pass only if every stored record is
   in the feed, and just the shards that were told to retire have.
 - A count that overflowed would stop the program.
