@@ -220,3 +220,30 @@ test "a run that stalls with every record in the feed says which nodes are behin
     expect run_command("feed -", input: "0s add a\n0s send a x\n23ms crash voter").stderr == stderr
   })
 }
+
+const feed_of_x = "position  cut  shard  offset  record\n       0    1  a           0  x\n"
+
+test "--until keeps trying for longer than a run would without it" with scenarios {
+  // The record gets its position at 60.832s.
+  input = "0s add a\n0s lose 99%\n0s send a x\n"
+  with_tool(() => {
+    result = run_command("feed - --until {each("60832ms", "5m")}", input)
+    expect result.exit_code == 0 and result.stdout == feed_of_x
+    expect rows_of(run_command("feed - --until 60831ms", input).stdout).is_empty()
+  })
+}
+
+// The second record never reaches the backup.
+const stranded_y = "0s add a\n0s send a x\n100ms crash a/1\n200ms send a y\n"
+
+test "a run that's stuck stops at --until, and says what's waiting" with scenarios {
+  stderr = """
+    citefeed: stopped at 50s, with 1 record in 1 cut
+    citefeed: a has 1 record waiting for a cut, and its replicas hold 2, 1
+
+    """
+  with_tool(() => {
+    expect run_command("feed - --until 50s", input: stranded_y)
+      == CommandResult { stdout: feed_of_x, stderr }
+  })
+}
