@@ -57,6 +57,12 @@ pub fn Simulation.new(scenario: Scenario, seed: Int) -> Simulation {
 pub fn Simulation.run(edit self, until: Duration? = none) -> Ending {
   claim if result is :settled { @has_nothing_waiting() }
 
+  // Only settling ends a run before its deadline.
+  claim match until {
+    some(deadline) => result is :settled or (result is :out_of_time and @now == deadline)
+    none => result is not :out_of_time
+  }
+
   loop {
     next = @agenda.peek() else panic("the next tick is always on the agenda")
     if until is some(deadline) and next.time > deadline {

@@ -441,3 +441,21 @@ test "a stream is the same as sending each of its records at its line" (
 
   expect runs[0] == runs[1]
 }
+
+type HeavyLoss = Int where 90 <= it <= 100
+
+test "the feed at a deadline is what playing every event up to it gives" (
+  seed: Int,
+  loss: HeavyLoss,
+  seconds: Seconds,
+  troubles: Troubles,
+) {
+  script = "0s add a; 0s lose {loss}%; 0s stream a 3 every 20ms; {steps_at(30ms, troubles)}"
+  deadline = 1s * seconds
+  var simulation = simulation_of(script, seed), plain = simulation_of(script, seed)
+  ending = simulation.run(deadline)
+  while plain.agenda.peek() is some(next) and next.time <= deadline { _ = plain.step() }
+
+  expect simulation.feed() == plain.feed()
+  expect simulation.now == deadline or (ending is :settled and simulation.now < deadline)
+}
