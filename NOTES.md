@@ -9,8 +9,6 @@
   so such a shard still takes its turn, and those records wait with it.
 - **Should a run that stalls exit with an error?** Here it prints the feed so far and exits with 0,
   so a script that ignores the summary takes a partial feed for a whole one.
-- **How long should a run keep trying under very heavy loss?** With `lose 99%` it gives up after
-  about 17s, though it would finish in the end. Waiting longer would slow every run that's stuck.
 - **Should a voter's wait for the leader ever shrink?** Here only a restart resets it, so after a
   hundred elections, replacing a leader takes 10s.
 - **Should a leader that's slow but steady be replaced?** Here only silence replaces it. One that
@@ -31,6 +29,7 @@
 6. No stored record is lost, repeated or overtaken by a later one of its shard, even if the shard
    retires.
 7. A slow or broken shard holds up only its own records.
+8. `feed --until T` prints every record that gets a position by T, and no other.
 
 ## Other rules
 - A primary that has crashed or is retiring refuses a record. That's counted, and isn't tried again,
@@ -50,9 +49,11 @@
 - After the last step, a run *settles* when every stored record is in the feed, every retirement has
   finished, and each node that's running and connected has caught up. A retired shard's replicas
   learn no more cuts.
-- A run *stalls* if nothing changes for 10s plus 20 times the longest delay, which very heavy loss
-  can cause too. That time begins once every message sent before the last step has arrived, and four
-  of a voter's waits for the leader replace the 10s if they're longer.
+- Without `--until`, a run *stalls* if nothing changes for 10s plus 20 times the longest delay. That
+  time begins once every message sent before the last step has arrived, and four of a voter's waits
+  for the leader replace the 10s if they're longer.
+- A run that stops at `--until` says which records and retirements are waiting. It names the nodes
+  that are behind only if nothing has changed for as long as makes a stall.
 - A run that stalls still prints the feed so far and exits with 0, and its summary says what's
   waiting: records, retirements, and nodes that are behind.
 - The feed that's printed is that of the voter that knows the most cuts, even if it has crashed.

@@ -37,6 +37,9 @@ named `-` is read from standard input. The summary of the run goes to standard e
 is 1 if what you asked for isn't in the feed, 2 for a bad scenario or command line, and 3 if the
 output couldn't be written. A run that stalls exits with 0, and only its summary says so.
 
+A run *stalls*, and gives up, when nothing has changed for a long time, which very heavy loss can
+cause too. `--until T` makes it keep trying: it then ends when it settles, or else stops at T.
+
 ## Scenarios
 
 A scenario may begin with `voters N` (3 by default) and `replicas N` (2 for each shard by default).

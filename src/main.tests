@@ -247,3 +247,18 @@ test "a run that's stuck stops at --until, and says what's waiting" with scenari
       == CommandResult { stdout: feed_of_x, stderr }
   })
 }
+
+test "a run that stops at --until says which nodes are behind, once it's stuck" with scenarios {
+  input = "0s add a\n0s send a x\n23ms crash voter"
+  stderr = """
+    citefeed: stopped at 50s, with 1 record in 1 cut
+    citefeed: a/0 is 1 cut behind
+    citefeed: a/1 is 1 cut behind
+
+    """
+  with_tool(() => {
+    expect run_command("feed - --until 50s", input).stderr == stderr
+    expect run_command("feed - --until 30ms", input).stderr
+      == "citefeed: stopped at 30ms, with 1 record in 1 cut\n"
+  })
+}

@@ -53,7 +53,8 @@ pub fn Simulation.new(scenario: Scenario, seed: Int) -> Simulation {
   simulation
 }
 
-// Runs to the end of the scenario, and on until the cluster has settled or stalled.
+// Runs to the end of the scenario, and on until the cluster has settled. It stops at the deadline
+// if there is one, and otherwise gives up if the cluster stalls.
 pub fn Simulation.run(edit self, until: Duration? = none) -> Ending {
   claim if result is :settled { @has_nothing_waiting() }
 
@@ -70,7 +71,7 @@ pub fn Simulation.run(edit self, until: Duration? = none) -> Ending {
       return :out_of_time
     }
 
-    if @step() is some(ending) { return ending }
+    if @step() is some(ending) and (ending is :settled or until is none) { return ending }
   }
 }
 
@@ -251,7 +252,12 @@ fn Simulation.ending(edit self) -> Ending? {
     (@progress, @quiet_from) = (progress, max(@now, @quiet_from))
   }
 
-  if @now >= @quiet_from + @longest_lull() { :stalled } else { none }
+  if @seems_stuck() { :stalled } else { none }
+}
+
+// The steps are over, and nothing has changed for a long time.
+pub fn Simulation.seems_stuck(self) -> Bool {
+  @actions_left == 0 and @now >= @quiet_from + @longest_lull()
 }
 
 // How long a cluster that isn't stuck may go without progress. Before an election, the voters may

@@ -140,7 +140,7 @@ pub fn Run.summary(self) -> List<Text> {
   }
 
   // While a run is going, some node is nearly always behind.
-  if @ending is :stalled {
+  if @simulation.seems_stuck() {
     for node in @simulation.cluster.nodes() {
       behind = @simulation.cuts_awaited_by(node)
       if behind > 0 {
