@@ -132,7 +132,9 @@ The proofs stop at single steps. They don't say that the steps add up to progres
 - Which arrivals are refused, and which shard takes a record for `any`.
 - Reading scenarios and printing, including that the feed printed is the longest that any voter has.
 
-A run keeps everything in memory, and takes time even while the scenario is idle. Five million
-records take about 3 s and 700 MB, and each simulated hour of a small cluster takes a second or two.
-Long delays cost more, since nodes repeat their requests at every tick: a backup that's an hour slow
-takes about 20 s and 350 MB.
+## Limits
+
+A run keeps everything in memory. Every tick is played, even while the scenario is idle, or is stuck
+and waiting for `--until`. Five million records take about 3 s and 700 MB, and each simulated hour of
+a small cluster takes a second or two. Long delays cost more, since nodes repeat their requests at
+every tick: a backup that's an hour slow takes about 20 s and 350 MB.
