@@ -33,12 +33,18 @@ Okafor's record arrived first, but its shard was slow, and the others didn't wai
 | `tmp/main feed examples/library.txt --until 300ms` | the feed as it stood at that time |
 
 `--seed N` chooses the network's random faults, and the same seed gives the same run. A scenario
-named `-` is read from standard input. The summary of the run goes to standard error. The exit code
-is 1 if what you asked for isn't in the feed, 2 for a bad scenario or command line, and 3 if the
-output couldn't be written. A run that stalls exits with 0, and only its summary says so.
+named `-` is read from standard input. The summary of the run goes to standard error.
 
 A run *stalls*, and gives up, when nothing has changed for a long time, which very heavy loss can
 cause too. `--until T` makes it keep trying: it then ends when it settles, or else stops at T.
+
+| Exit code | Means |
+|-|-|
+| 0 | The run settled or stopped at `--until`, or `locate` or `position` found what you asked for. |
+| 1 | What you asked for isn't in the feed. |
+| 2 | The scenario or the command line is bad. |
+| 3 | The output couldn't be written. |
+| 4 | The run stalled, so what `feed` or `cuts` printed may be short. |
 
 ## Scenarios
 

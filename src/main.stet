@@ -3,6 +3,7 @@ import cli
 import io
 import system
 import ./scenario
+import ./simulation { Ending }
 import ./views { Run }
 
 // Simulates citation shards and their voters, and shows the feed that they agree on.
@@ -39,6 +40,13 @@ fn answer(command: Command, run: Run) -> Text {
   }
 }
 
+// The exit code once the answer has been printed. A stall may leave the feed or its cuts short, but
+// a position is permanent.
+table exit_code_after(command: Command, ending: Ending) -> u8 {
+  :feed(_) or :cuts(_) | :stalled => 4
+  _                    | _        => 0
+}
+
 fn report(exit_code: u8, message: Str) -> u8 {
   io.report(exit_code, "citefeed: {system.unquoted_line(message)}")
 }
@@ -54,5 +62,5 @@ fn main() -> u8 {
   for line in run.summary() { Log.line("citefeed: {system.unquoted_line(line)}") }
   output = answer(options.command, run) catch e { return report(1, e.reason) }
   io.with_stdout(add => add(output)) catch e { return report(3, "output was lost: {e}") }
-  0
+  exit_code_after(options.command, run.ending)
 }

@@ -1,5 +1,6 @@
 // These tests run the real main on a simulated machine.
 import server/scenarios { CommandResult, run_command }
+import ./helpers { Troubles, steps_at }
 
 const library: Str = embed "../examples/library.txt"
 
@@ -103,7 +104,7 @@ test "a stalled run, or an empty one, still prints its feed" with scenarios {
     """
   with_tool(() => {
     expect run_command("feed -", input: "0s add a\n0s crash a/1\n0s send a x")
-      == CommandResult { stdout, stderr }
+      == CommandResult { exit_code: 4, stdout, stderr }
     expect run_command("feed -", input: "")
       == CommandResult { stdout, stderr: "citefeed: settled at 0s, with 0 records in 0 cuts\n" }
   })
@@ -260,5 +261,53 @@ test "a run that stops at --until says which nodes are behind, once it's stuck" 
     expect run_command("feed - --until 50s", input).stderr == stderr
     expect run_command("feed - --until 30ms", input).stderr
       == "citefeed: stopped at 30ms, with 1 record in 1 cut\n"
+  })
+}
+
+test "feed and cuts print what they have after a stall, and exit with 4" with scenarios {
+  cuts = "cut  time  leader   positions  a\n  1  22ms  voter/2  0          1\n"
+
+  // In the second, every record is in the feed, and only the replicas are behind.
+  input = each(stranded_y, "0s add a\n0s send a x\n23ms crash voter\n")
+  (command, stdout) = each(("feed", feed_of_x), ("cuts", cuts))
+  with_tool(() => {
+    stalled = run_command("{command} -", input)
+    expect stalled.exit_code == 4 and stalled.stdout == stdout
+    expect stalled.stderr.starts_with("citefeed: stalled")
+
+    stopped = run_command("{command} - --until 50s", input)
+    expect stopped.exit_code == 0 and stopped.stdout == stdout
+  })
+}
+
+test "a stall doesn't change the codes of locate and position" with scenarios {
+  (command, exit_code, stdout) = each(
+    ("locate - 0", 0, feed_of_x),
+    ("locate - 1", 1, ""),
+    ("position - a 0", 0, "0\n"),
+    ("position - a 1", 1, ""),
+  )
+  with_tool(() => {
+    result = run_command(command, input: stranded_y)
+    expect result.exit_code == exit_code and result.stdout == stdout
+    expect result.stderr.starts_with("citefeed: stalled")
+  })
+}
+
+type Millis = Int where 0 <= it <= 40
+
+test "feed exits with 0 only if it printed every record that wasn't refused" (
+  time: Millis,
+  troubles: Troubles,
+) with scenarios {
+  // Each record that follows the troubles may be stored or refused.
+  input = "0s add a\n0s send a x\n{steps_at(1ms * time, troubles)}"
+  sent = 1 + troubles.count(trouble => trouble is :send)
+  with_tool(() => {
+    result = run_command("feed -", input)
+    refusals = result.stderr.lines().first_where(line => line.ends_with(" refused"))
+    refused = refusals?.words().get(1)?.to_int() else 0
+    expect result.exit_code == if result.stderr.starts_with("citefeed: settled") { 0 } else { 4 }
+    if result.exit_code == 0 { expect rows_of(result.stdout).size == sent - refused }
   })
 }

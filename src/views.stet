@@ -5,7 +5,11 @@ import ./history { Source }
 import ./scenario { Scenario }
 import ./simulation { Ending, Simulation }
 
-pub type Run { pub readonly scenario: Scenario, simulation: Simulation, ending: Ending }
+pub type Run {
+  pub readonly scenario: Scenario,
+  simulation: Simulation,
+  pub readonly ending: Ending,
+}
 
 // A question that the feed has no answer to.
 pub data NotFound { reason: Text }

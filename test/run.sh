@@ -45,10 +45,18 @@ awk '{ $1 = $1; print }' feed | head -n "$(wc -l < early)" | cmp - early
 set -- $("$PROGRAM" locate scenario 123456 | tail -n 1)
 test "$("$PROGRAM" position scenario "$3" "$4")" = 123456
 
-# A feed that couldn't be written isn't a success.
+# A feed that's short because the run stalled isn't a success.
+printf '0s add a\n0s send a x\n100ms crash a/1\n200ms send a y\n' > stalling
+status=0
+"$PROGRAM" feed stalling > short 2> summary || status=$?
+test "$status" = 4
+
+# Nor is one that couldn't be written, which has its own code even after a stall.
 if [ -w /dev/full ]; then
-  status=0
-  "$PROGRAM" feed scenario > /dev/full 2> summary || status=$?
-  test "$status" = 3
-  grep -q 'output was lost' summary
+  for file in scenario stalling; do
+    status=0
+    "$PROGRAM" feed "$file" > /dev/full 2> summary || status=$?
+    test "$status" = 3
+    grep -q 'output was lost' summary
+  done
 fi
