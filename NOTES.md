@@ -22,6 +22,8 @@ None.
 - A record for `any` goes to the next sound shard in turn, however slow or lossy. If none is sound,
   it goes to the next whose primary will take it, or else it's refused. The next turn begins after
   the shard that took it. That's judged for each record as it arrives, and no stored record moves.
+- The first turn is the first shard's, and a refused record doesn't move the turn. But if the very
+  first record for `any` is refused, the turn begins after the shards that had been added by then.
 - A citation that's sent twice is two records.
 - A shard with a replica down waits for it, for ever if need be: its later records get no position,
   and it can't finish retiring.

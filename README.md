@@ -56,7 +56,7 @@ with `#` is a comment.
 |-|-|
 | `add SHARD` | A new shard starts. |
 | `retire SHARD` | It stops taking records, and retires once a cut includes all that it has. |
-| `send SHARD RECORD` | The rest of the line arrives as a record. With `any` as the shard, the open shards take turns. |
+| `send SHARD RECORD` | The rest of the line arrives as a record. With `any` as the shard, the sound shards take turns. |
 | `stream SHARD COUNT every DURATION` | That many made-up records arrive. `any` works here too. |
 | `slow NODE DURATION` | Each message to or from it takes that much longer. `0s` ends that. |
 | `crash NODE`, `restart NODE` | It stops, or starts again from what it had stored. |
@@ -65,6 +65,9 @@ with `#` is a comment.
 
 A NODE is `voter/0` or `books/1`, where replica 0 is the shard's primary. `voter` or `books` alone
 means the whole group.
+
+A shard is *sound* while it hasn't been told to retire and none of its replicas is crashed or
+isolated. If none is sound, a record for `any` goes to the next in turn whose primary will take it.
 
 ## How it works
 

@@ -173,7 +173,8 @@ fn Simulation.take_in(edit self, destination: Destination, record: Str) {
   if not is_stored { @refused += 1 }
 }
 
-// The shards take turns, and one that refuses is passed over.
+// The shards take turns. The turn skips to a sound shard if there is one, and passes over any that
+// refuses.
 fn Simulation.try_each_shard(edit self, record: Str) -> Bool {
   claim @refused == old @refused
   claim if result {
@@ -182,6 +183,7 @@ fn Simulation.try_each_shard(edit self, record: Str) -> Bool {
     @cluster.stores_same_as(old @cluster)
   }
 
+  if @next_sound_shard() is some(shard) { @next_shard = shard }
   for _ in 0..@cluster.shards.size {
     invariant @cluster.stores_same_as(old @cluster)
 
@@ -191,6 +193,23 @@ fn Simulation.try_each_shard(edit self, record: Str) -> Bool {
   }
 
   false
+}
+
+fn Simulation.next_sound_shard(self) -> ShardId? {
+  for turn in 0..@cluster.shards.size {
+    shard = (@next_shard + turn) % @cluster.shards.size
+    if @is_sound(shard) { return shard }
+  }
+
+  none
+}
+
+// Slowness and loss don't count, since the shard's records may still get through.
+fn Simulation.is_sound(self, shard: ShardId) -> Bool {
+  not @retiring.has(shard) and @cluster.shards[shard].all(replica => {
+    node: Node = :replica(replica.id)
+    not @crashed.has(node) and not @network.is_isolated(node)
+  })
 }
 
 fn Simulation.try_append(edit self, shard: ShardId, record: Str) -> Bool {

@@ -256,8 +256,7 @@ test "a record for any shard passes over every one that's closed" {
       """,
     2s,
   )
-  expect simulation.cluster.shards.map(replicas => replicas[0].log.join(" "))
-    == ["1", "2 4 6", "3 5", "", ""]
+  expect simulation.logs() == ["1", "2 4 6", "3 5", "", ""]
   expect simulation.refused == 0 and simulation.feed().size == 6
   expect simulation.history().latest().marks.map(mark => mark.is_final)
     == [true, false, false, false, true]
@@ -458,4 +457,144 @@ test "the feed at a deadline is what playing every event up to it gives" (
 
   expect simulation.feed() == plain.feed()
   expect simulation.now == deadline or (ending is :settled and simulation.now < deadline)
+}
+
+fn Simulation.logs(self) -> List<Text> {
+  @cluster.shards.map(replicas => replicas[0].log.join(" "))
+}
+
+test "a record for any shard passes over one with a replica down, until that's mended" {
+  simulation = after(
+    """
+      0s add a; 0s add b; 0s add c; 0s add d; 100ms crash b/1; 100ms isolate c/0
+      200ms send any p; 300ms send any q; 400ms send any r; 450ms restart b/1
+      500ms send any s; 600ms send any t
+      """,
+    1s,
+  )
+  expect simulation.logs() == ["p r", "s", "", "q t"]
+  expect simulation.feed() == ["p", "q", "r", "s", "t"]
+}
+
+test "with no shard sound, a record for any goes to the next primary that will take it" {
+  simulation = after(
+    """
+      0s add a; 0s add b; 0s add c; 100ms crash a/1; 100ms crash b/0; 100ms isolate c/1
+      200ms send any p; 200ms send any q; 200ms send any r; 300ms restart b
+      400ms send any s; 500ms send any t; 600ms restart a; 700ms reconnect c
+      """,
+    1s,
+  )
+  expect simulation.logs() == ["p r", "s t", "q"]
+  expect simulation.feed() == ["s", "t", "p", "r", "q"]
+}
+
+test "a stream for any shard leaves one from the moment that it breaks" {
+  expect play("0s stream any 6 every 100ms; 150ms {each("crash a/1", "isolate a/0")}").feed
+    == "citation 1 citation 2 citation 3 citation 4 citation 5 citation 6"
+}
+
+test "a refused record for any moves only the very first turn" {
+  refusal = "0s crash a/0; 0s crash b/0; 0s send any lost; 0s restart a; 0s restart b; 0s add c"
+  expect after("0s add a; 0s add b; 0s send any p; {refusal}; 0s send any q", 0s).logs()
+    == ["p", "q", ""]
+  expect after("0s add a; 0s add b; {refusal}; 0s send any q", 0s).logs() == ["", "", "q"]
+}
+
+type Pair = Int where 0 <= it <= 1
+
+type Move =
+  | send_any
+  | burst(count: Few)
+  | send(shard: Trio)
+  | add
+  | retire(shard: Trio)
+  | crash(shard: Trio, index: Pair)
+  | restart(shard: Trio, index: Pair)
+  | isolate(shard: Trio, index: Pair)
+  | reconnect(shard: Trio, index: Pair)
+  | slow(shard: Trio)
+
+type Moves = List<Move> where it.size <= 30
+
+// Where records go, from the rules alone.
+data PlainShard {
+  log: List<Text> = [],
+  is_retiring: Bool = false,
+  crashed: [Bool; 2] = [false, false],
+  isolated: [Bool; 2] = [false, false],
+}
+
+fn PlainShard.takes_records(self) -> Bool { not @is_retiring and not @crashed[0] }
+
+fn PlainShard.is_sound(self) -> Bool {
+  not @is_retiring and not @crashed.has(true) and not @isolated.has(true)
+}
+
+data PlainShards { shards: List<PlainShard>, turn: Size = 0, refused: Size = 0 }
+
+fn PlainShards.send(edit self, shard: ShardId, record: Str) {
+  if @shards[shard].takes_records() { @shards[shard].log.push(record) } else { @refused += 1 }
+}
+
+fn PlainShards.send_any(edit self, record: Str) {
+  ids = List.filled_by(@shards.size, id => id)
+  in_turn = ids[@turn..] + ids[..@turn]
+  takers =
+    in_turn.filter(id => @shards[id].is_sound()) + in_turn.filter(id => @shards[id].takes_records())
+  if takers.first() is some(id) {
+    @shards[id].log.push(record)
+    @turn = id + 1
+  } else {
+    @refused += 1
+    if @turn == 0 { @turn = @shards.size }  // As NOTES.md says of the very first turn.
+  }
+}
+
+test "records go to the shards that a plain model chooses" (moves: Moves) {
+  var script = "0s add s0; 0s add s1; 0s add s2; 0s lose 50%", streamed = 0
+  var plain = PlainShards { shards: List.filled(3, PlainShard {}) }
+  for at, move in moves {
+    script.add("; {at}ms ")
+    match move {
+      :send_any => {
+        script.add("send any {at}")
+        plain.send_any("{at}")
+      }
+      :burst(count) => {
+        script.add("stream any {count} every 100us")
+        for _ in 0..count {
+          streamed += 1
+          plain.send_any("citation {streamed}")
+        }
+      }
+      :send(shard) => {
+        script.add("send s{shard} {at}")
+        plain.send(shard, "{at}")
+      }
+      :add => {
+        script.add("add s{plain.shards.size}")
+        plain.shards.push(PlainShard {})
+      }
+      :retire(shard) => {
+        script.add("retire s{shard}")
+        plain.shards[shard].is_retiring = true
+      }
+      :crash(shard, index) | :restart(shard, index) => {
+        script.add("{if move is :crash(_, _) { "crash" } else { "restart" }} s{shard}/{index}")
+        plain.shards[shard].crashed[index] = move is :crash(_, _)
+      }
+      :isolate(shard, index) | :reconnect(shard, index) => {
+        script.add(
+          "{if move is :isolate(_, _) { "isolate" } else { "reconnect" }} s{shard}/{index}"
+        )
+        plain.shards[shard].isolated[index] = move is :isolate(_, _)
+      }
+      :slow(shard) => script.add("slow s{shard} 1h")
+    }
+  }
+
+  simulation = after(script, 30ms)
+  expect simulation.logs() == plain.shards.map(shard => shard.log.join(" "))
+  expect simulation.refused == plain.refused
 }
