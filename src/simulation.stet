@@ -39,6 +39,8 @@ pub type Simulation {
   routed_count: Size = 0,
   streamed_count: Size = 0,
   next_shard: ShardId = 0,
+  // In order, or none if a step may have changed them. Finding them for each record would be slow.
+  sound_shards: List<ShardId>? = none,
   progress: Int = 0,
   // When the last of the messages in flight is due.
   last_arrival: Duration = 0s,
@@ -113,6 +115,7 @@ fn Simulation.step(edit self) -> Ending? {
 }
 
 fn Simulation.perform(edit self, action: Action, order: Size) {
+  if action is not :send(_, _) | :stream(_, _, _) { @sound_shards = none }
   match action {
     :add_shard => @cluster.add_shard()
     :retire(shard) => {
@@ -195,13 +198,14 @@ fn Simulation.try_each_shard(edit self, record: Str) -> Bool {
   false
 }
 
-fn Simulation.next_sound_shard(self) -> ShardId? {
-  for turn in 0..@cluster.shards.size {
-    shard = (@next_shard + turn) % @cluster.shards.size
-    if @is_sound(shard) { return shard }
+fn Simulation.next_sound_shard(edit self) -> ShardId? {
+  if @sound_shards is none {
+    shards = List.filled_by(@cluster.shards.size, shard => ShardId(shard))
+    @sound_shards = shards.filter(shard => @is_sound(shard))
   }
 
-  none
+  sound = @sound_shards else panic("they've just been found")
+  sound.get(sound.partition_point(shard => shard < @next_shard)) else sound.first()
 }
 
 // Slowness and loss don't count, since the shard's records may still get through.
