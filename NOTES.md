@@ -56,5 +56,5 @@ None.
 - A shard's name is an ASCII letter followed by letters, digits, `-` and `_`. It can't be `any` or
   `voter`, and can't be used again after it retires.
 - A record is stored without the ASCII whitespace at its two ends, such as spaces and tabs.
-- A record's control characters and direction marks are printed as U+FFFD. With `--exact`, `feed`
-  and `locate` print it just as it's stored, and `cuts` and `position` ignore that option.
+- `--exact` changes only the records that `feed` and `locate` print. `cuts` and `position` accept it
+  and ignore it.

@@ -35,6 +35,9 @@ Okafor's record arrived first, but its shard was slow, and the others didn't wai
 `--seed N` chooses the network's random faults, and the same seed gives the same run. A scenario
 named `-` is read from standard input. The summary of the run goes to standard error.
 
+A record's control characters and direction marks, even tabs, are printed as U+FFFD, so that it's
+safe to show in a terminal. With `--exact`, `feed` and `locate` print each just as it's stored.
+
 A run *stalls*, and gives up, when nothing has changed for a long time, which very heavy loss can
 cause too. `--until T` makes it keep trying: it then ends when it settles, or else stops at T.
 

@@ -10,6 +10,7 @@ import ./views { Run }
 data Options {
   seed: Int = 1,     // chooses which messages are lost, repeated and delayed
   until: Deadline?,  // stop at this simulated time, such as 500ms
+  exact: Bool,       // print records just as they're stored, even control characters
   command: Command,
 }
 
@@ -31,11 +32,11 @@ fn Command.scenario_file(self) -> cli.FileOrDash {
   }
 }
 
-fn answer(command: Command, run: Run) -> Text {
+fn answer(command: Command, run: Run, is_exact: Bool) -> Text {
   match command {
-    :feed(_) => run.feed()
+    :feed(_) => run.feed(is_exact)
     :cuts(_) => run.cuts()
-    :locate(_, positions) => run.feed_rows(positions)
+    :locate(_, positions) => run.feed_rows(positions, is_exact)
     :position(_, shard, offset) => "{run.position_of(shard, offset)}\n"
   }
 }
@@ -60,7 +61,7 @@ fn main() -> u8 {
 
   run = Run(plan, options.seed, options.until)
   for line in run.summary() { Log.line("citefeed: {system.unquoted_line(line)}") }
-  output = answer(options.command, run) catch e { return report(1, e.reason) }
+  output = answer(options.command, run, options.exact) catch e { return report(1, e.reason) }
   io.with_stdout(add => add(output)) catch e { return report(3, "output was lost: {e}") }
   exit_code_after(options.command, run.ending)
 }

@@ -311,3 +311,36 @@ test "feed exits with 0 only if it printed every record that wasn't refused" (
     if result.exit_code == 0 { expect rows_of(result.stdout).size == sent - refused }
   })
 }
+
+test "--exact keeps a record's tabs and direction marks, and changes nothing else" with scenarios {
+  (tabbed, hebrew) = ("Ito 2024\tOkafor 2019", "\u{5db}\u{5d4}\u{5df}\u{200f} 2020 cites Ito 2024")
+  input = "0s add a\n0s send a {tabbed}\n0s send a {hebrew}\n"
+  stdout = """
+    position  cut  shard  offset  record
+           0    1  a           0  {tabbed}
+           1    1  a           1  {hebrew}
+
+    """
+  command = each("feed -", "locate - 0 1")
+  with_tool(() => {
+    safe = run_command(command, input)
+    expect safe.stdout == stdout.replace("\t", "\u{fffd}").replace("\u{200f}", "\u{fffd}")
+    expect run_command("{command} --exact", input) == CommandResult { stdout, stderr: safe.stderr }
+  })
+}
+
+test "--exact gives back any record as it was sent" (middle: Text) with scenarios {
+  // A record is one line, and the whitespace around it isn't stored.
+  record = "<{middle.replace("\n", "\r")}>"
+  with_tool(() => {
+    expect run_command("feed - --exact", input: "0s add a\n0s send a \t{record} \t\r\n").stdout
+      == "position  cut  shard  offset  record\n       0    1  a           0  {record}\n"
+  })
+}
+
+test "cuts and position ignore --exact" with scenarios {
+  command = each("cuts library", "position library books 1")
+  with_tool(() => {
+    expect run_command("{command} --exact") == run_command(command)
+  })
+}

@@ -20,13 +20,13 @@ pub fn Run.new(take scenario: Scenario, seed: Int, until: Duration?) -> Run {
   Run { scenario, simulation, ending }
 }
 
-pub fn Run.feed(self) -> Text {
-  @feed_rows(List.filled_by(@simulation.history().feed_size(), position => position))
+pub fn Run.feed(self, is_exact: Bool) -> Text {
+  @feed_rows(List.filled_by(@simulation.history().feed_size(), position => position), is_exact)
 }
 
 // The feed's rows for just these positions. There may be millions, and `format_table` would keep
 // every cell, so the columns are sized from the history instead.
-pub fn Run.feed_rows(self, positions: [Int]) -> Text {
+pub fn Run.feed_rows(self, positions: [Int], is_exact: Bool) -> Text {
   history = @simulation.history()
   widths = [
     "{history.feed_size()}".size,
@@ -35,7 +35,7 @@ pub fn Run.feed_rows(self, positions: [Int]) -> Text {
     "{history.feed_size()}".size,
   ]
 
-  var text = feed_row(widths, feed_headings, "record")
+  var text = feed_row(widths, feed_headings, "record", is_exact)
   for position in positions {
     (some(number), some(source)) = (history.cut_number(position), history.locate(position))
       else fail NotFound {
@@ -48,7 +48,7 @@ pub fn Run.feed_rows(self, positions: [Int]) -> Text {
       @scenario.shard_names[source.shard],
       "{source.offset}",
     ]
-    text.add(feed_row(widths, cells, @simulation.cluster.record(source)))
+    text.add(feed_row(widths, cells, @simulation.cluster.record(source), is_exact))
   }
 
   text
@@ -56,7 +56,7 @@ pub fn Run.feed_rows(self, positions: [Int]) -> Text {
 
 const feed_headings: [Str; 4] = ["position", "cut", "shard", "offset"]
 
-fn feed_row(widths: [Int], cells: [Str], record: Str) -> Text {
+fn feed_row(widths: [Int], cells: [Str], record: Str, is_exact: Bool) -> Text {
   var row = ""
   for column, cell in cells {
     width = max(widths[column], feed_headings[column].size)
@@ -66,7 +66,7 @@ fn feed_row(widths: [Int], cells: [Str], record: Str) -> Text {
     row.add("  ")
   }
 
-  "{row}{printf.replace_control_chars(record)}\n"
+  if is_exact { "{row}{record}\n" } else { "{row}{printf.replace_control_chars(record)}\n" }
 }
 
 pub fn Run.position_of(self, shard_name: Str, offset: Size) -> Size {

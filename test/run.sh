@@ -45,6 +45,11 @@ awk '{ $1 = $1; print }' feed | head -n "$(wc -l < early)" | cmp - early
 set -- $("$PROGRAM" locate scenario 123456 | tail -n 1)
 test "$("$PROGRAM" position scenario "$3" "$4")" = 123456
 
+# With --exact, a record's very bytes come back.
+printf 'a\tb\000c\rd\033[2J\342\200\217e\n' > record
+{ printf '0s add a\n0s send a '; cat record; } | "$PROGRAM" feed - --exact > exact
+tail -c "$(wc -c < record)" exact | cmp - record
+
 # A feed that's short because the run stalled isn't a success.
 printf '0s add a\n0s send a x\n100ms crash a/1\n200ms send a y\n' > stalling
 status=0
