@@ -122,6 +122,12 @@ Each of these steps toward the feed is proved to happen, whatever any other shar
 
 The proofs stop at single steps. They don't say that the steps add up to progress.
 
+And this is proved of the simulation:
+
+- While some shard is sound, a record that arrives for `any` is stored by a sound shard.
+- A run with a deadline never gives up. It ends only by settling, or with its clock at the deadline.
+  A run with none ends only by settling or stalling.
+
 ## What's checked as it runs
 
 - A leader checks that a cut doesn't move backward before it commits it. That's proved never to
@@ -141,8 +147,12 @@ The proofs stop at single steps. They don't say that the steps add up to progres
 - When a voter stands for election, and that a restart loses its reports and leadership.
 - Playing a scenario's steps, passing messages between nodes, and the simulated faults and clock.
 - That a run which stalls says why, and is really stuck. With very heavy loss it may not be.
-- Which arrivals are refused, and which shard takes a record for `any`.
-- Reading scenarios and printing, including that the feed printed is the longest that any voter has.
+- Which arrivals are refused, whose turn it is for `any`, and where such a record goes when no shard
+  is sound. That's compared with a plain model, on drawn faults.
+- That `--until T` plays every event up to T and no other, so that it prints the feed at that time.
+- Reading scenarios and printing, including `--exact`, and that the feed printed is the longest that
+  any voter has.
+- The exit codes, including that without `--until`, `feed` exits with 0 only if the run settled.
 
 ## Limits
 

@@ -47,6 +47,23 @@ pub type Simulation {
   // The time that counts toward a stall begins here, which may still be ahead.
   quiet_from: Duration = 0s,
 }
+  // So a sound shard never refuses a record.
+  claim every shard: ShardId {
+    if @cluster.is_closed(shard) { @retiring.has(shard) }
+  }
+  claim if @sound_shards is some(sound) {
+    every shard: ShardId { sound.has(shard) == @counts_as_sound(shard) }
+  }
+
+// The shard has been added, hasn't been told to retire, and has no replica crashed or isolated.
+spec fn Simulation.counts_as_sound(self, shard: ShardId) -> Bool {
+  shard < @cluster.shards.size
+    and not @retiring.has(shard)
+    and every index in 0..@cluster.layout.replicas {
+      not @crashed.has(:replica(ReplicaId { shard, index }))
+        and not @network.is_isolated(:replica(ReplicaId { shard, index }))
+    }
+}
 
 pub fn Simulation.new(scenario: Scenario, seed: Int) -> Simulation {
   var simulation = Simulation { cluster: Cluster(scenario.layout), network: Network(seed) }
@@ -144,6 +161,8 @@ fn Simulation.perform(edit self, action: Action, order: Size) {
 }
 
 fn Simulation.restart(edit self, node: Node) {
+  proved require @sound_shards is none
+
   _ = @crashed.swap_remove(node)
   match node {
     :voter(id) => @cluster.restart_voter(id)
@@ -168,6 +187,13 @@ fn Simulation.take_in(edit self, destination: Destination, record: Str) {
     @refused == old @refused + 1 and @cluster.stores_same_as(old @cluster)
   }
 
+  // While some shard is sound, a record for any shard is stored by a sound one.
+  claim if destination is :any_shard and any shard: ShardId { (old self).counts_as_sound(shard) } {
+    any shard: ShardId {
+      (old self).counts_as_sound(shard) and @cluster.stores_one_more(old @cluster, shard, record)
+    }
+  }
+
   is_stored = match destination {
     :shard(shard) => @try_append(shard, record)
     :any_shard => @try_each_shard(record)
@@ -186,9 +212,21 @@ fn Simulation.try_each_shard(edit self, record: Str) -> Bool {
     @cluster.stores_same_as(old @cluster)
   }
 
-  if @next_sound_shard() is some(shard) { @next_shard = shard }
-  for _ in 0..@cluster.shards.size {
+  claim if any shard: ShardId { (old self).counts_as_sound(shard) } {
+    any shard: ShardId {
+      (old self).counts_as_sound(shard) and @cluster.stores_one_more(old @cluster, shard, record)
+    }
+  }
+
+  sound = @next_sound_shard()
+  if sound is some(shard) { @next_shard = shard }
+  for tried in 0..@cluster.shards.size {
     invariant @cluster.stores_same_as(old @cluster)
+
+    // A sound shard takes the record at the first try.
+    invariant if sound is some(shard) {
+      tried == 0 and @next_shard == shard and @counts_as_sound(shard)
+    }
 
     shard = @next_shard % @cluster.shards.size
     @next_shard = shard + 1
@@ -199,6 +237,12 @@ fn Simulation.try_each_shard(edit self, record: Str) -> Bool {
 }
 
 fn Simulation.next_sound_shard(edit self) -> ShardId? {
+  claim identical(self, Simulation { ..old self, sound_shards: @sound_shards })
+  claim match result {
+    some(shard) => @counts_as_sound(shard)
+    none => every shard: ShardId { not @counts_as_sound(shard) }
+  }
+
   if @sound_shards is none {
     shards = List.filled_by(@cluster.shards.size, shard => ShardId(shard))
     @sound_shards = shards.filter(shard => @is_sound(shard))
