@@ -157,6 +157,6 @@ And this is proved of the simulation:
 ## Limits
 
 A run keeps everything in memory. Every tick is played, even while the scenario is idle, or is stuck
-and waiting for `--until`. Five million records take about 3 s and 700 MB, and each simulated hour of
-a small cluster takes a second or two. Long delays cost more, since nodes repeat their requests at
-every tick: a backup that's an hour slow takes about 20 s and 350 MB.
+and waiting for `--until`. Five million records take about 3 s and 700 MB, and each simulated hour
+of a small cluster takes a second or two. Long delays cost more, since nodes repeat their requests
+at every tick: a backup that's an hour slow takes about 20 s and 350 MB.
