@@ -3,9 +3,9 @@
 // A slow node asks again at every tick until the first answer arrives, and each answer has the same
 // records or cuts.
 import ./cluster { MessageId }
-import ./messages { Envelope, Node }
+import ./messages { Envelope, Node, Rest }
 
-pub type Contents = records(ends_log: Bool) | cuts
+pub type Contents = records(Rest) | cuts
 
 // Logs and histories only grow, so this tells a batch from every other without reading it.
 pub data Label { from: Node, to: Node, first: Size, size: Size, contents: Contents }
@@ -14,12 +14,12 @@ pub data Label { from: Node, to: Node, first: Size, size: Size, contents: Conten
 pub fn label_of(envelope: Envelope) -> Label? {
   Envelope { from, to, .. } = envelope
   match envelope.message {
-    :records(first, batch, ends_log) => Label {
+    :records(first, batch, rest) => Label {
       from,
       to,
       first,
       size: batch.size,
-      contents: :records(ends_log),
+      contents: :records(rest),
     }
     :cuts(first, batch) => Label { from, to, first, size: batch.size, contents: :cuts }
     else => none

@@ -30,9 +30,12 @@ pub const batch_size = 1024
 // The claims that a node is sent a batch would also hold of empty ones.
 claim batch_size > 0
 
+// What comes after a batch in its sender's log.
+pub type Rest = more | nothing_yet | nothing_ever
+
 pub type Message =
-  | fetch_records(first: Size)
-  | records(first: Size, batch: List<Text>, ends_log: Bool)
+  | fetch_records(first: Size, is_filling: Bool)
+  | records(first: Size, batch: List<Text>, rest: Rest)
   | report(Mark)
   | fetch_cuts(first: Size)
   | cuts(first: Size, batch: List<Cut>)

@@ -1,7 +1,7 @@
 // The rules that each replica of a shard follows. All of its state survives a crash.
 import ./cuts { Cut, Mark }
 import ./history { History }
-import ./messages { Envelope, Layout, Message, Node, ReplicaId, batch_size }
+import ./messages { Envelope, Layout, Message, Node, ReplicaId, Rest, batch_size }
 import ./proofs/ledger { is_batch_of }
 
 pub type Replica {
@@ -10,6 +10,8 @@ pub type Replica {
   pub readonly log: List<Text> = [],
   // The shard is retiring, and this replica has the whole of its log.
   pub readonly is_sealed: Bool = false,
+  // It has replaced another machine, and may still lack records that the shard has to keep.
+  pub readonly is_filling: Bool = false,
   pub readonly history: History,
   voter_to_ask: Size = 0,
 }
@@ -17,6 +19,12 @@ pub type Replica {
 
 pub fn Replica.new(id: ReplicaId, layout: Layout) -> Replica {
   Replica { id, layout, history: History() }
+}
+
+// An empty machine that takes another's name. It mustn't be given the messages that were sent to
+// that one, or it could take an old answer to mean that it had caught up.
+pub fn Replica.newcomer(id: ReplicaId, layout: Layout) -> Replica {
+  Replica { id, layout, is_filling: true, history: History() }
 }
 
 pub fn Replica.mark(self) -> Mark { Mark { length: @log.size, is_final: @is_sealed } }
@@ -59,20 +67,22 @@ pub fn Replica.tick(edit self) -> List<Envelope> {
     result.has(Envelope { from: :replica(@id), to: :voter(voter), message: :report(@mark()) })
   }
 
-  claim if not @history.latest().mark(@id.shard).is_final and @id.index > 0 and not @is_sealed {
+  claim if (@is_filling or not @history.latest().mark(@id.shard).is_final)
+      and @id.index > 0
+      and not @is_sealed {
     result.has(Envelope {
       from: :replica(@id),
       to: :replica(ReplicaId { ..@id, index: 0 }),
-      message: :fetch_records(@log.size),
+      message: :fetch_records(@log.size, @is_filling),
     })
   }
 
-  if @has_retired() { return [] }
+  if @has_retired() and not @is_filling { return [] }
 
   var sent = List.filled_by(@layout.voters, voter => @address(:voter(voter), :report(@mark())))
   if @id.index > 0 and not @is_sealed {
     primary = ReplicaId { shard: @id.shard, index: 0 }
-    sent.push(@address(:replica(primary), :fetch_records(@log.size)))
+    sent.push(@address(:replica(primary), :fetch_records(@log.size, @is_filling)))
   }
 
   // Any voter can pass on committed cuts, and asking each in turn gets past one that's down.
@@ -87,19 +97,21 @@ pub fn Replica.receive(edit self, from: Node, message: Message) -> List<Envelope
   claim @id == old @id and @layout == old @layout and @mark().extends((old self).mark())
   claim (old @log).is_prefix_of(@log) and (old @history.cuts).is_prefix_of(@history.cuts)
   claim every envelope in result {
-    @stands_by(envelope) and envelope.to == from and message is :fetch_records(_)
+    @stands_by(envelope) and envelope.to == from and message is :fetch_records(_, _)
   }
 
   // It's sealed by a batch that ends the log, once it has stored all of that batch, and by no
   // other.
   claim @is_sealed
     == (old @is_sealed
-      or (message is :records(first, batch, true)
+      or (message is :records(first, batch, :nothing_ever)
         and @log.size == first + batch.size
         and first <= old @log.size))
 
-  // It answers a backup that lacks a record or the seal, with as much as fits in a batch.
-  claim if message is :fetch_records(first) and (first < @log.size or @ends_at(first)) {
+  // It answers a backup that is filling, or lacks a record or the seal, with as much as fits in a
+  // batch.
+  claim if message is :fetch_records(first, is_filling)
+      and (first < @log.size or (first == @log.size and (@is_sealed or is_filling))) {
     result.size == 1
       and result[0].message is :records(start, batch, _)
       and start == first
@@ -128,10 +140,10 @@ pub fn Replica.receive(edit self, from: Node, message: Message) -> List<Envelope
   }
 
   match message {
-    :fetch_records(first) => if @records_from(first) is some(reply) {
-      return [@address(from, reply)]
+    :fetch_records(first, is_filling) => if @has_news(first, is_filling) {
+      return [@address(from, @records_from(first))]
     }
-    :records(first, batch, ends_log) => @store(first, batch, ends_log)
+    :records(first, batch, rest) => @store(first, batch, rest)
     :cuts(first, batch) => @history.learn(first, batch)
     // These are for voters.
     :report(_) | :fetch_cuts(_) | :consensus(_) | :leader_is_silent(_) | :silent_here_too(_) => {}
@@ -144,9 +156,10 @@ pub fn Replica.receive(edit self, from: Node, message: Message) -> List<Envelope
 pub spec fn Replica.stands_by(self, envelope: Envelope) -> Bool {
   envelope.from == :replica(@id) and match envelope.message {
     :report(mark) => mark.length == @log.size and mark.is_final == @is_sealed
-    :fetch_records(_) => envelope.to is :replica(other) and other.shard == @id.shard
-    :records(first, batch, ends_log) =>
-      is_batch_of(@log, first, batch) and ends_log == @ends_at(first + batch.size)
+    :fetch_records(_, _) => envelope.to is :replica(other) and other.shard == @id.shard
+    :records(first, batch, rest) => is_batch_of(@log, first, batch)
+      and (rest is :more) == (first + batch.size < @log.size)
+      and (rest is :nothing_ever) == @ends_at(first + batch.size)
     :cuts(_, _) => false
     else => true
   }
@@ -160,18 +173,31 @@ spec fn has_only_cuts_of(cuts: [Cut], message: Message) -> Bool {
   if message is :cuts(first, batch) { is_batch_of(cuts, first, batch) } else { true }
 }
 
-// Returns none if there's nothing new to tell a backup that has `first` records.
-fn Replica.records_from(self, first: Size) -> Message? {
-  if first > @log.size or (first == @log.size and not @is_sealed) { return none }
+// Whether there's anything to tell a replica that has `first` records. To one that's filling, it's
+// news that there are no more.
+fn Replica.has_news(self, first: Size, is_filling: Bool) -> Bool {
+  first < @log.size or (first == @log.size and (@is_sealed or is_filling))
+}
+
+fn Replica.records_from(self, first: Size) -> Message {
   end = min(first + batch_size, @log.size)
-  :records(first, @log[first..end], @is_sealed and end == @log.size)
+  rest: Rest = if end < @log.size {
+    :more
+  } else if @is_sealed {
+    :nothing_ever
+  } else {
+    :nothing_yet
+  }
+
+  :records(first, @log[first..end], rest)
 }
 
 // A batch that was repeated or late overlaps the log, and only the rest of it is stored.
-fn Replica.store(edit self, first: Size, batch: [Text], ends_log: Bool) {
+fn Replica.store(edit self, first: Size, batch: [Text], rest: Rest) {
   if @is_sealed or not first <= @log.size <= first + batch.size { return }
   @log.extend(batch[@log.size - first..])
-  @is_sealed = ends_log
+  @is_sealed = rest is :nothing_ever
+  if rest is not :more { @is_filling = false }
 }
 
 fn Replica.address(self, to: Node, take message: Message) -> Envelope {

@@ -27,12 +27,12 @@ test "a backup copies a long log in batches, and is sealed only by the last" {
 
 test "batches may overlap, repeat or come early" {
   var backup = new_replica(1)
-  _ = backup.receive(primary_node, :records(2, ["c"], true))
+  _ = backup.receive(primary_node, :records(2, ["c"], :nothing_ever))
   expect backup.mark() == Mark {}
 
-  _ = backup.receive(primary_node, :records(0, ["a", "b"], false))
-  _ = backup.receive(primary_node, :records(0, ["a"], false))
-  _ = backup.receive(primary_node, :records(1, ["b", "c"], false))
+  _ = backup.receive(primary_node, :records(0, ["a", "b"], :nothing_yet))
+  _ = backup.receive(primary_node, :records(0, ["a"], :nothing_yet))
+  _ = backup.receive(primary_node, :records(1, ["b", "c"], :nothing_yet))
   expect backup.log == ["a", "b", "c"] and not backup.is_sealed
 }
 
@@ -52,4 +52,35 @@ test "a replica learns cuts in order, and goes quiet once one retires its shard"
 
   _ = backup.receive(:voter(0), :cuts(1, [cut_of([1]), last]))
   expect backup.has_retired() and backup.tick().is_empty()
+}
+
+fn newcomer(index: Size) -> Replica { Replica.newcomer(ReplicaId { shard: 0, index }, Layout {}) }
+
+test "a new backup is filling until it has heard from its primary and has the whole log" {
+  (count, rounds) = each((0, 1), (1, 1), (batch_size, 1), (batch_size + 1, 2))
+  var primary = new_replica(0), backup = newcomer(1)
+  for offset in 0..count { _ = primary.append("record {offset}") }
+
+  for _ in 0..rounds {
+    expect backup.is_filling
+    copy_once(edit primary, edit backup)
+  }
+
+  expect not backup.is_filling and backup.log == primary.log
+}
+
+test "the answer to the old backup's request doesn't fill the new one" {
+  var backup = newcomer(1)
+  _ = backup.receive(primary_node, :records(1, ["b"], :nothing_yet))
+  expect backup.is_filling and backup.log.is_empty()
+}
+
+test "a new backup goes on filling after it learns that its shard has retired" {
+  var primary = new_replica(0), backup = newcomer(1)
+  _ = primary.append("a")
+  primary.seal()
+  _ = backup.receive(:voter(0), :cuts(1, [Cut([primary.mark()])]))
+
+  copy_once(edit primary, edit backup)
+  expect backup.mark() == primary.mark() and backup.tick().is_empty()
 }

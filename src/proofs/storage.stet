@@ -35,13 +35,13 @@ pub spec fn reports_are_true(voter: Voter, shards: [List<Replica>]) -> Bool {
 // only if the primary's has ended there.
 pub spec fn is_true_copy(envelope: Envelope, shards: [List<Replica>]) -> Bool {
   match envelope.message {
-    :fetch_records(_) =>
+    :fetch_records(_, _) =>
       envelope.from is :replica(from) and envelope.to is :replica(to) and from.shard == to.shard
-    :records(first, batch, ends_log) => envelope.to is :replica(to)
+    :records(first, batch, rest) => envelope.to is :replica(to)
       and to.shard < shards.size
       and shards[to.shard].size > 0
       and is_batch_of(shards[to.shard][0].log, first, batch)
-      and (not ends_log or shards[to.shard][0].ends_at(first + batch.size))
+      and (rest is not :nothing_ever or shards[to.shard][0].ends_at(first + batch.size))
     else => true
   }
 }
