@@ -15,6 +15,13 @@ pub type VoterId = Size
 // Replica 0 is the shard's primary, which takes in its records. The others are backups.
 pub data ReplicaId { shard: ShardId, index: Size }
 
+// How many times a shard's primary has been replaced. A new primary may reuse the offsets of lost
+// records, so a length says which records it covers only within one epoch.
+pub type Epoch = Size
+
+// How far a replica's log has reached.
+pub data Report { epoch: Epoch = 0, mark: Mark = Mark {} }
+
 pub type Node = voter(VoterId) | replica(ReplicaId)
 
 pub spec fn Layout.includes(self, node: Node, shard_count: Int) -> Bool {
@@ -36,7 +43,7 @@ pub type Rest = more | nothing_yet | nothing_ever
 pub type Message =
   | fetch_records(first: Size, is_filling: Bool)
   | records(first: Size, batch: List<Text>, rest: Rest)
-  | report(Mark)
+  | report(Report)
   | fetch_cuts(first: Size)
   | cuts(first: Size, batch: List<Cut>)
   | consensus(consensus.Message)

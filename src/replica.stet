@@ -1,12 +1,13 @@
 // The rules that each replica of a shard follows. All of its state survives a crash.
 import ./cuts { Cut, Mark }
 import ./history { History }
-import ./messages { Envelope, Layout, Message, Node, ReplicaId, Rest, batch_size }
+import ./messages { Envelope, Epoch, Layout, Message, Node, ReplicaId, Report, Rest, batch_size }
 import ./proofs/ledger { is_batch_of }
 
 pub type Replica {
   pub readonly id: ReplicaId,
   pub readonly layout: Layout,
+  pub readonly epoch: Epoch = 0,
   pub readonly log: List<Text> = [],
   // The shard is retiring, and this replica has the whole of its log.
   pub readonly is_sealed: Bool = false,
@@ -28,6 +29,8 @@ pub fn Replica.newcomer(id: ReplicaId, layout: Layout) -> Replica {
 }
 
 pub fn Replica.mark(self) -> Mark { Mark { length: @log.size, is_final: @is_sealed } }
+
+pub fn Replica.report(self) -> Report { Report { epoch: @epoch, mark: @mark() } }
 
 pub spec fn Replica.ends_at(self, length: Int) -> Bool { @is_sealed and @log.size == length }
 
@@ -64,7 +67,7 @@ pub fn Replica.tick(edit self) -> List<Envelope> {
 
   // Until its shard retires, it reports to every voter, and a backup asks for what it lacks.
   claim @history.latest().mark(@id.shard).is_final or every voter in 0..@layout.voters {
-    result.has(Envelope { from: :replica(@id), to: :voter(voter), message: :report(@mark()) })
+    result.has(Envelope { from: :replica(@id), to: :voter(voter), message: :report(@report()) })
   }
 
   claim if (@is_filling or not @history.latest().mark(@id.shard).is_final)
@@ -79,7 +82,7 @@ pub fn Replica.tick(edit self) -> List<Envelope> {
 
   if @has_retired() and not @is_filling { return [] }
 
-  var sent = List.filled_by(@layout.voters, voter => @address(:voter(voter), :report(@mark())))
+  var sent = List.filled_by(@layout.voters, voter => @address(:voter(voter), :report(@report())))
   if @id.index > 0 and not @is_sealed {
     primary = ReplicaId { shard: @id.shard, index: 0 }
     sent.push(@address(:replica(primary), :fetch_records(@log.size, @is_filling)))
@@ -155,7 +158,9 @@ pub fn Replica.receive(edit self, from: Node, message: Message) -> List<Envelope
 // The replica signs its own name, and reports just what it holds.
 pub spec fn Replica.stands_by(self, envelope: Envelope) -> Bool {
   envelope.from == :replica(@id) and match envelope.message {
-    :report(mark) => mark.length == @log.size and mark.is_final == @is_sealed
+    :report(report) => report.epoch == @epoch
+      and report.mark.length == @log.size
+      and report.mark.is_final == @is_sealed
     :fetch_records(_, _) => envelope.to is :replica(other) and other.shard == @id.shard
     :records(first, batch, rest) => is_batch_of(@log, first, batch)
       and (rest is :more) == (first + batch.size < @log.size)

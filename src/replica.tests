@@ -39,7 +39,7 @@ test "batches may overlap, repeat or come early" {
 test "every voter is told the log's length, and none of its records" {
   var primary = new_replica(0)
   _ = primary.append("a")
-  report: Message = :report(Mark { length: 1 })
+  report: Message = :report(Report { mark: Mark { length: 1 } })
   expect primary.tick().map(sent => (sent.to, sent.message))
     == [(:voter(0), report), (:voter(1), report), (:voter(2), report), (:voter(0), :fetch_cuts(1))]
 }

@@ -1,34 +1,49 @@
 // What a voter has heard of the replicas' logs, and the cut that this allows.
 import ./cuts { Cut, Mark, ShardId }
-import ./messages { GroupSize, ReplicaId }
+import ./messages { GroupSize, ReplicaId, Report }
 
 pub type Reports {
   pub readonly replicas: GroupSize,
   // A shard joins just by reporting, so this is one more than the highest that has.
   shard_count: Size = 0,
-  marks: Map<ReplicaId, Mark> = Map(),
+  heard: Map<ReplicaId, Report> = Map(),
 }
-  claim every id, _ in @marks { id.shard < @shard_count }
+  claim every id, _ in @heard { id.shard < @shard_count }
 
 pub fn Reports.new(replicas: GroupSize) -> Reports { Reports { replicas } }
 
 // A replica that hasn't reported counts as holding nothing.
-pub fn Reports.mark(self, id: ReplicaId) -> Mark { @marks.get(id) else Mark {} }
+pub fn Reports.latest(self, id: ReplicaId) -> Report { @heard.get(id) else Report {} }
 
-// Ignores a report that a later one has overtaken.
-pub fn Reports.note(edit self, id: ReplicaId, mark: Mark) {
+// So does one whose epoch isn't its primary's, since their offsets may not mean the same records.
+pub spec fn Reports.mark(self, id: ReplicaId) -> Mark {
+  primary = ReplicaId { shard: id.shard, index: 0 }
+  if @latest(id).epoch == @latest(primary).epoch { @latest(id).mark } else { Mark {} }
+}
+
+pub spec fn supersedes(report: Report, earlier: Report) -> Bool {
+  report.epoch > earlier.epoch
+    or (report.epoch == earlier.epoch and report.mark.extends(earlier.mark))
+}
+
+// Ignores a report that a later one has overtaken. A new backup's are ignored too, until it reaches
+// what the old machine reported in the same epoch.
+pub fn Reports.note(edit self, id: ReplicaId, report: Report) {
   claim @replicas == old @replicas
   claim every other: ReplicaId {
-    @mark(other)
-      == if other == id and mark.extends((old self).mark(id)) {
-        mark
+    @latest(other)
+      == if other == id and supersedes(report, (old self).latest(id)) {
+        report
       } else {
-        (old self).mark(other)
+        (old self).latest(other)
       }
   }
 
   @shard_count = max(@shard_count, id.shard + 1)
-  if mark.follows(@mark(id)) { @marks[id] = mark }
+  Report { epoch, mark } = @latest(id)
+  if report.epoch > epoch or (report.epoch == epoch and report.mark.follows(mark)) {
+    @heard[id] = report
+  }
 }
 
 // Each shard either stands still, or moves to a mark that all of its replicas have reported.
@@ -76,9 +91,11 @@ fn Reports.reached_by_all(self, shard: ShardId) -> Mark {
     if @all_end_at(shard, end) { result == end }
   }
 
-  var reached = @mark(ReplicaId { shard, index: 0 })
+  primary = @latest(ReplicaId { shard, index: 0 })
+  var reached = primary.mark
   for index in 1..@replicas {
-    mark = @mark(ReplicaId { shard, index })
+    Report { epoch, mark } = @latest(ReplicaId { shard, index })
+    if epoch != primary.epoch { return Mark {} }
     reached = Mark {
       length: min(reached.length, mark.length),
       is_final: reached.is_final and mark == reached,

@@ -3,7 +3,7 @@ import ./consensus { Ballot, Member }
 import ./messages { Envelope, Layout, Message, Node, ReplicaId, VoterId, batch_size }
 import ./proofs/ledger { Ledger, is_from_voter, keeps_rules }
 import ./proofs/storage { has_fair_offer }
-import ./reports { Reports }
+import ./reports { Reports, supersedes }
 
 // How many ticks a follower waits to hear from the leader, at first.
 const first_patience = 10
@@ -93,14 +93,14 @@ pub fn Voter.receive(edit self, from: Node, message: Message) -> List<Envelope> 
   claim every envelope in result { is_from_voter(envelope, @member) }
   claim @reports.replicas == old @reports.replicas
   claim every id: ReplicaId {
-    @reports.mark(id) == (old @reports).mark(id)
-      or (from == :replica(id) and message == :report(@reports.mark(id)))
+    @reports.latest(id) == (old @reports).latest(id)
+      or (from == :replica(id) and message == :report(@reports.latest(id)))
   }
 
   // It notes each report, and does its part in each vote, whatever any other shard is doing.
   claim match (from, message) {
-    (:replica(id), :report(mark)) =>
-      @reports.mark(id) == mark or not mark.extends((old @reports).mark(id))
+    (:replica(id), :report(report)) =>
+      @reports.latest(id) == report or not supersedes(report, (old @reports).latest(id))
     (:voter(_), :consensus(:offer(ballot, number, _))) => result.has(Envelope {
       from: :voter(@member.id),
       to: from,
@@ -128,7 +128,7 @@ pub fn Voter.receive(edit self, from: Node, message: Message) -> List<Envelope> 
   }
 
   match (from, message) {
-    (:replica(id), :report(mark)) => @reports.note(id, mark)
+    (:replica(id), :report(report)) => @reports.note(id, report)
     (_, :fetch_cuts(first)) => if first < @member.next_number() {
       return [@address(from, @cuts_from(first))]
     }

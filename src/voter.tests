@@ -1,6 +1,6 @@
 import ./cuts { Mark }
 import ./helpers { cut_of }
-import ./messages { ReplicaId }
+import ./messages { ReplicaId, Report }
 
 const layout = Layout { voters: 3, replicas: 1 }
 
@@ -29,7 +29,10 @@ fn settled_group() -> List<Voter> {
 
 fn report(edit voters: List<Voter>, length: Size) {
   for edit voter in voters {
-    _ = voter.receive(:replica(ReplicaId { shard: 0, index: 0 }), :report(Mark { length }))
+    _ = voter.receive(
+      :replica(ReplicaId { shard: 0, index: 0 }),
+      :report(Report { mark: Mark { length } }),
+    )
   }
 }
 

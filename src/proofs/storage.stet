@@ -28,7 +28,7 @@ pub spec fn offers_are_held(ledger: Ledger, shards: [List<Replica>], replicas: S
 }
 
 pub spec fn reports_are_true(voter: Voter, shards: [List<Replica>]) -> Bool {
-  every id: ReplicaId { true_mark(shards, id).extends(voter.reports.mark(id)) }
+  every id: ReplicaId { true_mark(shards, id).extends(voter.reports.latest(id).mark) }
 }
 
 // Records travel only within their shard, and are copies of its primary's. A batch ends the log
@@ -47,8 +47,8 @@ pub spec fn is_true_copy(envelope: Envelope, shards: [List<Replica>]) -> Bool {
 }
 
 pub spec fn is_true_report(envelope: Envelope, shards: [List<Replica>]) -> Bool {
-  if envelope.from is :replica(id) and envelope.message is :report(mark) {
-    true_mark(shards, id).extends(mark)
+  if envelope.from is :replica(id) and envelope.message is :report(report) {
+    true_mark(shards, id).extends(report.mark)
   } else {
     true
   }
