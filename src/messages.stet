@@ -42,7 +42,11 @@ pub type Rest = more | nothing_yet | nothing_ever
 
 pub type Message =
   | fetch_records(first: Size, is_filling: Bool)
-  | records(first: Size, batch: List<Text>, rest: Rest)
+  | records(epoch: Epoch, first: Size, batch: List<Text>, rest: Rest)
+  // A new primary says how much it has, and a backup answers with the next records.
+  | gather(Report)
+  // Or else it says that the primary of this epoch has its whole log.
+  | joined(Epoch)
   | report(Report)
   | fetch_cuts(first: Size)
   | cuts(first: Size, batch: List<Cut>)

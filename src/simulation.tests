@@ -363,7 +363,7 @@ test "a run that stalls after many elections is really stuck" {
 // How many records and cuts are held in messages.
 fn Simulation.cargo(self) -> Int {
   @cluster.in_flight.values().sum(envelope => match envelope.message {
-    :records(_, batch, _) => batch.size
+    :records(_, _, batch, _) => batch.size
     :cuts(_, batch) => batch.size
     else => 0
   })

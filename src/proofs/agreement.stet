@@ -27,7 +27,7 @@ pub spec fn is_from_voter(envelope: Envelope, member: Member) -> Bool {
   envelope.from == :voter(member.id) and match envelope.message {
     :consensus(message) => is_said_by(message, member)
     :cuts(first, batch) => is_batch_of(member.history.cuts, first, batch)
-    :fetch_records(_, _) | :records(_, _, _) => false
+    :fetch_records(_, _) | :records(_, _, _, _) | :gather(_) | :joined(_) => false
     else => true
   }
 }

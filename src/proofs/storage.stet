@@ -37,7 +37,7 @@ pub spec fn is_true_copy(envelope: Envelope, shards: [List<Replica>]) -> Bool {
   match envelope.message {
     :fetch_records(_, _) =>
       envelope.from is :replica(from) and envelope.to is :replica(to) and from.shard == to.shard
-    :records(first, batch, rest) => envelope.to is :replica(to)
+    :records(_, first, batch, rest) => envelope.to is :replica(to)
       and to.shard < shards.size
       and shards[to.shard].size > 0
       and is_batch_of(shards[to.shard][0].log, first, batch)
