@@ -29,13 +29,19 @@ pub type Cluster {
   pub readonly sent_count: Size = 0,
   ledger: ProofOnly<Ledger>,
 }
-  // No step changes or drops a cut or a record, at any node.
-  claim every method { @continues(old self) }
+  // No step changes or drops a cut or a record, at any node that it doesn't replace.
+  claim every method except [replace] { @continues(old self) }
   // Only an arrival adds a record to a shard. No message does, however often it's delivered.
-  claim every method except [append] { @stores_same_as(old self) }
+  claim every method except [append, replace] {
+    every shard: ShardId {
+      @stored(shard) == (old self).stored(shard) or (old self).awaits_primary(shard)
+    }
+  }
   // A shard stops taking records only when it's told to.
-  claim every method except [seal] {
-    every shard: ShardId { @is_closed(shard) == (old self).is_closed(shard) }
+  claim every method except [seal, replace] {
+    every shard: ShardId {
+      @is_closed(shard) == (old self).is_closed(shard) or (old self).awaits_primary(shard)
+    }
   }
   // The rest hold between steps, and proofs/guarantees.stet draws the conclusions from them.
   claim every shard, replicas in @shards {
@@ -99,6 +105,10 @@ pub spec fn Cluster.is_closed(self, shard: ShardId) -> Bool {
   shard < @shards.size and @shards[shard][0].is_sealed
 }
 
+pub spec fn Cluster.awaits_primary(self, shard: ShardId) -> Bool {
+  shard < @shards.size and @shards[shard][0].is_filling
+}
+
 pub spec fn Cluster.stores_same_as(self, earlier: Cluster) -> Bool {
   every shard: ShardId { @stored(shard) == earlier.stored(shard) }
 }
@@ -142,7 +152,12 @@ pub fn Cluster.history_of(self, node: Node) -> read History {
   }
 }
 
-pub fn Cluster.record(self, source: Source) -> Str { @shards[source.shard][0].log[source.offset] }
+// A replica that's filling may lack it, but all that have an offset have the same record there.
+pub fn Cluster.record(self, source: Source) -> Str {
+  holder = @shards[source.shard].first_where(replica => source.offset < replica.log.size)
+    else panic("some replica holds the record")
+  holder.log[source.offset]
+}
 
 // Nobody else is told. The voters hear of the shard when its replicas report.
 pub fn Cluster.add_shard(edit self) {
@@ -153,9 +168,9 @@ pub fn Cluster.add_shard(edit self) {
   proof growth_keeps_truth(old @shards, @shards)
 }
 
-// Returns the record's offset, or none if the shard has stopped taking records.
+// Returns the record's offset, or none if the primary is filling or has stopped taking records.
 pub fn Cluster.append(edit self, shard: ShardId, record: Str) -> Size? {
-  claim (result is none) == old @shards[shard][0].is_sealed
+  claim (result is none) == old (@shards[shard][0].is_sealed or @shards[shard][0].is_filling)
   claim if result is some(offset) { @record(Source { shard, offset }) == record }
   claim if result is some(offset) {
     offset == (old self).stored(shard).size and @stores_one_more(old self, shard, record)
@@ -166,12 +181,31 @@ pub fn Cluster.append(edit self, shard: ShardId, record: Str) -> Size? {
   @shards[shard][0].append(record)
 }
 
+// This does nothing while the primary is filling.
 pub fn Cluster.seal(edit self, shard: ShardId) {
   claim every other: ShardId {
-    @is_closed(other) == (other == shard or (old self).is_closed(other))
+    @is_closed(other)
+      == ((other == shard and not @awaits_primary(shard)) or (old self).is_closed(other))
   }
 
   @shards[shard][0].seal()
+}
+
+// Puts an empty newcomer in a replica's place. The messages that are on their way to the old
+// machine go with it. Returns false, and changes nothing, if that might destroy the last copy of a
+// record.
+pub fn Cluster.replace(edit self, id: ReplicaId) -> Bool {
+  require @has(:replica(id))
+  claim result
+    == any index, other in old @shards[id.shard] { index != id.index and not other.is_filling }
+  claim result or identical(self, old self)
+
+  if @shards[id.shard].all(other => other.id == id or other.is_filling) { return false }
+
+  epoch = @shards[id.shard][0].epoch + Int(id.index == 0)
+  @shards[id.shard][id.index] = Replica.newcomer(id, @layout, epoch)
+  @in_flight.retain((_, envelope) => envelope.to != :replica(id))
+  true
 }
 
 pub fn Cluster.restart_voter(edit self, id: VoterId) {

@@ -4,7 +4,16 @@ import ./cuts { Cut }
 import ./history { Source }
 
 // The feed as it was first seen at any node, written out with no help from History.
-type Observer { cuts: List<Cut> = [Cut([])], feed: List<(Source, Text)> = [] }
+type Observer {
+  cuts: List<Cut> = [Cut([])],
+  feed: List<(Source, Text)> = [],
+  replaced: List<Replica> = [],
+}
+
+// Whether this replica passes the test, or a machine that it replaced did.
+fn Observer.ever(self, replica: Replica, passes: fn(Replica) -> Bool) -> Bool {
+  passes(replica) or @replaced.any(gone => gone.id == replica.id and passes(gone))
+}
 
 fn Observer.inspect(edit self, cluster: Cluster, node: Node) {
   for number, cut in cluster.history_of(node).cuts {
@@ -19,10 +28,12 @@ fn Observer.admit(edit self, cluster: Cluster, cut: Cut) {
     mark = cut.mark(shard)
     expect mark.length >= previous.length(shard)
     expect mark == previous.mark(shard) or not previous.mark(shard).is_final
-    expect not mark.is_final or replicas.all(replica => replica.mark() == mark)
+    expect not mark.is_final
+      or replicas.all(replica => @ever(replica, machine => machine.mark() == mark))
     for offset in previous.length(shard)..mark.length {
-      record = replicas[0].log[offset]
-      expect replicas.all(replica => replica.log.get(offset) == record)
+      record = cluster.record(Source { shard, offset })
+      expect replicas.all(replica => @ever(replica, machine => machine.log.get(offset) == record))
+      expect replicas.all(replica => replica.is_filling or replica.log.get(offset) == record)
       @feed.push((Source { shard, offset }, record))
     }
   }
@@ -156,5 +167,75 @@ test "the other shards finish while a replica and a minority of the voters stay 
     for replica in group {
       expect replica.history.latest().mark(shard) == group[0].mark()
     }
+  }
+}
+
+// Returns the records that a replica of this shard holds.
+fn held_by(replicas: [Replica]) -> List<Text> {
+  longest = replicas.max_by(replica => replica.log.size) else panic("a shard has replicas")
+  expect replicas.all(replica => replica.log == longest.log[..replica.log.size])
+  copy longest.log
+}
+
+fn replace_one(edit cluster: Cluster, edit observer: Observer, id: ReplicaId) {
+  machine = copy cluster.shards[id.shard][id.index]
+  if cluster.replace(id) { observer.replaced.push(machine) }
+}
+
+type Several = Int where 2 <= it <= 4
+type Odds = Int where 5 <= it <= 50
+
+test "whatever is replaced, positions keep their records, and all that's still held gets one" (
+  seed: u32,
+  replicas: Several,
+  odds: Odds,
+) {
+  var rng = random.new(seed), observer = Observer {}
+  var cluster = Cluster(Layout { voters: 1, replicas })
+  cluster.add_shard()
+
+  // Messages wait while their link is jammed, and some far longer, until offsets have been reused.
+  var jammed = Set<(Node, Node)>(), delayed = Set<MessageId>()
+  retire_at = rng.below(200)
+  for round in 0..150 {
+    _ = cluster.append(0, "record {round}")
+    if round >= retire_at { cluster.seal(0) }
+    for index in 0..replicas {
+      if rng.below(odds) == 0 {
+        replace_one(edit cluster, edit observer, ReplicaId { shard: 0, index })
+      }
+    }
+
+    held = held_by(cluster.shards[0])
+    for node in cluster.nodes() {
+      if rng.below(3) > 0 { cluster.tick(node) }
+    }
+
+    if rng.below(8) == 0 {
+      links = cluster.nodes().flat_map(from => cluster.nodes().map(to => (from, to)))
+      jammed = Set.of(links.filter(_ => rng.below(4) == 0))
+    }
+
+    had_primary = not cluster.shards[0][0].is_filling
+    for id in cluster.in_flight.keys() {
+      if jammed.has((cluster.in_flight[id].from, cluster.in_flight[id].to)) { continue }
+      if rng.below(10) == 0 { delayed.add(id) }
+      if delayed.has(id) and rng.below(10) > 0 { continue }
+      cluster.deliver(id)
+      cluster.discard(id)
+      observer.inspect(cluster, :voter(0))
+    }
+
+    // A record that was on its way may be kept, but only until a new primary has filled.
+    now_held = held_by(cluster.shards[0])
+    expect if had_primary { now_held == held } else { now_held.first_items(held.size) == held }
+    for (source, record) in observer.feed { expect cluster.record(source) == record }
+  }
+
+  run_calmly(edit cluster, 30)
+  observer.inspect(cluster, :voter(0))
+  for replica in cluster.shards[0] {
+    expect not replica.is_filling and replica.log == observer.feed.map(entry => entry.1)
+    expect replica.has_retired() == cluster.shards[0][0].is_sealed
   }
 }
