@@ -51,3 +51,6 @@ pub fn Batches.release(edit self, envelope: Envelope) -> Bool {
   _ = @on_the_way.swap_remove(label)
   true
 }
+
+// The batches that were on their way to this node will never arrive.
+pub fn Batches.forget(edit self, to: Node) { @on_the_way.retain((label, _) => label.to != to) }

@@ -142,6 +142,10 @@ pub fn Cluster.has(self, node: Node) -> Bool {
   }
 }
 
+pub fn Cluster.is_filling(self, node: Node) -> Bool {
+  node is :replica(id) and @shards[id.shard][id.index].is_filling
+}
+
 pub fn Cluster.history_of(self, node: Node) -> read History {
   require @has(node)
   claim never panics

@@ -16,6 +16,7 @@ pub type Action =
   | restart(List<Node>)
   | isolate(List<Node>)
   | reconnect(List<Node>)
+  | replace(ReplicaId)
   | lose(Percent)
   | duplicate(Percent)
   | jitter(Duration)
@@ -42,6 +43,7 @@ table Verb  | operands: Str {
   restart   | "NODE"
   isolate   | "NODE"
   reconnect | "NODE"
+  replace   | "SHARD/N"
   lose      | "N%"
   duplicate | "N%"
   jitter    | "DURATION"
@@ -114,6 +116,7 @@ fn Scenario.read_action(edit self, verb: Verb, operands: [Str], line: Str) -> Ac
     (:restart, [name]) => :restart(@read_nodes(name))
     (:isolate, [name]) => :isolate(@read_nodes(name))
     (:reconnect, [name]) => :reconnect(@read_nodes(name))
+    (:replace, [name]) => :replace(@read_replaceable(name))
     (:lose, [percent]) => :lose(read_percent(percent))
     (:duplicate, [percent]) => :duplicate(read_percent(percent))
     (:jitter, [delay]) => :jitter(read_duration(delay))
@@ -152,6 +155,15 @@ fn Scenario.read_nodes(self, word: Str) -> List<Node> {
   digits = number else return group
   if digits.to_int() is some(index) and group.get(index) is some(node) { return [node] }
   refuse("there's no node '{word}': the last is {name}/{group.size - 1}")
+}
+
+fn Scenario.read_replaceable(self, word: Str) -> ReplicaId {
+  [:replica(id), ..] = @read_nodes(word) else refuse("a voter can't be replaced")
+  if not word.has('/') {
+    refuse("expected one replica, such as {word}/0, and not a whole shard")
+  }
+
+  id
 }
 
 fn read_duration(word: Str) -> Duration {

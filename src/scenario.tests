@@ -12,6 +12,7 @@ test "every kind of line is read" {
     1s restart voter/1
     1s isolate books/2
     1s reconnect books/2
+    1s replace books/1
     1m lose 10%
     1m duplicate 100%
     1m jitter 0s
@@ -29,6 +30,7 @@ test "every kind of line is read" {
     (1s, :restart([:voter(1)])),
     (1s, :isolate([backup])),
     (1s, :reconnect([backup])),
+    (1s, :replace(ReplicaId { shard: 0, index: 1 })),
     (1m, :lose(10)),
     (1m, :duplicate(100)),
     (1m, :jitter(0s)),
@@ -63,6 +65,11 @@ test mistake_in {
   "1s stream any -1 every 1s" => "expected a number of records, not '-1'"
   "1s crash books/2"          => "there's no node 'books/2': the last is books/1"
   "1s crash voter/-1"         => "there's no node 'voter/-1': the last is voter/2"
+  "1s replace voter/0"        => "a voter can't be replaced"
+  "1s replace voter"          => "a voter can't be replaced"
+  "1s replace books"          => "expected one replica, such as books/0, and not a whole shard"
+  "1s replace books/2"        => "there's no node 'books/2': the last is books/1"
+  "1s replace"                => "expected 'TIME replace SHARD/N'"
   "1s jitter -1s"             => "a time can't be negative"
   "1s lose 101%"              => "expected a percentage from 0% to 100%, not '101%'"
 }
@@ -74,6 +81,10 @@ test "a retired shard's name can't be used again" {
 test "a group has from 1 to 99 nodes" {
   expect parse("voters {each(0, 100)}") fails InvalidLine { number: 1, .. }
   expect parse("replicas {each(1, 99)}") succeeds
+}
+
+test "a whole shard can't be replaced, even if it has just one replica" {
+  expect parse("replicas 1\n0s add a\n0s replace a") fails InvalidLine { number: 3, .. }
 }
 
 test "a file from Windows reads the same" {

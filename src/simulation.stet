@@ -5,6 +5,7 @@ import ./cuts { ShardId }
 import ./history { History }
 import ./messages { Node, ReplicaId }
 import ./network { Network }
+import ./replica { Replica }
 import ./scenario { Action, Destination, Scenario }
 
 const tick_interval = 10ms
@@ -29,9 +30,10 @@ pub type Simulation {
   // The first is for cut 1.
   pub readonly commits: List<Commit> = [],
   pub readonly crashed: Set<Node> = Set(),
-  // The shards that have been told to retire, even if a crashed primary hasn't heard yet.
+  // The shards that have been told to retire, even if a primary is down or filling.
   pub readonly retiring: Set<ShardId> = Set(),
   pub readonly refused: Size = 0,
+  pub readonly declined: Size = 0,
   agenda: Heap<Appointment> = Heap(),
   batches: Batches = Batches(),
   scheduled_count: Size = 0,
@@ -55,13 +57,15 @@ pub type Simulation {
     every shard: ShardId { sound.has(shard) == @counts_as_sound(shard) }
   }
 
-// The shard has been added, hasn't been told to retire, and has no replica crashed or isolated.
+// The shard has been added, hasn't been told to retire, and has no replica crashed, isolated or
+// filling.
 spec fn Simulation.counts_as_sound(self, shard: ShardId) -> Bool {
   shard < @cluster.shards.size
     and not @retiring.has(shard)
     and every index in 0..@cluster.layout.replicas {
       not @crashed.has(:replica(ReplicaId { shard, index }))
         and not @network.is_isolated(:replica(ReplicaId { shard, index }))
+        and not @cluster.shards[shard][index].is_filling
     }
 }
 
@@ -154,6 +158,7 @@ fn Simulation.perform(edit self, action: Action, order: Size) {
     :restart(nodes) => for node in nodes { @restart(node) }
     :isolate(nodes) => for node in nodes { @network.isolate(node) }
     :reconnect(nodes) => for node in nodes { @network.reconnect(node) }
+    :replace(id) => @replace(id)
     :lose(percent) => @network.loss = percent
     :duplicate(percent) => @network.duplication = percent
     :jitter(delay) => @network.jitter = delay
@@ -168,6 +173,21 @@ fn Simulation.restart(edit self, node: Node) {
     :voter(id) => @cluster.restart_voter(id)
     :replica(_) => @seal_retiring()
   }
+}
+
+fn Simulation.replace(edit self, id: ReplicaId) {
+  proved require @sound_shards is none
+
+  if not @cluster.replace(id) {
+    @declined += 1
+    return
+  }
+
+  node: Node = :replica(id)
+  @batches.forget(node)
+  _ = @crashed.swap_remove(node)
+  @network.reconnect(node)
+  @network.slow(node, 0s)
 }
 
 fn Simulation.seal_retiring(edit self) {
@@ -256,8 +276,13 @@ fn Simulation.next_sound_shard(edit self) -> ShardId? {
 fn Simulation.is_sound(self, shard: ShardId) -> Bool {
   not @retiring.has(shard) and @cluster.shards[shard].all(replica => {
     node: Node = :replica(replica.id)
-    not @crashed.has(node) and not @network.is_isolated(node)
+    @is_up(node) and not replica.is_filling
   })
+}
+
+// It's running and connected.
+fn Simulation.is_up(self, node: Node) -> Bool {
+  not @crashed.has(node) and not @network.is_isolated(node)
 }
 
 fn Simulation.try_append(edit self, shard: ShardId, record: Str) -> Bool {
@@ -280,8 +305,15 @@ fn Simulation.tick(edit self) {
 }
 
 fn Simulation.arrive(edit self, id: MessageId, is_last_copy: Bool) {
-  to = copy @cluster.in_flight[id].to
+  // The message has gone if it was for a machine that has since been replaced.
+  to = copy @cluster.in_flight.get(id)?.to else return
+  was_filling = @cluster.is_filling(to)
   if not @crashed.has(to) { @cluster.deliver(id) }
+  if was_filling and not @cluster.is_filling(to) {
+    @sound_shards = none
+    @seal_retiring()
+  }
+
   if is_last_copy and @batches.release(@cluster.in_flight[id]) { @cluster.discard(id) }
   @route_new_messages()
 
@@ -342,24 +374,31 @@ fn Simulation.is_settled(self) -> Bool {
   latest = @history().latest()
   for shard, replicas in @cluster.shards {
     mark = latest.mark(shard)
-    if mark.length < replicas[0].log.size or mark.is_final != @retiring.has(shard) { return false }
+    if replicas.any(replica => mark.length < replica.log.size) { return false }
+    if mark.is_final != @retiring.has(shard) { return false }
   }
 
-  @cluster.nodes().all(node => @cuts_awaited_by(node) == 0)
+  @cluster.nodes()
+    .all(node => @cuts_awaited_by(node) == 0 and not (@cluster.is_filling(node) and @is_up(node)))
 }
 
 // A node that's down or cut off awaits none, and nor does one that knows its shard has retired.
 pub fn Simulation.cuts_awaited_by(self, node: Node) -> Int {
   known = @cluster.history_of(node)
-  if @crashed.has(node) or @network.is_isolated(node) { return 0 }
+  if not @is_up(node) { return 0 }
   if node is :replica(id) and known.latest().mark(id.shard).is_final { return 0 }
   @history().cuts.size - known.cuts.size
 }
 
-// This grows whenever a node stores a record, is sealed or learns a cut.
+// This grows whenever a node stores a record, is sealed, learns a cut or gets on with filling.
 fn Simulation.measure_progress(self) -> Int {
   @cluster.nodes().sum(node => @cluster.history_of(node).cuts.size)
-    + @cluster.shards.sum(shard => shard.sum(replica => replica.log.size + Int(replica.is_sealed)))
+    + @cluster.shards.sum(shard => shard.sum(progress_of))
+}
+
+fn progress_of(replica: Replica) -> Int {
+  steps_left = replica.awaited.size + Int(replica.is_filling)
+  replica.log.size + Int(replica.is_sealed) + replica.epoch - steps_left
 }
 
 fn Simulation.plan(edit self, time: Duration, take action: Action) {

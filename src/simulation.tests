@@ -598,3 +598,113 @@ test "records go to the shards that a plain model chooses" (moves: Moves) {
   expect simulation.logs() == plain.shards.map(shard => shard.log.join(" "))
   expect simulation.refused == plain.refused
 }
+
+test "a newcomer is running, connected and not slow, whatever the old machine was" {
+  node = each("a/0", "a/1")
+  fault = each(Breakage.all).action(node)
+  script = "0s send a a0; 100ms {fault}; 1s replace {node}; 1100ms send a a1"
+  expect play(script, until: 1200ms) == Outcome { feed: "a0 a1" }
+}
+
+test "later steps mean the newcomer, and a restart doesn't lose what it has copied" {
+  index = each(0, 1)
+  script = """
+    0s add a; 0s stream a {batch_size + 1} every 0s; 1s replace a/{index}; 1005ms crash a/{index}
+    2005ms restart a/{index}
+    """
+  newcomer = after(script, 2005ms).cluster.shards[0][index]
+  expect newcomer.is_filling and newcomer.log.size == batch_size
+  expect not after(script, 2100ms).cluster.shards[0][index].is_filling
+}
+
+test "a newcomer gets nothing while the network loses every message" {
+  index = each(0, 1)
+  var simulation = simulation_of("0s add a; 0s send a x; 1s lose 100%; 1s replace a/{index}")
+  expect simulation.run() == :stalled and simulation.feed() == ["x"]
+  expect simulation.cluster.shards[0][index].log.is_empty()
+}
+
+test "a shard of three recovers from losing any two" {
+  (first, second) = each((0, 1), (1, 0), (0, 2), (1, 2))
+  var simulation = simulation_of("""
+    replicas 3; 0s add a; 0s send a x; 1s replace a/{first}; 1s replace a/{second}; 2s send a y
+    """)
+  expect simulation.run() == :settled and simulation.feed() == ["x", "y"]
+  expect simulation.cluster.shards[0].all(replica => replica.log == ["x", "y"])
+}
+
+test "a declined replacement changes nothing, not even the old machine's faults" {
+  (opening, node) = each(("replicas 1; 0s add a", "a/0"), ("0s add a; 1s replace a/0", "a/1"))
+  script = "{opening}; 1s {each(Breakage.all).action(node)}; 1s send a x"
+  (plain, declined) = (after("{script}; 1s lose 0%", 2s), after("{script}; 1s replace {node}", 2s))
+  expect (plain.declined, declined.declined) == (0, 1)
+  expect declined.cluster.shards == plain.cluster.shards
+  expect declined.crashed == plain.crashed
+  expect declined.network.longest_delay() == plain.network.longest_delay()
+  expect plain.cluster.nodes().all(id => declined.is_up(id) == plain.is_up(id))
+}
+
+test "a newcomer may itself be replaced" {
+  node = each("a/0", "a/1")
+  expect play(
+    "0s send a a0; 1s replace {node}; {1s + 1ms * each(0..15)} replace {node}; 2s send a a1"
+  ) == Outcome { feed: "a0 a1" }
+}
+
+test "a shard refuses records from its replaced primary's first moment, if it's to retire" {
+  // It's told before the primary is lost, while that's down, or while the newcomer fills.
+  steps = each(
+    "100ms isolate a/0; 200ms retire a; 1s replace a/0",
+    "100ms crash a/0; 200ms retire a; 1s replace a/0",
+    "1s replace a/0; 1s retire a",
+    "100ms retire a; 1s replace a/0",
+  )
+  var simulation = simulation_of("0s add a; 0s send a x; {steps}; 1s stream a 100 every 500us")
+  expect simulation.run() == :settled and simulation.refused == 100
+  expect simulation.history().latest().mark(0) == Mark { length: 1, is_final: true }
+}
+
+test "a record for any shard passes over one that's filling, and only until it has filled" {
+  simulation = after(
+    "0s add a; 0s add b; 1s replace a/{each(0, 1)}; 1s stream any 2 every 0s; 1005ms send any x",
+    2s,
+  )
+  expect simulation.logs() == ["x", "citation 1 citation 2"]
+}
+
+test "a filling shard doesn't delay another's records at all" {
+  opening = "0s add a; 0s add b; 0s stream a 3000 every 0s; 100ms stream b 9 every 5ms"
+  (calm, troubled) = (after(opening, 1s), after("{opening}; 100ms replace a/{each(0, 1)}", 1s))
+  expect troubled.commit_times(1) == calm.commit_times(1) and calm.commit_times(1).size == 9
+}
+
+test "a newcomer isn't filled by an answer that was sent to the old machine" {
+  // Those answers have only x, and keep coming until 1.5s. Then a/0 has the last copy of y.
+  script = """
+    0s add a; 0s slow a/1 500ms; 500ms send a x; 1s slow a/1 0s; 1s send a y
+    1200ms replace a/1; 1200ms isolate a/0; 2s replace a/0
+    """
+  simulation = after(script, 3s)
+  expect simulation.declined == 1 and simulation.feed() == ["x", "y"]
+}
+
+test "the old machines' reports don't give a position to a record that reuses an offset" {
+  // Only a/0 and a/1 hold y, and both have reported it. The new a/1 never gets v, and the voters
+  // never hear from it.
+  script = """
+    replicas 3; 0s add a; 0s send a x; 100ms crash a/2; 200ms send a y
+    1s replace a/0; 1s replace a/1; 1s restart a/2; 1s isolate voter
+    1015ms crash a/1; 1015ms reconnect voter; 2s send a v
+    """
+  simulation = after(script, 3s)
+  expect simulation.logs() == ["x v"] and simulation.feed() == ["x"]
+}
+
+test "filling is progress, however long it takes" {
+  // Each batch takes 2s, and 50s without progress would be a stall.
+  node = each("a/0", "a/1")
+  var simulation = simulation_of(
+    "0s add a; 0s stream a {30 * batch_size} every 0s; 1s replace {node}; 1s slow {node} 1s"
+  )
+  expect simulation.run() == :settled and simulation.now > 1m
+}
