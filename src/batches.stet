@@ -52,5 +52,17 @@ pub fn Batches.release(edit self, envelope: Envelope) -> Bool {
   true
 }
 
+// How long a log would be with the furthest of this epoch's batches that are on their way to it.
+pub fn Batches.furthest(self, to: Node, epoch: Epoch) -> Size {
+  var length: Size = 0
+  for label, _ in @on_the_way {
+    if label.to == to and label.contents is :records(sent_in, _) and sent_in == epoch {
+      length = max(length, label.first + label.size)
+    }
+  }
+
+  length
+}
+
 // The batches that were on their way to this node will never arrive.
 pub fn Batches.forget(edit self, to: Node) { @on_the_way.retain((label, _) => label.to != to) }

@@ -41,11 +41,12 @@ fn answer(command: Command, run: Run, is_exact: Bool) -> Text {
   }
 }
 
-// The exit code once the answer has been printed. A stall may leave the feed or its cuts short, but
-// a position is permanent.
-table exit_code_after(command: Command, ending: Ending) -> u8 {
-  :feed(_) or :cuts(_) | :stalled => 4
-  _                    | _        => 0
+// The exit code once the answer has been printed. A stall or a loss may leave the feed or its cuts
+// short, but a position is permanent.
+table exit_code_after(command: Command, ending: Ending, has_lost_records: Bool) -> u8 {
+  :feed(_) or :cuts(_) | :stalled | _    => 4
+  :feed(_) or :cuts(_) | _        | true => 5
+  _                    | _        | _    => 0
 }
 
 fn report(exit_code: u8, message: Str) -> u8 {
@@ -63,5 +64,5 @@ fn main() -> u8 {
   for line in run.summary() { Log.line("citefeed: {system.unquoted_line(line)}") }
   output = answer(options.command, run, options.exact) catch e { return report(1, e.reason) }
   io.with_stdout(add => add(output)) catch e { return report(3, "output was lost: {e}") }
-  exit_code_after(options.command, run.ending)
+  exit_code_after(options.command, run.ending, run.has_lost_records())
 }

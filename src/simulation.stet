@@ -40,6 +40,7 @@ pub type Simulation {
   actions_left: Size = 0,
   routed_count: Size = 0,
   streamed_count: Size = 0,
+  stored_count: Size = 0,
   next_shard: ShardId = 0,
   // In order, or none if a step may have changed them. Finding them for each record would be slow.
   sound_shards: List<ShardId>? = none,
@@ -103,11 +104,35 @@ pub fn Simulation.history(self) -> read History {
   @cluster.history_of(@commits.last()?.leader else :voter(0))
 }
 
-// Every stored record has a position, and just the shards that were told to retire have.
+// How many of a shard's records aren't lost. Until a new primary has filled, that includes any that
+// are on their way to a replica that could still take them.
+pub fn Simulation.kept(self, shard: ShardId) -> Size {
+  claim every replica in @cluster.shards[shard] { replica.log.size <= result }
+
+  replicas = @cluster.shards[shard]
+  if not replicas[0].is_filling { return replicas[0].log.size }
+
+  lengths = replicas.map(
+    replica => max(replica.log.size, @batches.furthest(:replica(replica.id), replica.epoch))
+  )
+  lengths.max() else panic("a shard has replicas")
+}
+
+pub fn Simulation.lost(self) -> Int {
+  var count: Int = @stored_count
+  for shard in 0..@cluster.shards.size { count -= @kept(shard) }
+  count
+}
+
+// Every record that a replica holds has a position, just the shards that were told to retire have,
+// and each newcomer has filled unless it's crashed or isolated.
 pub spec fn Simulation.has_nothing_waiting(self) -> Bool {
-  every shard in 0..@cluster.shards.size {
-    @history().latest().length(shard) >= @cluster.stored(shard).size
-      and @history().latest().mark(shard).is_final == @retiring.has(shard)
+  every shard, replicas in @cluster.shards {
+    @history().latest().mark(shard).is_final == @retiring.has(shard) and every replica in replicas {
+      node: Node = :replica(replica.id)
+      @history().latest().length(shard) >= replica.log.size
+        and (not replica.is_filling or @crashed.has(node) or @network.is_isolated(node))
+    }
   }
 }
 
@@ -219,7 +244,7 @@ fn Simulation.take_in(edit self, destination: Destination, record: Str) {
     :any_shard => @try_each_shard(record)
   }
 
-  if not is_stored { @refused += 1 }
+  if is_stored { @stored_count += 1 } else { @refused += 1 }
 }
 
 // The shards take turns. The turn skips to a sound shard if there is one, and passes over any that
@@ -367,19 +392,19 @@ fn Simulation.longest_lull(self) -> Duration {
   max(10s, tick_interval * patience * 4) + @network.longest_delay() * 20
 }
 
-// Every stored record is in the feed, and every node that can hear knows all that concerns it.
+// Every stored record is in the feed or lost, and every node that can hear has filled, and knows
+// all that concerns it.
 fn Simulation.is_settled(self) -> Bool {
   claim if result { @has_nothing_waiting() }
 
   latest = @history().latest()
   for shard, replicas in @cluster.shards {
     mark = latest.mark(shard)
-    if replicas.any(replica => mark.length < replica.log.size) { return false }
-    if mark.is_final != @retiring.has(shard) { return false }
+    if replicas.any(replica => replica.is_filling and @is_up(:replica(replica.id))) { return false }
+    if mark.length < @kept(shard) or mark.is_final != @retiring.has(shard) { return false }
   }
 
-  @cluster.nodes()
-    .all(node => @cuts_awaited_by(node) == 0 and not (@cluster.is_filling(node) and @is_up(node)))
+  @cluster.nodes().all(node => @cuts_awaited_by(node) == 0)
 }
 
 // A node that's down or cut off awaits none, and nor does one that knows its shard has retired.

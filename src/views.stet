@@ -77,8 +77,7 @@ pub fn Run.position_of(self, shard_name: Str, offset: Size) -> Size {
     return position
   }
 
-  is_stored =
-    @simulation.cluster.shards.get(shard) is some(replicas) and offset < replicas[0].log.size
+  is_stored = shard < @simulation.cluster.shards.size and offset < @simulation.kept(shard)
   fail NotFound {
     reason: if is_stored {
       "{shard_name} has a record at offset {offset}, but no cut includes it yet"
@@ -114,6 +113,8 @@ pub fn Run.cuts(self) -> Text {
   unicode.format_table(rows, [:right, :right])
 }
 
+pub fn Run.has_lost_records(self) -> Bool { @simulation.lost() > 0 }
+
 // How the run ended, and whatever it was still waiting for.
 pub fn Run.summary(self) -> List<Text> {
   history = @simulation.history()
@@ -128,11 +129,15 @@ pub fn Run.summary(self) -> List<Text> {
     "{verb} at {@simulation.now}, with {records(history.feed_size())} in {cuts}",
   ]
   if @simulation.refused > 0 { lines.push("{records(@simulation.refused)} refused") }
+  if @has_lost_records() { lines.push("{records(@simulation.lost())} lost") }
+  if @simulation.declined > 0 {
+    lines.push("{@simulation.declined.with_noun("replacement", "replacements")} declined")
+  }
 
   for shard, replicas in @simulation.cluster.shards {
     name = @scenario.shard_names[shard]
     mark = history.latest().mark(shard)
-    waiting = replicas[0].log.size - mark.length
+    waiting = @simulation.kept(shard) - mark.length
     if waiting > 0 {
       held = replicas.map(replica => "{replica.log.size}").join(", ")
       lines.push("{name} has {records(waiting)} waiting for a cut, and its replicas hold {held}")
@@ -140,6 +145,12 @@ pub fn Run.summary(self) -> List<Text> {
 
     if @simulation.retiring.has(shard) and not mark.is_final {
       lines.push("{name} is still retiring")
+    }
+
+    for replica in replicas {
+      if replica.is_filling {
+        lines.push("{@scenario.node_name(:replica(replica.id))} is still filling")
+      }
     }
   }
 
