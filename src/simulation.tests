@@ -708,3 +708,72 @@ test "filling is progress, however long it takes" {
   )
   expect simulation.run() == :settled and simulation.now > 1m
 }
+
+type Mishap = retire | replace(Trio) | crash(Trio) | isolate(Trio) | slow(Trio) | mend(Trio)
+type Pause = Int where 0 <= it <= 30
+type Mishaps = List<(Pause, Mishap)> where it.size <= 12
+
+fn Mishap.steps(self, time: Duration, replicas: Int) -> Text {
+  match self {
+    :retire => "{time} retire a"
+    :replace(index) => "{time} replace a/{index % replicas}"
+    :crash(index) => "{time} crash a/{index % replicas}"
+    :isolate(index) => "{time} isolate a/{index % replicas}"
+    :slow(index) => "{time} slow a/{index % replicas} 40ms"
+    :mend(index) => "{time} restart a/{index % replicas}; {time} reconnect a/{index % replicas}"
+  }
+}
+
+// Follows one shard's records by name, to see what becomes of each.
+type Audit { stored: List<Text> = [], feed: List<Text> = [], lost: Int = 0 }
+
+fn Audit.inspect(edit self, simulation: Simulation) {
+  held = simulation.cluster.shards[0].flat_map(replica => copy replica.log)
+  for record in held { @stored.push_unique(record) }
+  expect @stored.size == simulation.streamed_count - simulation.refused
+
+  feed = simulation.feed()
+  expect feed.first_items(@feed.size) == @feed
+  @feed = feed
+
+  // Nothing that's held is lost, and nothing that was lost comes back.
+  missing = @stored.count(record => not held.has(record))
+  expect @lost <= simulation.lost() <= missing
+  expect simulation.lost() == missing or simulation.cluster.shards[0][0].is_filling
+  @lost = simulation.lost()
+}
+
+test "whatever is replaced in a storm, each stored record ends up in the feed or lost" (
+  seed: Int,
+  mishaps: Mishaps,
+) {
+  replicas = each(2, 3)
+  var script = """
+    replicas {replicas}; 0s add a; 0s lose 10%; 0s duplicate 10%; 0s jitter 15ms
+    0s stream a 40 every 10ms
+    """
+  var time = 50ms
+  for (pause, mishap) in mishaps {
+    time += 1ms * pause
+    script.add("; {mishap.steps(time, replicas)}")
+  }
+
+  var simulation = simulation_of("{script}; 500ms restart a; 500ms reconnect a", seed)
+  var audit = Audit {}
+  loop {
+    is_step = simulation.agenda.peek()?.event is some(:perform(_))
+    ending = simulation.step()
+    if is_step or ending is not none { audit.inspect(simulation) }
+    expect ending != :stalled
+    if ending == :settled { break }
+  }
+
+  expect audit.feed == audit.stored.filter(record => audit.feed.has(record))
+  expect audit.feed.size + audit.lost == audit.stored.size
+  for replica in simulation.cluster.shards[0] {
+    expect not replica.is_filling and replica.log == audit.feed
+  }
+
+  // Only the primary ever has a record to itself.
+  expect audit.lost == 0 or mishaps.any(step => step.1 is :replace(index) and index % replicas == 0)
+}
