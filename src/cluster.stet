@@ -9,10 +9,14 @@ import ./cuts { ShardId }
 import ./history { History, Source, positions_are_permanent }
 import ./messages { Envelope, Layout, Node, ReplicaId, VoterId }
 import ./proofs/ledger { Ledger, voter_step }
+import ./proofs/lineage {
+  Lineage, message_outlasts_replacement, replacement_keeps_lineage_sound, replies_tell_the_truth,
+  start_alike,
+}
 import ./proofs/storage {
-  committed_cuts_are_held, committed_cuts_continue, growth_keeps_truth, is_held, is_true_copy,
-  is_true_report, offer_is_held, offer_moves_forward, offers_are_held, offers_move_forward,
-  reports_are_true,
+  committed_cuts_are_held, committed_cuts_continue, growth_keeps_truth, is_held, is_truthful,
+  noting, offer_is_held, offer_moves_forward, offers_are_held, offers_move_forward, replica_step,
+  reported_mark_is_held, reports_are_true,
 }
 import ./replica { Replica }
 import ./reports
@@ -28,19 +32,27 @@ pub type Cluster {
   pub readonly in_flight: Map<MessageId, Envelope> = Map(),
   pub readonly sent_count: Size = 0,
   ledger: ProofOnly<Ledger>,
+  lineages: ProofOnly<List<Lineage>> = proof_only([]),
 }
   // No step changes or drops a cut or a record, at any node that it doesn't replace.
   claim every method except [replace] { @continues(old self) }
-  // Only an arrival adds a record to a shard. No message does, however often it's delivered.
-  claim every method except [append, replace] {
+  // Whatever is replaced, the records that have positions stay as they are.
+  claim every method { @keeps_feed_of(old self) }
+  // Only an arrival adds a record to a shard. No message does, however often it's delivered. The
+  // last records may go, but only as a new primary fills.
+  claim every method except [append] {
     every shard: ShardId {
-      @stored(shard) == (old self).stored(shard) or (old self).awaits_primary(shard)
+      @stored(shard) == (old self).stored(shard)
+        or ((old self).awaits_primary(shard)
+          and not @awaits_primary(shard)
+          and @stored(shard).is_prefix_of((old self).stored(shard)))
     }
   }
-  // A shard stops taking records only when it's told to.
-  claim every method except [seal, replace] {
+  // A shard stops taking records only when it's told to. A new primary may have to be told again.
+  claim every method except [seal] {
     every shard: ShardId {
-      @is_closed(shard) == (old self).is_closed(shard) or (old self).awaits_primary(shard)
+      @is_closed(shard) == (old self).is_closed(shard)
+        or ((old self).awaits_primary(shard) and not @is_closed(shard))
     }
   }
   // The rest hold between steps, and proofs/guarantees.stet draws the conclusions from them.
@@ -61,24 +73,17 @@ pub type Cluster {
     every replica in shard { replica.history.cuts.is_prefix_of(@ledger.committed) }
   }
   claim every _, envelope in @in_flight { @ledger.vouches_for(envelope.from, envelope.message) }
-  // No report or offer goes past what the replicas hold, and no offer goes backward.
-  claim every _, envelope in @in_flight { is_true_report(envelope, @shards) }
+  // Every replica agrees with its shard's lineage.
+  claim @lineages.size == @shards.size and every shard, lineage in @lineages {
+    lineage.is_sound() and lineage.replicas == @shards[shard]
+  }
+  // No message or offer goes past what the replicas have held, and no offer goes backward.
+  claim every _, envelope in @in_flight { is_truthful(envelope, @lineages) }
   claim every voter in @voters {
-    voter.reports.replicas == @layout.replicas and reports_are_true(voter, @shards)
+    voter.reports.replicas == @layout.replicas and reports_are_true(voter, @lineages)
   }
-  claim offers_are_held(@ledger, @shards, @layout.replicas)
+  claim offers_are_held(@ledger, @lineages)
   claim offers_move_forward(@ledger)
-  // A backup's log is the start of its primary's.
-  claim every _, envelope in @in_flight { is_true_copy(envelope, @shards) }
-  claim every shard in @shards {
-    every replica in shard { replica.log.is_prefix_of(shard[0].log) }
-  }
-  // A backup is sealed only when its primary is, and it has the whole log.
-  claim every shard in @shards {
-    every replica in shard {
-      if replica.is_sealed { shard[0].is_sealed and replica.log == shard[0].log }
-    }
-  }
 
 // No node has gone, none has changed or dropped a cut or a record, and a sealed log stays as it is.
 pub spec fn Cluster.continues(self, earlier: Cluster) -> Bool {
@@ -96,13 +101,23 @@ pub spec fn Cluster.continues(self, earlier: Cluster) -> Bool {
     }
 }
 
-// The records that a shard has taken in. A backup only ever has the first of these.
+// No record that any node's cut includes has changed or gone.
+pub spec fn Cluster.keeps_feed_of(self, earlier: Cluster) -> Bool {
+  earlier.ledger.committed.is_prefix_of(@ledger.committed)
+    and every cut in earlier.ledger.committed {
+      every shard: ShardId {
+        start_alike(earlier.stored(shard), @stored(shard), cut.length(shard))
+      }
+    }
+}
+
+// The log of a shard's primary, or while that's filling, of the last one that had filled.
 pub spec fn Cluster.stored(self, shard: ShardId) -> [Text] {
-  if shard < @shards.size { @shards[shard][0].log } else { [] }
+  if shard < @lineages.size { @lineages[shard].now.source.log } else { [] }
 }
 
 pub spec fn Cluster.is_closed(self, shard: ShardId) -> Bool {
-  shard < @shards.size and @shards[shard][0].is_sealed
+  shard < @lineages.size and @lineages[shard].now.source.is_sealed
 }
 
 pub spec fn Cluster.awaits_primary(self, shard: ShardId) -> Bool {
@@ -158,6 +173,8 @@ pub fn Cluster.history_of(self, node: Node) -> read History {
 
 // A replica that's filling may lack it, but all that have an offset have the same record there.
 pub fn Cluster.record(self, source: Source) -> Str {
+  claim result == @stored(source.shard)[source.offset]
+
   holder = @shards[source.shard].first_where(replica => source.offset < replica.log.size)
     else panic("some replica holds the record")
   holder.log[source.offset]
@@ -169,7 +186,9 @@ pub fn Cluster.add_shard(edit self) {
   @shards.push(
     List.filled_by(@layout.replicas, index => Replica(ReplicaId { shard, index }, @layout))
   )
-  proof growth_keeps_truth(old @shards, @shards)
+  @lineages = proof_only(@lineages + [Lineage.blank(@shards[shard], @shards[shard][0])])
+  proof growth_keeps_truth(old @lineages, @lineages)
+  proof committed_cuts_are_held(@ledger, old @lineages)
 }
 
 // Returns the record's offset, or none if the primary is filling or has stopped taking records.
@@ -182,7 +201,11 @@ pub fn Cluster.append(edit self, shard: ShardId, record: Str) -> Size? {
     @stores_same_as(old self)
   }
 
-  @shards[shard][0].append(record)
+  offset = @shards[shard][0].append(record)
+  proof committed_cuts_are_held(@ledger, @lineages)
+  proof replica_step(@lineages, @shards[shard][0])
+  @lineages = proof_only(noting(@lineages, @shards[shard][0]))
+  offset
 }
 
 // This does nothing while the primary is filling.
@@ -193,6 +216,9 @@ pub fn Cluster.seal(edit self, shard: ShardId) {
   }
 
   @shards[shard][0].seal()
+  proof committed_cuts_are_held(@ledger, @lineages)
+  proof replica_step(@lineages, @shards[shard][0])
+  @lineages = proof_only(noting(@lineages, @shards[shard][0]))
 }
 
 // Puts an empty newcomer in a replica's place. The messages that are on their way to the old
@@ -204,18 +230,48 @@ pub fn Cluster.replace(edit self, id: ReplicaId) -> Bool {
     == any index, other in old @shards[id.shard] { index != id.index and not other.is_filling }
   claim result or identical(self, old self)
 
+  // Every other node stays as it was.
+  claim identical(@voters, old @voters) and @shards.size == old @shards.size
+  claim every shard, replicas in @shards {
+    every index, replica in replicas {
+      if result and replica.id == id {
+        replica.is_filling and replica.log.is_empty()
+      } else {
+        replica == (old @shards)[shard][index]
+      }
+    }
+  }
+
   if @shards[id.shard].all(other => other.id == id or other.is_filling) { return false }
 
   epoch = @shards[id.shard][0].epoch + Int(id.index == 0)
-  @shards[id.shard][id.index] = Replica.newcomer(id, @layout, epoch)
+  newcomer = Replica.newcomer(id, @layout, epoch)
+  spec lineage = @lineages[id.shard]
+  proof committed_cuts_are_held(@ledger, @lineages)
+  proof replacement_keeps_lineage_sound(lineage, newcomer)
+  @lineages = proof_only(@lineages.with_item_at(id.shard, lineage.replacing(newcomer)))
+  @shards[id.shard][id.index] = newcomer
   @in_flight.retain((_, envelope) => envelope.to != :replica(id))
+  proof growth_keeps_truth(old @lineages, @lineages)
+  prove every _, envelope in @in_flight { is_truthful(envelope, @lineages) } by {
+    if envelope.to is :replica(to) and to.shard == id.shard {
+      message_outlasts_replacement(
+        lineage,
+        @shards[id.shard][id.index],
+        envelope.from,
+        to,
+        envelope.message,
+      )
+    }
+  }
+
   true
 }
 
 pub fn Cluster.restart_voter(edit self, id: VoterId) {
   @voters[id].restart()
   proof voter_step(@ledger, old @voters, id, @voters[id], [])
-  proof offer_is_held(@ledger, @voters[id], @shards)
+  proof offer_is_held(@ledger, @voters[id], @lineages)
   proof offer_moves_forward(@ledger, @voters[id])
   @ledger = proof_only(@ledger.noting(@voters[id].member))
 }
@@ -255,7 +311,7 @@ pub fn Cluster.discard(edit self, message_id: MessageId) { _ = @in_flight.swap_r
 fn Cluster.tick_voter(edit self, id: VoterId) {
   sent = @voters[id].tick()
   proof voter_step(@ledger, old @voters, id, @voters[id], sent)
-  proof offer_is_held(@ledger, @voters[id], @shards)
+  proof offer_is_held(@ledger, @voters[id], @lineages)
   proof offer_moves_forward(@ledger, @voters[id])
   @ledger = proof_only(@ledger.noting(@voters[id].member))
   post(edit @in_flight, edit @sent_count, sent)
@@ -268,7 +324,7 @@ fn Cluster.deliver_to_voter(edit self, id: VoterId, message_id: MessageId) {
   proof committed_cuts_continue(@ledger, @voters[id].member.history)
   sent = @voters[id].receive(envelope.from, envelope.message)
   proof voter_step(@ledger, old @voters, id, @voters[id], sent)
-  proof offer_is_held(@ledger, @voters[id], @shards)
+  proof offer_is_held(@ledger, @voters[id], @lineages)
   proof offer_moves_forward(@ledger, @voters[id])
   @ledger = proof_only(@ledger.noting(@voters[id].member))
   post(edit @in_flight, edit @sent_count, sent)
@@ -276,6 +332,9 @@ fn Cluster.deliver_to_voter(edit self, id: VoterId, message_id: MessageId) {
 
 fn Cluster.tick_replica(edit self, id: ReplicaId) {
   sent = @shards[id.shard][id.index].tick()
+  proof committed_cuts_are_held(@ledger, @lineages)
+  proof replica_step(@lineages, @shards[id.shard][id.index])
+  @lineages = proof_only(noting(@lineages, @shards[id.shard][id.index]))
   post(edit @in_flight, edit @sent_count, sent)
 }
 
@@ -285,7 +344,19 @@ fn Cluster.deliver_to_replica(edit self, id: ReplicaId, message_id: MessageId) {
   envelope = @in_flight[message_id]
   proof committed_cuts_continue(@ledger, @shards[id.shard][id.index].history)
   sent = @shards[id.shard][id.index].receive(envelope.from, envelope.message)
-  proof growth_keeps_truth(old @shards, @shards)
+  proof committed_cuts_are_held(@ledger, @lineages)
+  proof replica_step(@lineages, @shards[id.shard][id.index])
+  @lineages = proof_only(noting(@lineages, @shards[id.shard][id.index]))
+  prove every reply in sent { is_truthful(reply, @lineages) } by {
+    replies_tell_the_truth(
+      @lineages[id.shard],
+      @shards[id.shard][id.index],
+      envelope.from,
+      envelope.message,
+      reply,
+    )
+  }
+
   post(edit @in_flight, edit @sent_count, sent)
 }
 

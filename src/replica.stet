@@ -3,6 +3,7 @@ import ./cuts { Cut, Mark }
 import ./history { History }
 import ./messages { Envelope, Epoch, Layout, Message, Node, ReplicaId, Report, Rest, batch_size }
 import ./proofs/ledger { is_batch_of }
+import ./proofs/lineage { Lineage }
 
 pub type Replica {
   pub readonly id: ReplicaId,
@@ -30,7 +31,10 @@ pub fn Replica.new(id: ReplicaId, layout: Layout) -> Replica {
 // An empty machine that takes another's name. It mustn't be given the messages that were sent to
 // that one, or it could take an old answer to mean that it had caught up.
 pub fn Replica.newcomer(id: ReplicaId, layout: Layout, epoch: Epoch) -> Replica {
+  claim id.index > 0 or every backup in 1..layout.replicas { result.awaited.has(backup) }
+
   awaited = if id.index == 0 { List.filled_by(layout.replicas - 1, at => Size(at + 1)) } else { [] }
+  prove id.index > 0 or every backup in 1..layout.replicas { awaited[backup - 1] == backup }
   Replica { id, layout, epoch, is_filling: true, awaited, history: History() }
 }
 
@@ -67,7 +71,7 @@ pub fn Replica.has_retired(self) -> Bool { @history.latest().mark(@id.shard).is_
 pub fn Replica.tick(edit self) -> List<Envelope> {
   claim self == Replica { ..old self, voter_to_ask: @voter_to_ask }
   claim every envelope in result {
-    @stands_by(envelope) and envelope.message is not :records(_, _, _, _)
+    @stands_by(envelope) and envelope.message is not :records(_, _, _, _) | :joined(_)
   }
 
   claim every envelope in result { @layout.includes(envelope.to, @id.shard + 1) }
@@ -120,7 +124,7 @@ pub fn Replica.receive(edit self, from: Node, message: Message) -> List<Envelope
   claim @id == old @id and @layout == old @layout and @mark().extends((old self).mark())
   claim (old @log).is_prefix_of(@log) and (old @history.cuts).is_prefix_of(@history.cuts)
   claim every envelope in result {
-    @stands_by(envelope) and envelope.to == from and message is :fetch_records(_, _) | :gather(_)
+    @stands_by(envelope) and envelope.to == from and @answers(message, envelope.message)
   }
 
   // It's sealed by a batch that ends the log, once it has stored all of that batch, and by no
@@ -157,9 +161,24 @@ pub fn Replica.receive(edit self, from: Node, message: Message) -> List<Envelope
     @history.cuts.size == max(old @history.cuts.size, first + batch.size)
   }
 
-  claim every original: List<Text> {
-    if (old @log).is_prefix_of(original) and has_only_records_of(original, message) {
-      @log.is_prefix_of(original)
+  claim every lineage: Lineage {
+    if lineage.is_sound()
+        and lineage.describes(old self)
+        and lineage.bears_out(from, @id, message) {
+      lineage.allows(self)
+    }
+  }
+
+  // A backup hands over what a new primary lacks, a batch at a time, and then joins it.
+  claim if message is :gather(primary) and primary.epoch >= old @epoch {
+    if primary.epoch == old @epoch or primary.mark.extends(@mark()) {
+      result.size == 1 and result[0].message == :joined(primary.epoch)
+    } else {
+      primary.mark.length > @log.size
+        or (result.size == 1
+          and result[0].message is :records(_, start, batch, _)
+          and start == primary.mark.length
+          and batch.size == min(@log.size - start, batch_size))
     }
   }
 
@@ -197,7 +216,12 @@ pub spec fn Replica.stands_by(self, envelope: Envelope) -> Bool {
     :report(report) => report.epoch == @epoch
       and report.mark.length == @log.size
       and report.mark.is_final == @is_sealed
-    :fetch_records(_, _) => envelope.to is :replica(other) and other.shard == @id.shard
+    :fetch_records(_, _) => @id.index > 0 and envelope.to == :replica(ReplicaId { ..@id, index: 0 })
+    :gather(report) => @id.index == 0
+      and report == @report()
+      and envelope.to is :replica(other)
+      and other.shard == @id.shard
+      and other.index > 0
     :records(_, first, batch, rest) => is_batch_of(@log, first, batch)
       and (rest is :more) == (first + batch.size < @log.size)
       and (rest is :nothing_ever) == @ends_at(first + batch.size)
@@ -206,8 +230,13 @@ pub spec fn Replica.stands_by(self, envelope: Envelope) -> Bool {
   }
 }
 
-pub spec fn has_only_records_of(log: [Text], message: Message) -> Bool {
-  if message is :records(_, first, batch, _) { is_batch_of(log, first, batch) } else { true }
+pub spec fn Replica.answers(self, request: Message, reply: Message) -> Bool {
+  match (request, reply) {
+    (:fetch_records(_, _), :records(epoch, _, _, _)) => epoch == @epoch and not @is_filling
+    (:gather(primary), :records(epoch, _, _, _)) => epoch == primary.epoch and epoch > @epoch
+    (:gather(_), :joined(epoch)) => epoch == @epoch
+    else => false
+  }
 }
 
 spec fn has_only_cuts_of(cuts: [Cut], message: Message) -> Bool {

@@ -8,16 +8,34 @@ pub proof fn nodes_agree(cluster: Cluster, one: Node, other: Node) {
     or cluster.history_of(other).cuts.is_prefix_of(cluster.history_of(one).cuts)
 }
 
-// No cut at any node goes past the log of any replica. If it retires a shard, every replica of that
-// shard has stopped at exactly that length, so no record is left behind.
+// No cut at any node goes past the log of any replica that isn't filling. If it retires a shard,
+// each such replica has stopped at exactly that length, and no other has more, so no record is left
+// behind.
 pub proof fn cuts_are_held(cluster: Cluster, node: Node, id: ReplicaId) {
   require cluster.has(node), cluster.has(:replica(id))
 
   spec replica = cluster.shards[id.shard][id.index]
   claim every cut in cluster.history_of(node).cuts {
-    cut.length(id.shard) <= replica.log.size
-      and (not cut.mark(id.shard).is_final
-        or (replica.is_sealed and cut.length(id.shard) == replica.log.size))
+    (replica.is_filling or replica.mark().extends(cut.mark(id.shard)))
+      and (not cut.mark(id.shard).is_final or replica.log.size <= cut.length(id.shard))
+  }
+
+  committed_cuts_are_held(cluster.ledger, cluster.lineages)
+}
+
+// Each shard has a replica that isn't filling, and every replica's log is the start of the shard's.
+// A backup is sealed only if it has all of that, and the shard was told to retire.
+pub proof fn replicas_hold_one_log(cluster: Cluster, shard: ShardId) {
+  require shard < cluster.shards.size
+
+  spec replicas = cluster.shards[shard]
+  claim any replica in replicas { not replica.is_filling }
+  claim replicas[0].is_filling or replicas[0].log == cluster.stored(shard)
+  claim every replica in replicas { replica.log.is_prefix_of(cluster.stored(shard)) }
+  claim every replica in replicas {
+    if replica.is_sealed {
+      cluster.is_closed(shard) and replica.log == cluster.stored(shard)
+    }
   }
 }
 
@@ -52,7 +70,8 @@ pub proof fn positions_agree(cluster: Cluster, one: Node, other: Node, position:
   }
 }
 
-// If any node has given a record a position, every replica of its shard holds that very record.
+// If any node has given a record a position, every replica of its shard holds that very record, or
+// is filling in the place of a machine that did.
 pub proof fn feed_is_stored(
   cluster: Cluster,
   node: Node,
@@ -63,21 +82,56 @@ pub proof fn feed_is_stored(
   require cluster.has(node), cluster.history_of(node).locate(position) == source
   require index < cluster.layout.replicas
   claim source.shard < cluster.shards.size
-  claim cluster.shards[source.shard][index].log.get(source.offset) is some(record)
-    and record == cluster.record(source)
+  claim cluster.stored(source.shard).get(source.offset) is some(record)
+    and cluster.shards[source.shard].get(index) is some(replica)
+    and (replica.log.get(source.offset) == record
+      or (replica.is_filling and any machine in cluster.lineages[source.shard].gone {
+        machine.id == replica.id and machine.log.get(source.offset) == record
+      }))
 
-  spec id = ReplicaId { shard: source.shard, index }
-  committed_cuts_are_held(cluster.ledger, cluster.shards, cluster.layout.replicas)
-  prove every cut in cluster.history_of(node).cuts {
-    is_held(cut, cluster.shards, cluster.layout.replicas)
-  }
-
-  prove source.offset < storage.true_mark(cluster.shards, id).length
+  committed_cuts_are_held(cluster.ledger, cluster.lineages)
+  prove every cut in cluster.history_of(node).cuts { is_held(cut, cluster.lineages) }
+  prove source.shard < cluster.shards.size
+  prove source.offset < cluster.lineages[source.shard].now.reached[index].length
 }
 
-// Once every replica of a shard has told a voter that its log has ended, the cut that this voter
-// plans retires the shard, with all of its records. The replicas can't disagree about the end, and
-// no earlier cut can have passed it.
+// After any step, a position has the same source and record at any node that knows it, and some
+// replica still holds that record.
+pub proof fn positions_keep_their_records(
+  earlier: Cluster,
+  later: Cluster,
+  one: Node,
+  other: Node,
+  position: Int,
+  source: Source,
+) {
+  require later.keeps_feed_of(earlier), earlier.has(one), later.has(other)
+  require earlier.history_of(one).locate(position) == source
+
+  spec first = earlier.history_of(one)
+  spec second = later.history_of(other)
+  claim position >= second.feed_size() or second.locate(position) == source
+  claim source.shard < later.shards.size
+  claim earlier.stored(source.shard).get(source.offset) is some(record)
+    and later.stored(source.shard).get(source.offset) == record
+    and any replica in later.shards[source.shard] { replica.log.get(source.offset) == record }
+
+  committed_cuts_are_held(later.ledger, later.lineages)
+  prove every cut in first.cuts { is_held(cut, later.lineages) }
+  prove every cut in first.cuts {
+    start_alike(earlier.stored(source.shard), later.stored(source.shard), cut.length(source.shard))
+  }
+
+  if first.cuts.is_prefix_of(second.cuts) {
+    positions_are_permanent(first, second, position)
+  } else if position < second.feed_size() {
+    positions_are_permanent(second, first, position)
+  }
+}
+
+// Once every replica of a shard has told a voter in one epoch that its log has ended, the cut that
+// this voter plans retires the shard, with all of its records. The replicas can't disagree about
+// the end, and no earlier cut can have passed it.
 pub proof fn reported_ends_retire(cluster: Cluster, id: VoterId, shard: ShardId) {
   require id < cluster.voters.size
 
@@ -92,11 +146,13 @@ pub proof fn reported_ends_retire(cluster: Cluster, id: VoterId, shard: ShardId)
   }
 
   spec primary = ReplicaId { shard, index: 0 }
-  spec end = storage.true_mark(cluster.shards, primary)
+  spec end = voter.reports.mark(primary)
 
-  // Each report is of a sealed log, and every sealed log is the primary's.
+  // Each report is of a sealed log, and every sealed log of one era is its primary's.
   prove voter.reports.all_end_at(shard, end)
-  cuts_are_held(cluster, :voter(id), primary)
+  reported_mark_is_held(voter, cluster.lineages, shard, end)
+  committed_cuts_are_held(cluster.ledger, cluster.lineages)
+  prove is_held(voter.member.history.latest(), cluster.lineages)
 }
 
 // Two batches in flight with one label are the same, so the simulation may deliver one for both.
@@ -109,4 +165,14 @@ pub proof fn labels_tell_batches_apart(cluster: Cluster, one: MessageId, other: 
   require label_of(first) is not none, label_of(first) == label_of(second)
 
   claim first == second
+
+  // Each is that stretch of one era's log.
+  if first.to is :replica(to)
+      and first.message is :records(epoch, start, batch, _)
+      and second.message is :records(_, _, other_batch, _) {
+    spec log =
+      cluster.lineages[to.shard].era(if to.index == 0 { epoch - 1 } else { epoch }).source.log
+    prove ledger.is_batch_of(log, start, batch) and ledger.is_batch_of(log, start, other_batch)
+    prove batch == other_batch
+  }
 }

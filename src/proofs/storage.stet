@@ -1,81 +1,111 @@
 // What the replicas really hold, and why no report or cut ever says more.
 import ../consensus { Ballot }
-import ../cuts { Cut, Mark }
+import ../cuts { Cut, Mark, ShardId }
 import ../history { History }
-import ../messages { Envelope, ReplicaId }
+import ../messages { Envelope, ReplicaId, Report }
 import ../replica { Replica }
 import ../voter { Voter }
 import ./ledger { Ledger, is_batch_of }
+import ./lineage { Lineage, message_outlasts_step, step_grows_lineage, step_keeps_lineage_sound }
 
-pub spec fn true_mark(shards: [List<Replica>], id: ReplicaId) -> Mark {
-  if id.shard < shards.size and id.index < shards[id.shard].size {
-    shards[id.shard][id.index].mark()
-  } else {
-    Mark {}
+pub spec fn is_held(cut: Cut, lineages: [Lineage]) -> Bool {
+  every shard: ShardId {
+    if shard < lineages.size {
+      lineages[shard].now.covers(cut.mark(shard))
+    } else {
+      cut.mark(shard) == Mark {}
+    }
   }
 }
 
-pub spec fn is_held(cut: Cut, shards: [List<Replica>], replicas: Size) -> Bool {
-  every id: ReplicaId {
-    if id.index < replicas { true_mark(shards, id).extends(cut.mark(id.shard)) }
-  }
-}
-
-pub spec fn offers_are_held(ledger: Ledger, shards: [List<Replica>], replicas: Size) -> Bool {
+pub spec fn offers_are_held(ledger: Ledger, lineages: [Lineage]) -> Bool {
   every number: Size, ballot: Ballot {
-    if ledger.offer(number, ballot) is some(cut) { is_held(cut, shards, replicas) }
+    if ledger.offer(number, ballot) is some(cut) { is_held(cut, lineages) }
   }
 }
 
-pub spec fn reports_are_true(voter: Voter, shards: [List<Replica>]) -> Bool {
-  every id: ReplicaId { true_mark(shards, id).extends(voter.reports.latest(id).mark) }
+pub spec fn is_true_report(id: ReplicaId, report: Report, lineages: [Lineage]) -> Bool {
+  report == Report {}
+    or (id.shard < lineages.size and lineages[id.shard].could_report(id.index, report))
 }
 
-// Records travel only within their shard, and are copies of its primary's. A batch ends the log
-// only if the primary's has ended there.
-pub spec fn is_true_copy(envelope: Envelope, shards: [List<Replica>]) -> Bool {
-  match envelope.message {
-    :fetch_records(_, _) =>
-      envelope.from is :replica(from) and envelope.to is :replica(to) and from.shard == to.shard
-    :records(_, first, batch, rest) => envelope.to is :replica(to)
-      and to.shard < shards.size
-      and shards[to.shard].size > 0
-      and is_batch_of(shards[to.shard][0].log, first, batch)
-      and (rest is not :nothing_ever or shards[to.shard][0].ends_at(first + batch.size))
-    else => true
+pub spec fn reports_are_true(voter: Voter, lineages: [Lineage]) -> Bool {
+  every id: ReplicaId { is_true_report(id, voter.reports.latest(id), lineages) }
+}
+
+// What the message says of a shard's records is true.
+pub spec fn is_truthful(envelope: Envelope, lineages: [Lineage]) -> Bool {
+  match (envelope.from, envelope.to, envelope.message) {
+    (:replica(from), _, :report(report)) => is_true_report(from, report, lineages)
+    (from, :replica(to), message) =>
+      to.shard < lineages.size and lineages[to.shard].bears_out(from, to, message)
+    (_, :voter(_), message) => message is not :records(_, _, _, _)
   }
 }
 
-pub spec fn is_true_report(envelope: Envelope, shards: [List<Replica>]) -> Bool {
-  if envelope.from is :replica(id) and envelope.message is :report(report) {
-    true_mark(shards, id).extends(report.mark)
-  } else {
-    true
+pub spec fn have_grown(before: [Lineage], after: [Lineage]) -> Bool {
+  before.size <= after.size and every shard, lineage in after {
+    if shard < before.size { before[shard].grows_to(lineage) } else { true }
   }
 }
 
-pub spec fn have_grown(before: [List<Replica>], after: [List<Replica>]) -> Bool {
-  every id: ReplicaId { true_mark(after, id).extends(true_mark(before, id)) }
+pub proof fn committed_cuts_are_held(ledger: Ledger, lineages: [Lineage]) {
+  require ledger.is_sound(), offers_are_held(ledger, lineages)
+  claim every cut in ledger.committed { is_held(cut, lineages) }
 }
 
-pub proof fn committed_cuts_are_held(ledger: Ledger, shards: [List<Replica>], replicas: Size) {
-  require ledger.is_sound(), offers_are_held(ledger, shards, replicas)
-  claim every cut in ledger.committed { is_held(cut, shards, replicas) }
-}
-
-// Logs only grow, so whatever was true of them stays true.
-pub proof fn growth_keeps_truth(before: [List<Replica>], after: [List<Replica>]) {
+// Whatever was held or truly reported stays so.
+pub proof fn growth_keeps_truth(before: [Lineage], after: [Lineage]) {
   require have_grown(before, after)
-  claim every cut: Cut, replicas: Size {
-    if is_held(cut, before, replicas) { is_held(cut, after, replicas) }
+  claim every cut: Cut {
+    if is_held(cut, before) { is_held(cut, after) }
+  }
+
+  claim every id: ReplicaId, report: Report {
+    if is_true_report(id, report, before) { is_true_report(id, report, after) }
   }
 
   claim every voter: Voter {
     if reports_are_true(voter, before) { reports_are_true(voter, after) }
   }
+}
+
+// The lineages, brought up to date with a replica that has taken a step.
+pub spec fn noting(lineages: [Lineage], replica: Replica) -> [Lineage] {
+  shard = replica.id.shard
+  if shard >= lineages.size { return lineages }
+  lineages.with_item_at(shard, lineages[shard].noting(replica))
+}
+
+pub proof fn replica_step(lineages: [Lineage], after: Replica) {
+  spec shard = after.id.shard
+  spec later = noting(lineages, after)
+
+  require shard < lineages.size, lineages[shard].is_sound(), lineages[shard].allows(after)
+
+  claim later[shard].is_sound() and have_grown(lineages, later)
+  claim later[shard].replicas == lineages[shard].replicas.with_item_at(after.id.index, after)
+  claim every cut: Cut {
+    if is_held(cut, lineages) { is_held(cut, later) }
+  }
+
+  claim every voter: Voter {
+    if reports_are_true(voter, lineages) { reports_are_true(voter, later) }
+  }
 
   claim every envelope: Envelope {
-    if is_true_report(envelope, before) { is_true_report(envelope, after) }
+    if is_truthful(envelope, lineages) { is_truthful(envelope, later) }
+  }
+
+  step_grows_lineage(lineages[shard], after)
+  step_keeps_lineage_sound(lineages[shard], after)
+  growth_keeps_truth(lineages, later)
+  prove every envelope: Envelope {
+    if is_truthful(envelope, lineages) { is_truthful(envelope, later) }
+  } by {
+    if envelope.to is :replica(to) and to.shard == shard {
+      message_outlasts_step(lineages[shard], after, envelope.from, to, envelope.message)
+    }
   }
 }
 
@@ -90,18 +120,63 @@ pub spec fn has_fair_offer(ledger: Ledger, voter: Voter) -> Bool {
   }
 }
 
-pub proof fn offer_is_held(ledger: Ledger, voter: Voter, shards: [List<Replica>]) {
+// If every replica of a shard has reported this much in one epoch, it's never lost.
+pub proof fn reported_mark_is_held(voter: Voter, lineages: [Lineage], shard: ShardId, mark: Mark) {
+  require reports_are_true(voter, lineages)
+  require every lineage in lineages {
+    lineage.is_sound() and lineage.replicas.size == voter.reports.replicas
+  }
+
+  require every index in 0..voter.reports.replicas {
+    voter.reports.mark(ReplicaId { shard, index }).extends(mark)
+  }
+
+  claim if shard < lineages.size { lineages[shard].now.covers(mark) } else { mark == Mark {} }
+
+  spec epoch = voter.reports.latest(ReplicaId { shard, index: 0 }).epoch
+  prove voter.reports.mark(ReplicaId { shard, index: 0 }).extends(mark)
+  if shard < lineages.size {
+    prove every index, furthest in lineages[shard].era(epoch).reached {
+      furthest.extends(mark)
+    } by {
+      prove voter.reports.mark(ReplicaId { shard, index }).extends(mark)
+    }
+
+    prove lineages[shard].era(epoch).covers(mark)
+  }
+}
+
+pub proof fn offer_is_held(ledger: Ledger, voter: Voter, lineages: [Lineage]) {
   spec later = ledger.noting(voter.member)
 
-  require ledger.is_sound(), offers_are_held(ledger, shards, voter.reports.replicas)
-  require has_fair_offer(ledger, voter), reports_are_true(voter, shards)
+  require ledger.is_sound(), offers_are_held(ledger, lineages)
+  require every lineage in lineages {
+    lineage.is_sound() and lineage.replicas.size == voter.reports.replicas
+  }
+
+  require has_fair_offer(ledger, voter), reports_are_true(voter, lineages)
   require voter.member.role is not :offering_leader(_, _)
     or voter.member.history.cuts.is_prefix_of(ledger.committed)
 
-  claim offers_are_held(later, shards, voter.reports.replicas)
+  claim offers_are_held(later, lineages)
 
   // A shard that stands still keeps its mark from a committed cut.
-  committed_cuts_are_held(ledger, shards, voter.reports.replicas)
+  committed_cuts_are_held(ledger, lineages)
+  spec previous = voter.member.history.latest()
+  if voter.member.role is :offering_leader(_, cut) and voter.reports.justify(previous, cut) {
+    prove is_held(previous, lineages)
+    prove every shard: ShardId {
+      if cut.mark(shard) != previous.mark(shard) {
+        if shard < lineages.size {
+          lineages[shard].now.covers(cut.mark(shard))
+        } else {
+          cut.mark(shard) == Mark {}
+        }
+      }
+    } by {
+      reported_mark_is_held(voter, lineages, shard, cut.mark(shard))
+    }
+  }
 }
 
 pub spec fn offers_move_forward(ledger: Ledger) -> Bool {
