@@ -19,8 +19,6 @@ pub proof fn cuts_are_held(cluster: Cluster, node: Node, id: ReplicaId) {
     (replica.is_filling or replica.mark().extends(cut.mark(id.shard)))
       and (not cut.mark(id.shard).is_final or replica.log.size <= cut.length(id.shard))
   }
-
-  committed_cuts_are_held(cluster.ledger, cluster.lineages)
 }
 
 // Each shard has a replica that isn't filling, and every replica's log is the start of the shard's.

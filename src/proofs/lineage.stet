@@ -221,8 +221,6 @@ pub proof fn message_outlasts_step(
 ) {
   require lineage.is_sound(), lineage.allows(after), lineage.bears_out(from, to, message)
   claim lineage.noting(after).bears_out(from, to, message)
-
-  step_grows_lineage(lineage, after)
 }
 
 pub proof fn replies_tell_the_truth(

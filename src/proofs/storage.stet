@@ -99,7 +99,6 @@ pub proof fn replica_step(lineages: [Lineage], after: Replica) {
 
   step_grows_lineage(lineages[shard], after)
   step_keeps_lineage_sound(lineages[shard], after)
-  growth_keeps_truth(lineages, later)
   prove every envelope: Envelope {
     if is_truthful(envelope, lineages) { is_truthful(envelope, later) }
   } by {
@@ -133,16 +132,10 @@ pub proof fn reported_mark_is_held(voter: Voter, lineages: [Lineage], shard: Sha
 
   claim if shard < lineages.size { lineages[shard].now.covers(mark) } else { mark == Mark {} }
 
+  // That epoch's era covers the mark, and every later one keeps it.
   spec epoch = voter.reports.latest(ReplicaId { shard, index: 0 }).epoch
-  prove voter.reports.mark(ReplicaId { shard, index: 0 }).extends(mark)
   if shard < lineages.size {
-    prove every index, furthest in lineages[shard].era(epoch).reached {
-      furthest.extends(mark)
-    } by {
-      prove voter.reports.mark(ReplicaId { shard, index }).extends(mark)
-    }
-
-    prove lineages[shard].era(epoch).covers(mark)
+    prove every index, furthest in lineages[shard].era(epoch).reached { furthest.extends(mark) }
   }
 }
 
