@@ -514,6 +514,7 @@ type Move =
   | isolate(shard: Trio, index: Pair)
   | reconnect(shard: Trio, index: Pair)
   | slow(shard: Trio)
+  | replace(shard: Trio, index: Pair)
 
 type Moves = List<Move> where it.size <= 30
 
@@ -523,12 +524,23 @@ data PlainShard {
   is_retiring: Bool = false,
   crashed: [Bool; 2] = [false, false],
   isolated: [Bool; 2] = [false, false],
+  filling: [Bool; 2] = [false, false],
 }
 
-fn PlainShard.takes_records(self) -> Bool { not @is_retiring and not @crashed[0] }
+fn PlainShard.takes_records(self) -> Bool {
+  not @is_retiring and not @crashed[0] and not @filling[0]
+}
 
 fn PlainShard.is_sound(self) -> Bool {
-  not @is_retiring and not @crashed.has(true) and not @isolated.has(true)
+  not @is_retiring and not @crashed.has(true) and not @isolated.has(true) and not @filling.has(true)
+}
+
+// Returns false if it's declined.
+fn PlainShard.replace(edit self, index: Pair) -> Bool {
+  if @filling[1 - index] { return false }
+  (@filling[index], @crashed[index], @isolated[index]) = (true, false, false)
+  if index == 0 { @log = [] }
+  true
 }
 
 data PlainShards { shards: List<PlainShard>, turn: Size = 0, refused: Size = 0 }
@@ -552,9 +564,12 @@ fn PlainShards.send_any(edit self, record: Str) {
 }
 
 test "records go to the shards that a plain model chooses" (moves: Moves) {
-  var script = "0s add s0; 0s add s1; 0s add s2; 0s lose 50%", streamed = 0
+  // The model can't say when a newcomer fills, so it replaces only where no message gets through.
+  loss = each(50, 100)
+  var script = "0s add s0; 0s add s1; 0s add s2; 0s lose {loss}%", streamed = 0, declined = 0
   var plain = PlainShards { shards: List.filled(3, PlainShard {}) }
   for at, move in moves {
+    if move is :replace(_, _) and loss < 100 { continue }
     script.add("; {at}ms ")
     match move {
       :send_any => {
@@ -591,12 +606,16 @@ test "records go to the shards that a plain model chooses" (moves: Moves) {
         plain.shards[shard].isolated[index] = move is :isolate(_, _)
       }
       :slow(shard) => script.add("slow s{shard} 1h")
+      :replace(shard, index) => {
+        script.add("replace s{shard}/{index}")
+        if not plain.shards[shard].replace(index) { declined += 1 }
+      }
     }
   }
 
   simulation = after(script, 30ms)
   expect simulation.logs() == plain.shards.map(shard => shard.log.join(" "))
-  expect simulation.refused == plain.refused
+  expect simulation.refused == plain.refused and simulation.declined == declined
 }
 
 test "a newcomer is running, connected and not slow, whatever the old machine was" {
