@@ -48,6 +48,7 @@ cause too. `--until T` makes it keep trying: it then ends when it settles, or el
 | 2 | The scenario or the command line is bad. |
 | 3 | The output couldn't be written. |
 | 4 | The run stalled, so what `feed` or `cuts` printed may be short. |
+| 5 | Records were lost with a replaced machine. `feed` and `cuts` exit with this in place of 0. |
 
 ## Scenarios
 
@@ -64,55 +65,103 @@ with `#` is a comment.
 | `slow NODE DURATION` | Each message to or from it takes that much longer. `0s` ends that. |
 | `crash NODE`, `restart NODE` | It stops, or starts again from what it had stored. |
 | `isolate NODE`, `reconnect NODE` | It keeps running, but is cut off from every other node. |
+| `replace SHARD/N` | That machine is gone with all that it stored, and an empty newcomer takes its name. |
 | `lose N%`, `duplicate N%`, `jitter DURATION` | The whole network loses, repeats or randomly delays messages. |
 
 A NODE is `voter/0` or `books/1`, where replica 0 is the shard's primary. `voter` or `books` alone
 means the whole group.
 
-A shard is *sound* while it hasn't been told to retire and none of its replicas is crashed or
-isolated. If none is sound, a record for `any` goes to the next in turn whose primary will take it.
+A shard is *sound* while it hasn't been told to retire and none of its replicas is crashed,
+isolated or filling. If none is sound, a record for `any` goes to the next in turn whose primary
+will take it.
+
+## Replacing a replica
+
+`replace` names one primary or backup, even of a retired shard. Voters can't be replaced, and nor
+can a whole shard at once. In examples/replacement.txt, a primary dies with a record's only copy:
+
+    0ms   add books
+    0ms   send books Okafor 2019 cites Lindqvist 1987
+    100ms isolate books/0
+    200ms send books Marsh 2001 cites Duval 1964
+    1s    replace books/0
+    2s    send books Duval 1964 cites Euler 1736
+
+The next record takes the lost one's offset, and the command exits with 5.
+
+    $ tmp/main feed examples/replacement.txt
+    citefeed: settled at 2.04s, with 2 records in 2 cuts
+    citefeed: 1 record lost
+    position  cut  shard  offset  record
+           0    1  books       0  Okafor 2019 cites Lindqvist 1987
+           1    2  books       1  Duval 1964 cites Euler 1736
+
+- The newcomer is running, connected and not slow. It's *filling* until it has caught up, over the
+  network, and the summary names any that hasn't.
+- A new backup copies from its primary, once that has filled. A new primary waits to hear from every
+  backup, takes the longest log, and refuses records until then.
+- A record that no remaining replica holds is *lost*, unless it was on its way to one and gets there
+  in time. A record that has a position is never lost.
+- A `replace` is *declined*, and changes nothing, unless another replica of the shard isn't filling.
+  One that's crashed or isolated counts. The summary says how many were declined.
 
 ## How it works
 
 | In src/ | |
 |-|-|
 | cuts, history | Cuts, and the positions that follow from them: by cut, then shard, then offset |
-| replica | A backup fetches records from its primary, and every replica reports its length |
-| reports | The next cut takes each shard as far as its slowest replica |
+| replica | A backup fetches records from its primary, a new primary gathers them from its backups, and every replica reports its length |
+| reports | The next cut takes each shard as far as its slowest replica, among reports of one epoch |
 | consensus, voter | Multi-Paxos on the cuts, and the election of a leader |
 | messages, cluster | What the nodes say, and all of them together |
 | network, batches, scenario, simulation | Delays, faults and simulated time |
 | views, main | The command |
 | proofs/ | Why the rules hold. Start with guarantees.stet and history.stet |
 
+Each new primary begins an *epoch*, since it may reuse offsets. A backup joins that once the primary
+has all of its log, and from then on ignores the old primary's records.
+
 ## What's proved
 
 This is proved of the code that the nodes run, for any loss, repetition and reordering of messages,
-any restarts, and any adding and retiring of shards. It supposes that stored state survives a crash.
+any restarts, any replacements, and any adding and retiring of shards. It supposes that stored state
+survives a crash, and that a newcomer gets none of the messages that were sent to the old machine.
 
-- If any node has given a record a position, every replica of its shard holds that very record.
+- If any node has given a record a position, every replica of its shard holds that very record, or
+  is filling in the place of a machine that did.
+- Whatever is replaced, and whenever, a position keeps its shard, offset and record, and some
+  replica still holds that record.
+- A replacement is declined exactly when every other replica of the shard is filling. It then
+  changes no node, and otherwise just the one.
 - No two nodes hold different cuts under one number, or different sources for one position.
 - No leader offers a cut that moves a shard backward, or that moves a retired shard at all.
-- No node changes or drops a record or a cut, and later cuts never change what a position means.
+- No node changes or drops a record or a cut unless it's replaced, and later cuts never change what
+  a position means.
 - An arrival is either counted as refused, or stored once, at the end of one shard that it was sent
-  to. No tick, message or restart adds a record to a shard, and a backup holds only the start of its
-  primary's log.
+  to. No tick, message or restart adds a record to a shard. Every replica holds only the start of
+  the primary's log, or while that's filling, of the last one that had filled.
+- A shard's log shrinks only as a new primary finishes filling, and keeps all that any replica
+  holds.
 - Positions are consecutive from 0. Converting one to its shard and offset and back returns the same
   number, and every record that a cut includes has exactly one, in its shard's order.
-- A primary's log ends only when it's told to retire. A backup's ends only when its primary's has,
-  and it has all of it.
-- A cut retires a shard only at the very end of its log, so no stored record is left out.
+- A shard's log ends only when it's told to retire. A replica's ends only when the shard's has, and
+  it has all of it.
+- A cut retires a shard only at the very end of its log, so no record that a replica holds is left
+  out.
 - No tick or message makes a node panic, outside the few short functions that add to a count, such
   as the one that notes a report. The proof leaves those out, since a count could overflow.
 
 Each of these steps toward the feed is proved to happen, whatever any other shard is doing:
 
 - At every tick until it learns that its shard has retired, a replica reports its log's length to
-  every voter, and a backup that hasn't reached the end of the log asks for more. Its primary
-  answers with the next records, a batch at a time, and it stores them.
+  every voter, and a backup that hasn't reached the end of the log asks for more. A primary that
+  has filled answers with the next records, a batch at a time, and the backup stores those of its
+  own epoch.
+- At every tick, a new primary asks each backup that it's waiting for. That answers with the next
+  records, or joins its epoch once there are none.
 - A voter notes each report that hasn't been overtaken. A newly planned cut takes each shard that
-  hasn't retired as far as the leader has heard that all of its replicas have reached, and retires
-  it once they've all reported the end.
+  hasn't retired as far as the leader has heard that all of its replicas have reached in one epoch,
+  and retires it once they've all reported the end in one epoch.
 - A leader with no cut in flight offers the planned one at its next tick, if anything changed, and
   keeps offering it to every voter. A voter accepts it if that's its own next cut and it has seen no
   later election. The leader counts each acceptance, and commits the cut as soon as it has counted
@@ -132,8 +181,9 @@ And this is proved of the simulation:
 
 - A leader checks that a cut doesn't move backward before it commits it. That's proved never to
   fail.
-- A run counts as settled only after a check, which is proved to pass only if every stored record is
-  in the feed, and just the shards that were told to retire have.
+- A run counts as settled only after a check, which is proved to pass only if every record that a
+  replica holds is in the feed, just the shards that were told to retire have, and every newcomer
+  that's running and connected has filled.
 - A count that overflowed would stop the program.
 
 ## What's only tested
@@ -142,6 +192,10 @@ And this is proved of the simulation:
   finishes, once the shard's replicas and a majority of the voters can be reached. That's tested
   with drawn faults, both when they all heal and when a replica and a minority of the voters stay
   down. On a calm network, a broken shard doesn't delay another's records at all.
+- That a newcomer finishes filling, that a retirement then finishes, and that a new primary of a
+  retiring shard is told so before any record reaches it.
+- The count of lost records, and so that every stored record is in the feed, waiting or lost, and
+  just one of these. That's tested by following each record through drawn faults and replacements.
 - That a node which is behind asks for cuts, and catches up. That's tested with a voter, a new shard
   and a backup that are each over two batches behind.
 - When a voter stands for election, and that a restart loses its reports and leadership.
@@ -152,11 +206,14 @@ And this is proved of the simulation:
 - That `--until T` plays every event up to T and no other, so that it prints the feed at that time.
 - Reading scenarios and printing, including `--exact`, and that the feed printed is the longest that
   any voter has.
-- The exit codes, including that without `--until`, `feed` exits with 0 only if the run settled.
+- The exit codes, including that without `--until`, `feed` exits with 0 only if the run settled and
+  lost nothing.
 
 ## Limits
 
 A run keeps everything in memory. Every tick is played, even while the scenario is idle, or is stuck
 and waiting for `--until`. Five million records take about 3 s and 700 MB, and each simulated hour
 of a small cluster takes a second or two. Long delays cost more, since nodes repeat their requests
-at every tick: a backup that's an hour slow takes about 20 s and 350 MB.
+at every tick: a backup that's an hour slow takes about 20 s and 350 MB. A newcomer copies 1,024
+records for each round trip, and at most that for each tick, so five million take 49 simulated
+seconds or more.

@@ -4,6 +4,8 @@ import ./helpers { Troubles, steps_at }
 
 const library: Str = embed "../examples/library.txt"
 
+const replacement: Str = embed "../examples/replacement.txt"
+
 const library_summary = """
   citefeed: settled at 940ms, with 7 records in 8 cuts
   citefeed: 1 record refused
@@ -500,5 +502,19 @@ test "a record that's on its way from the old primary is waiting, and not lost" 
 
     lost = run_command("feed -", input: "{input}2ms crash a/1\n3ms restart a/1")
     expect lost.exit_code == 5 and lost.stderr.ends_with("citefeed: 1 record lost\n")
+  })
+}
+
+test "README.md's example of a replacement" with scenarios {
+  stdout = """
+    position  cut  shard  offset  record
+           0    1  books       0  Okafor 2019 cites Lindqvist 1987
+           1    2  books       1  Duval 1964 cites Euler 1736
+
+    """
+  stderr = "citefeed: settled at 2.04s, with 2 records in 2 cuts\ncitefeed: 1 record lost\n"
+  with_tool(() => {
+    expect run_command("feed -", input: replacement)
+      == CommandResult { exit_code: 5, stdout, stderr }
   })
 }
