@@ -1,7 +1,13 @@
 # Notes
 
 ## Open questions
-None.
+- Should a key stay with a home that would take its record, but isn't sound? That's a home with a
+  backup crashed or filling, or any replica isolated. The ticket for keys moves a key only if its
+  home would refuse, but it doesn't name rule 10, which sends every record for `any` to a sound
+  shard while there is one. Rule 10 is kept, so the key moves if another shard is sound. Its later
+  records then aren't held up, but may overtake those that wait at the old home. For the key to
+  stay, rule 10 would have to leave out records whose key has a home, and `Simulation.try_home`
+  would drop its test of soundness.
 
 ## Rules that must always hold
 1. A record gets a position only once every replica of its shard holds that very record, or held it
@@ -17,17 +23,28 @@ None.
 7. A slow or broken shard holds up only its own records.
 8. `feed --until T` prints every record that gets a position by T, and no other.
 9. Without `--until`, `feed` exits with 0 only if it printed every stored record.
-10. While some shard is sound, a record for `any` is stored by a sound shard. A shard is *sound*
-    while it hasn't been told to retire and none of its replicas is crashed, isolated or filling.
+10. While some shard is sound, a record for `any` is stored by a sound shard, with or without a key.
+    A shard is *sound* while it hasn't been told to retire and none of its replicas is crashed,
+    isolated or filling.
+11. While a key keeps its home, its records reach the feed in the order that they were sent.
+12. A record with a key is stored once, or counted as refused, and never both.
 
 ## Other rules
 - A primary that has crashed, is filling or is retiring refuses a record. That's counted, and isn't
   tried again.
-- A record for `any` goes to the next sound shard in turn, however slow or lossy. If none is sound,
-  it goes to the next whose primary will take it, or else it's refused. The next turn begins after
-  the shard that took it. That's judged for each record as it arrives, and no stored record moves.
+- A record for `any` with no key goes to the next sound shard in turn, however slow or lossy. If
+  none is sound, it goes to the next whose primary will take it, or else it's refused. The next turn
+  begins after the shard that took it. That's judged for each record as it arrives, and no stored
+  record moves.
 - The first turn is the first shard's, and a refused record doesn't move the turn. But if the very
   first record for `any` is refused, the turn begins after the shards that had been added by then.
+- A record with a key goes to the key's *home*, and doesn't move the turn, if that shard is sound,
+  or if none is and its primary will take the record. Otherwise, or if the key has no home, it goes
+  as one with no key would, and the shard that stores it becomes the home.
+- Nothing else changes a key's home: not a refused record, a new shard, the old home's recovery, the
+  loss of the key's records, or a fault that comes and goes between two of them.
+- A key is all of the word after `any:`, even further colons, and is compared byte for byte. An
+  empty one makes the scenario bad, even in a stream of no records.
 - A citation that's sent twice is two records.
 - A shard with a replica down waits until that's back or replaced, for ever if need be: its later
   records get no position, and it can't finish retiring.
