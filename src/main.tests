@@ -518,3 +518,175 @@ test "README.md's example of a replacement" with scenarios {
       == CommandResult { exit_code: 5, stdout, stderr }
   })
 }
+
+// Runs `feed` on a scenario that settles, and checks the lines that follow the summary's first.
+fn expect_feed(input: Str, feed: Str, notes: [Str] = []) {
+  with_tool(() => {
+    result = run_command("feed -", input)
+    expect result.exit_code == 0 and result.stdout == "{feed}\n"
+    expect result.stderr.lines()[1..] == notes
+  })
+}
+
+test "a withdrawal follows the citation that has its key" with scenarios {
+  input = """
+    0s add a
+    0s add b
+    0s send any first
+    100ms send any:10.1000/182 Ito cites Marsh
+    100ms send any:10.1000/182 Ito withdraws Marsh
+    100ms send any last
+    """
+  feed = """
+    position  cut  shard  offset  record
+           0    1  a           0  first
+           1    2  a           1  last
+           2    2  b           0  Ito cites Marsh
+           3    2  b           1  Ito withdraws Marsh
+    """
+  expect_feed(input, feed)
+}
+
+test "only a key's first record moves the turn" with scenarios {
+  input = """
+    0s add a
+    0s add b
+    0s add c
+    0s stream any:k 3 every 0s
+    0s send any x
+    0s send any:k y
+    0s send any:j z
+    0s send any w
+    """
+  feed = """
+    position  cut  shard  offset  record
+           0    1  a           0  citation 1
+           1    1  a           1  citation 2
+           2    1  a           2  citation 3
+           3    1  a           3  y
+           4    1  a           4  w
+           5    1  b           0  x
+           6    1  c           0  z
+    """
+  expect_feed(input, feed)
+}
+
+test "a key stays at a slow home, and when a shard is added" with scenarios {
+  input = """
+    0s add a
+    0s add b
+    0s send any:b one
+    0s send any:B two
+    100ms add c
+    100ms slow a/1 200ms
+    100ms send any:b three
+    100ms send any:B four
+    100ms send any five
+    """
+  feed = """
+    position  cut  shard  offset  record
+           0    1  a           0  one
+           1    1  b           0  two
+           2    3  b           1  four
+           3    3  c           0  five
+           4    4  a           1  three
+    """
+  expect_feed(input, feed)
+}
+
+test "a key leaves a crashed primary, and doesn't go back" with scenarios {
+  input = """
+    0s add a
+    0s add b
+    0s add c
+    0s send any:k one
+    0s send any x
+    100ms crash a/0
+    200ms send any:k two
+    300ms restart a/0
+    400ms send any:k three
+    400ms send any y
+    """
+  feed = """
+    position  cut  shard  offset  record
+           0    1  a           0  one
+           1    1  b           0  x
+           2    2  c           0  two
+           3    3  a           1  y
+           4    3  c           1  three
+    """
+  expect_feed(input, feed)
+}
+
+test "a stream's key leaves its home from the moment that it's retiring" with scenarios {
+  input = """
+    0s add a
+    0s add b
+    0s add c
+    0s stream any:k 4 every 100ms
+    150ms retire a
+    """
+  feed = """
+    position  cut  shard  offset  record
+           0    1  a           0  citation 1
+           1    2  a           1  citation 2
+           2    4  b           0  citation 3
+           3    5  b           1  citation 4
+    """
+  expect_feed(input, feed)
+}
+
+test "a record that no shard takes is refused once, and its key keeps its home" with scenarios {
+  input = """
+    0s add a
+    0s add b
+    0s send any:k one
+    100ms crash a/0
+    100ms crash b/0
+    200ms send any:k refused
+    300ms restart a/0
+    300ms restart b/0
+    400ms send any:k two
+    400ms send any x
+    """
+  feed = """
+    position  cut  shard  offset  record
+           0    1  a           0  one
+           1    2  a           1  two
+           2    2  b           0  x
+    """
+  expect_feed(input, feed, notes: ["citefeed: 1 record refused"])
+}
+
+test "a key leaves a filling primary only if a record arrives meanwhile" with scenarios {
+  input = """
+    0s add a
+    0s add b
+    0s send any:k one
+    0s send any x
+    0s send any:m two
+    1s replace a/0
+    1s send any:k three
+    2s send any:k four
+    2s send any y
+    2s send any:m five
+    """
+  feed = """
+    position  cut  shard  offset  record
+           0    1  a           0  one
+           1    1  a           1  two
+           2    1  b           0  x
+           3    2  b           1  three
+           4    3  a           2  y
+           5    3  a           3  five
+           6    3  b           2  four
+    """
+  expect_feed(input, feed)
+}
+
+test "an empty key makes the scenario bad" with scenarios {
+  with_tool(() => {
+    expect run_command("feed -", input: "0s add a\n0s send any:k x\n0s send any: y\n")
+      == CommandResult { exit_code: 2, stderr: "citefeed: line 3: expected a key after 'any:'\n" }
+  })
+}

@@ -4,7 +4,10 @@ import ./cuts { ShardId }
 import ./messages { GroupSize, Layout, Node, ReplicaId }
 import ./network { Percent }
 
-pub type Destination = shard(ShardId) | any_shard
+// Keys are numbered from 0, in the order that they first appear.
+pub type KeyId = Size
+
+pub type Destination = shard(ShardId) | any_shard | keyed(KeyId)
 
 pub type Action =
   | add_shard
@@ -27,6 +30,7 @@ pub type Scenario {
   pub readonly layout: Layout = Layout {},
   pub readonly shard_names: List<Text> = [],
   pub readonly steps: List<Step> = [],
+  key_ids: Map<Text, KeyId> = Map(),
 }
 
 pub data InvalidLine { number: Int, reason: Text }
@@ -138,8 +142,14 @@ fn Scenario.read_shard(self, name: Str) -> ShardId {
   @find_shard(name) else refuse("no shard called '{name}' has been added")
 }
 
-fn Scenario.read_destination(self, name: Str) -> Destination {
-  if name == "any" { :any_shard } else { :shard(@read_shard(name)) }
+// Reads `books`, `any` or `any:KEY`.
+fn Scenario.read_destination(edit self, word: Str) -> Destination {
+  match word.cut(':') {
+    ("any", none) => :any_shard
+    ("any", some("")) => refuse("expected a key after 'any:'")
+    ("any", some(key)) => :keyed(@key_ids.get_or_insert(key, @key_ids.size))
+    else => :shard(@read_shard(word))
+  }
 }
 
 // Reads `voter/1` or `books/0`. With no number, it's the whole group.

@@ -62,6 +62,10 @@ test mistake_in {
   "1s add a/b"                => "a shard's name is a letter followed by letters, digits, - and _"
   "1s send books"             => "expected 'TIME send SHARD RECORD'"
   "1s send maps x"            => "no shard called 'maps' has been added"
+  "1s send any: x"            => "expected a key after 'any:'"
+  "1s stream any: 0 every 1s" => "expected a key after 'any:'"
+  "1s send any:k"             => "expected 'TIME send SHARD RECORD'"
+  "1s send books:k x"         => "no shard called 'books:k' has been added"
   "1s stream any -1 every 1s" => "expected a number of records, not '-1'"
   "1s crash books/2"          => "there's no node 'books/2': the last is books/1"
   "1s crash voter/-1"         => "there's no node 'voter/-1': the last is voter/2"
@@ -89,4 +93,15 @@ test "a whole shard can't be replaced, even if it has just one replica" {
 
 test "a file from Windows reads the same" {
   expect parse("\u{feff}0s add a\r\n0s send a x\r\n") == parse("0s add a\n0s send a x")
+}
+
+test "a key is the rest of its word, compared exactly, and isn't part of the record" {
+  keys = ["k", "K", "k:", ":k", ":", "k:j", "a", "any", "#", "a/0", "\u{e9}", "e\u{301}", "\u{a0}"]
+  sends = keys.map(key => "0s send any:{key}\t{key} any:{key}\n").join("")
+  streams = keys.map(key => "0s stream any:{key} 2 every 1s\n").join("")
+  steps = parse("0s add a\n{sends}{streams}").steps[1..]
+  for id, key in keys {
+    expect steps[id].action == :send(:keyed(id), "{key} any:{key}")
+    expect steps[keys.size + id].action == :stream(:keyed(id), 2, 1s)
+  }
 }

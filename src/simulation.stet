@@ -6,7 +6,7 @@ import ./history { History }
 import ./messages { Node, ReplicaId }
 import ./network { Network }
 import ./replica { Replica }
-import ./scenario { Action, Destination, Scenario }
+import ./scenario { Action, Destination, KeyId, Scenario }
 
 const tick_interval = 10ms
 
@@ -42,6 +42,8 @@ pub type Simulation {
   streamed_count: Size = 0,
   stored_count: Size = 0,
   next_shard: ShardId = 0,
+  // The shard that stored each key's latest record.
+  homes: Map<KeyId, ShardId> = Map(),
   // In order, or none if a step may have changed them. Finding them for each record would be slow.
   sound_shards: List<ShardId>? = none,
   progress: Int = 0,
@@ -226,14 +228,15 @@ fn Simulation.take_in(edit self, destination: Destination, record: Str) {
   claim if @refused == old @refused {
     any shard: ShardId {
       @cluster.stores_one_more(old @cluster, shard, record)
-        and (destination is :any_shard or destination == :shard(shard))
+        and (destination is not :shard(_) or destination == :shard(shard))
     }
   } else {
     @refused == old @refused + 1 and @cluster.stores_same_as(old @cluster)
   }
 
-  // While some shard is sound, a record for any shard is stored by a sound one.
-  claim if destination is :any_shard and any shard: ShardId { (old self).counts_as_sound(shard) } {
+  // While some shard is sound, a record for any shard is stored by a sound one, even with a key.
+  claim if destination is not :shard(_)
+      and any shard: ShardId { (old self).counts_as_sound(shard) } {
     any shard: ShardId {
       (old self).counts_as_sound(shard) and @cluster.stores_one_more(old @cluster, shard, record)
     }
@@ -241,26 +244,36 @@ fn Simulation.take_in(edit self, destination: Destination, record: Str) {
 
   is_stored = match destination {
     :shard(shard) => @try_append(shard, record)
-    :any_shard => @try_each_shard(record)
+    :any_shard => @try_each_shard(record) is not none
+    :keyed(key) => @try_home(key, record) or @try_new_home(key, record)
   }
 
   if is_stored { @stored_count += 1 } else { @refused += 1 }
 }
 
+// A home that isn't sound would leave the record waiting, so it's only tried if no shard is sound.
+fn Simulation.try_home(edit self, key: KeyId, record: Str) -> Bool {
+  home = @homes.get(key) else return false
+  (@is_sound(home) or @next_sound_shard() is none) and @try_append(home, record)
+}
+
+fn Simulation.try_new_home(edit self, key: KeyId, record: Str) -> Bool {
+  @homes[key] = @try_each_shard(record) else return false
+  true
+}
+
 // The shards take turns. The turn skips to a sound shard if there is one, and passes over any that
-// refuses.
-fn Simulation.try_each_shard(edit self, record: Str) -> Bool {
+// refuses. Returns the shard that stored the record.
+fn Simulation.try_each_shard(edit self, record: Str) -> ShardId? {
   claim @refused == old @refused
-  claim if result {
-    any shard: ShardId { @cluster.stores_one_more(old @cluster, shard, record) }
+  claim if result is some(shard) {
+    @cluster.stores_one_more(old @cluster, shard, record)
   } else {
     @cluster.stores_same_as(old @cluster)
   }
 
   claim if any shard: ShardId { (old self).counts_as_sound(shard) } {
-    any shard: ShardId {
-      (old self).counts_as_sound(shard) and @cluster.stores_one_more(old @cluster, shard, record)
-    }
+    result is some(shard) and (old self).counts_as_sound(shard)
   }
 
   sound = @next_sound_shard()
@@ -275,10 +288,10 @@ fn Simulation.try_each_shard(edit self, record: Str) -> Bool {
 
     shard = @next_shard % @cluster.shards.size
     @next_shard = shard + 1
-    if @try_append(shard, record) { return true }
+    if @try_append(shard, record) { return shard }
   }
 
-  false
+  none
 }
 
 fn Simulation.next_sound_shard(edit self) -> ShardId? {

@@ -796,3 +796,33 @@ test "whatever is replaced in a storm, each stored record ends up in the feed or
   // Only the primary ever has a record to itself.
   expect audit.lost == 0 or mishaps.any(step => step.1 is :replace(index) and index % replicas == 0)
 }
+
+// After any of these, a's primary still takes records, but they can't get positions yet.
+const hindrances: [Str] = ["crash a/1", "isolate a/0", "isolate a/1", "replace a/1"]
+
+test "a key leaves a home that isn't sound for one that is, and doesn't go back" {
+  simulation = after(
+    """
+      0s add a; 0s add b; 0s send any:k p; 1s {each(hindrances)}; 1s send any:k q
+      2s restart a; 2s reconnect a; 3s send any:k r; 3s send any s
+      """,
+    4s,
+  )
+  expect simulation.logs() == ["p s", "q r"]
+}
+
+test "with no shard sound, a key stays at a home that takes its record" {
+  simulation = after(
+    """
+      0s add a; 0s add b; 0s send any:k p; 1s crash b/1; 1s {each(hindrances)}
+      1s send any:k q; 1s send any r
+      """,
+    1s,
+  )
+  expect simulation.logs() == ["p q", "r"]
+}
+
+test "a key whose first record is refused has no home" {
+  simulation = after("0s send any:k p; 0s add a; 0s add b; 0s send any q; 0s send any:k r", 0s)
+  expect simulation.logs() == ["q", "r"] and simulation.refused == 1
+}
