@@ -506,6 +506,8 @@ type Pair = Int where 0 <= it <= 1
 type Move =
   | send_any
   | burst(count: Few)
+  | send_keyed(key: Pair)
+  | burst_keyed(key: Pair, count: Few)
   | send(shard: Trio)
   | add
   | retire(shard: Trio)
@@ -543,7 +545,12 @@ fn PlainShard.replace(edit self, index: Pair) -> Bool {
   true
 }
 
-data PlainShards { shards: List<PlainShard>, turn: Size = 0, refused: Size = 0 }
+data PlainShards {
+  shards: List<PlainShard>,
+  turn: Size = 0,
+  refused: Size = 0,
+  homes: [ShardId?; 2] = [none, none],
+}
 
 fn PlainShards.send(edit self, shard: ShardId, record: Str) {
   if @shards[shard].takes_records() { @shards[shard].log.push(record) } else { @refused += 1 }
@@ -561,6 +568,16 @@ fn PlainShards.send_any(edit self, record: Str) {
     @refused += 1
     if @turn == 0 { @turn = @shards.size }  // As NOTES.md says of the very first turn.
   }
+}
+
+fn PlainShards.send_keyed(edit self, key: Pair, record: Str) {
+  if @homes[key] is some(home) and @shards[home].takes_records() {
+    breaks_rule_10 = @shards.any(shard => shard.is_sound()) and not @shards[home].is_sound()
+    if not breaks_rule_10 { return @send(home, record) }
+  }
+
+  @send_any(record)
+  if @shards.find_where(shard => shard.log.has(record)) is some(id) { @homes[key] = id }
 }
 
 test "records go to the shards that a plain model chooses" (moves: Moves) {
@@ -581,6 +598,17 @@ test "records go to the shards that a plain model chooses" (moves: Moves) {
         for _ in 0..count {
           streamed += 1
           plain.send_any("citation {streamed}")
+        }
+      }
+      :send_keyed(key) => {
+        script.add("send any:s{key} {at}")
+        plain.send_keyed(key, "{at}")
+      }
+      :burst_keyed(key, count) => {
+        script.add("stream any:s{key} {count} every 100us")
+        for _ in 0..count {
+          streamed += 1
+          plain.send_keyed(key, "citation {streamed}")
         }
       }
       :send(shard) => {
@@ -825,4 +853,50 @@ test "with no shard sound, a key stays at a home that takes its record" {
 test "a key whose first record is refused has no home" {
   simulation = after("0s send any:k p; 0s add a; 0s add b; 0s send any q; 0s send any:k r", 0s)
   expect simulation.logs() == ["q", "r"] and simulation.refused == 1
+}
+
+test "in a storm, a key's records keep their order while it keeps its home" (
+  seed: Int,
+  mishaps: Mishaps,
+) {
+  // Shard a has the mishaps, and b is slow. From 200ms to 300ms, there may be nowhere else to go.
+  var script = """
+    0s add a; 0s add b; 0s lose 10%; 0s duplicate 10%; 0s jitter 15ms; 0s slow b/1 30ms
+    0s stream any:k 40 every 10ms; 0s stream any:j 40 every 10ms; 0s stream any 40 every 10ms
+    """
+  var steps: List<(Duration, Text)> = [(200ms, "200ms crash b/0"), (300ms, "300ms restart b/0")]
+  var time = 50ms
+  for (pause, mishap) in mishaps {
+    time += 1ms * pause
+    steps.push((time, mishap.steps(time, replicas: 2)))
+  }
+
+  for (_, step) in steps.sorted_by(step => step.0) { script.add("; {step}") }
+  var simulation = simulation_of("{script}; 500ms restart a; 500ms reconnect a", seed)
+
+  // For each key, the records of each stay at one home.
+  var stays: [List<List<Text>>; 2] = [[], []], refused = List<Text>()
+  loop {
+    event = copy simulation.agenda.peek()?.event
+    (homes, refused_count) = (copy simulation.homes, simulation.refused)
+    ending = simulation.step()
+    expect ending != :stalled
+    if ending == :settled { break }
+
+    record = "citation {simulation.streamed_count}"
+    if simulation.refused > refused_count {
+      refused.push(record)
+    } else if event is some(:perform(:stream(:keyed(key), _, _))) {
+      if simulation.homes.get(key) != homes.get(key) { stays[key].push([]) }
+      stays[key][stays[key].size - 1].push(record)
+    }
+  }
+
+  feed = simulation.feed()
+  for stay in stays[0] + stays[1] {
+    expect feed.filter(record => stay.has(record)) == stay.filter(record => feed.has(record))
+  }
+
+  expect Set.of(feed + refused).size == feed.size + refused.size
+  expect feed.size + simulation.lost() + simulation.refused == 120
 }
