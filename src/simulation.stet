@@ -72,6 +72,15 @@ spec fn Simulation.counts_as_sound(self, shard: ShardId) -> Bool {
     }
 }
 
+// The shard is sound, or else none is and its primary still takes records.
+spec fn Simulation.keeps_its_keys(self, shard: ShardId) -> Bool {
+  @counts_as_sound(shard)
+    or ((every other: ShardId { not @counts_as_sound(other) })
+      and not @retiring.has(shard)
+      and not @crashed.has(primary_of(shard))
+      and not @cluster.awaits_primary(shard))
+}
+
 pub fn Simulation.new(scenario: Scenario, seed: Int) -> Simulation {
   var simulation = Simulation { cluster: Cluster(scenario.layout), network: Network(seed) }
   for step in scenario.steps { simulation.plan(step.time, step.action) }
@@ -242,6 +251,23 @@ fn Simulation.take_in(edit self, destination: Destination, record: Str) {
     }
   }
 
+  // A record with a key is stored at the end of what's then the key's home, so it's behind all that
+  // the key has there. No other home changes, and a refusal changes none.
+  claim every key: KeyId {
+    if destination == :keyed(key) and @refused == old @refused {
+      @homes.get(key) is some(home) and @cluster.stores_one_more(old @cluster, home, record)
+    } else {
+      @homes.get(key) == (old @homes).get(key)
+    }
+  }
+
+  // A key isn't moved or refused without cause, and staying doesn't move the turn.
+  claim if destination is :keyed(key)
+      and (old @homes).get(key) is some(home)
+      and (old self).keeps_its_keys(home) {
+    @refused == old @refused and @homes.get(key) == home and @next_shard == old @next_shard
+  }
+
   is_stored = match destination {
     :shard(shard) => @try_append(shard, record)
     :any_shard => @try_each_shard(record) is not none
@@ -265,7 +291,7 @@ fn Simulation.try_new_home(edit self, key: KeyId, record: Str) -> Bool {
 // The shards take turns. The turn skips to a sound shard if there is one, and passes over any that
 // refuses. Returns the shard that stored the record.
 fn Simulation.try_each_shard(edit self, record: Str) -> ShardId? {
-  claim @refused == old @refused
+  claim @refused == old @refused and identical(@homes, old @homes)
   claim if result is some(shard) {
     @cluster.stores_one_more(old @cluster, shard, record)
   } else {
