@@ -60,8 +60,8 @@ with `#` is a comment.
 |-|-|
 | `add SHARD` | A new shard starts. |
 | `retire SHARD` | It stops taking records, and retires once a cut includes all that it has. |
-| `send SHARD RECORD` | The rest of the line arrives as a record. With `any` as the shard, the sound shards take turns. |
-| `stream SHARD COUNT every DURATION` | That many made-up records arrive. `any` works here too. |
+| `send SHARD RECORD` | The rest of the line arrives as a record. With `any` as the shard, the sound shards take turns. `any:KEY` keeps a key's records together. |
+| `stream SHARD COUNT every DURATION` | That many made-up records arrive. `any` and `any:KEY` work here too. |
 | `slow NODE DURATION` | Each message to or from it takes that much longer. `0s` ends that. |
 | `crash NODE`, `restart NODE` | It stops, or starts again from what it had stored. |
 | `isolate NODE`, `reconnect NODE` | It keeps running, but is cut off from every other node. |
@@ -74,6 +74,41 @@ means the whole group.
 A shard is *sound* while it hasn't been told to retire and none of its replicas is crashed,
 isolated or filling. If none is sound, a record for `any` goes to the next in turn whose primary
 will take it.
+
+## Keeping a paper's citations together
+
+Records for `any` are dealt out one by one, so a later one can get an earlier position. To keep some
+in order, give them the same key, in `send` or `stream`. This is examples/keys.txt:
+
+    0ms   add east
+    0ms   add west
+    0ms   slow east/1 200ms
+    100ms send any:10.1000/182 Ito cites Marsh
+    100ms send any:10.1000/182 Ito withdraws Marsh
+    100ms send any Chen cites Duval
+
+Without the key, the withdrawal would go to west, and come first.
+
+    $ tmp/main feed examples/keys.txt
+    citefeed: settled at 840ms, with 3 records in 3 cuts
+    position  cut  shard  offset  record
+           0    2  west        0  Chen cites Duval
+           1    3  east        0  Ito cites Marsh
+           2    3  east        1  Ito withdraws Marsh
+
+- The key is the rest of the word, of any characters, and can't be empty. It's compared exactly,
+  including case, has nothing to do with shard names, and isn't part of the record.
+- A key's first record takes its turn like any other, and the shard that stores it becomes the key's
+  *home*. Later ones go there, even if it's slow, and don't move the turn. Adding a shard moves no
+  key.
+- A record is treated like its key's first if the home would refuse it, because that's retiring or
+  its primary is crashed or filling. So it is if the home isn't sound and another shard is. The key
+  stays at its new home when the old one recovers.
+- A record that no shard takes is refused, and leaves its key's home as it was.
+
+**A key's records can still get out of order when its home changes.** No stored record moves, so
+those at the new home can overtake any that are still waiting for a cut at the old one. A key also
+doesn't order records that were sent without it, or save one from being lost in a `replace`.
 
 ## Replacing a replica
 
@@ -173,7 +208,13 @@ The proofs stop at single steps. They don't say that the steps add up to progres
 
 And this is proved of the simulation:
 
-- While some shard is sound, a record that arrives for `any` is stored by a sound shard.
+- While some shard is sound, a record that arrives for `any` is stored by a sound shard, with or
+  without a key.
+- A record with a key is either counted as refused, and changes no home, or is stored once, at the
+  end of the shard that's then its key's home, and changes no other key's. Since a shard's records
+  get positions in order, that's what keeps a key's in order while it keeps its home.
+- It's stored at the home that its key already had, and doesn't move the turn, if that shard is
+  sound. So it is if none is, unless the home is retiring or its primary is crashed or filling.
 - A run with a deadline never gives up. It ends only by settling, or with its clock at the deadline.
   A run with none ends only by settling or stalling.
 
@@ -201,11 +242,14 @@ And this is proved of the simulation:
 - When a voter stands for election, and that a restart loses its reports and leadership.
 - Playing a scenario's steps, passing messages between nodes, and the simulated faults and clock.
 - That a run which stalls says why, and is really stuck. With very heavy loss it may not be.
-- Which arrivals are refused, whose turn it is for `any`, and where such a record goes when no shard
-  is sound. That's compared with a plain model, on drawn faults.
+- Which arrivals are refused, whose turn it is for `any`, where such a record goes when no shard is
+  sound, and which shard becomes a key's new home. That's compared with a plain model, on drawn
+  faults.
+- That only an arrival changes a home, and that over a whole run a key's records reach the feed in
+  the order sent while it keeps its home. That's tested with drawn faults and replacements.
 - That `--until T` plays every event up to T and no other, so that it prints the feed at that time.
-- Reading scenarios and printing, including `--exact`, and that the feed printed is the longest that
-  any voter has.
+- Reading scenarios, including which keys are the same, printing, including `--exact`, and that the
+  feed printed is the longest that any voter has.
 - The exit codes, including that without `--until`, `feed` exits with 0 only if the run settled and
   lost nothing.
 
@@ -216,4 +260,4 @@ and waiting for `--until`. Five million records take about 3 s and 700 MB, and e
 of a small cluster takes a second or two. Long delays cost more, since nodes repeat their requests
 at every tick: a backup that's an hour slow takes about 20 s and 350 MB. A newcomer copies 1,024
 records for each round trip, and at most that for each tick, so five million take 49 simulated
-seconds or more.
+seconds or more. A million records with different keys take about 1 s and 400 MB.

@@ -6,6 +6,8 @@ const library: Str = embed "../examples/library.txt"
 
 const replacement: Str = embed "../examples/replacement.txt"
 
+const keys: Str = embed "../examples/keys.txt"
+
 const library_summary = """
   citefeed: settled at 940ms, with 7 records in 8 cuts
   citefeed: 1 record refused
@@ -689,4 +691,14 @@ test "an empty key makes the scenario bad" with scenarios {
     expect run_command("feed -", input: "0s add a\n0s send any:k x\n0s send any: y\n")
       == CommandResult { exit_code: 2, stderr: "citefeed: line 3: expected a key after 'any:'\n" }
   })
+}
+
+test "README.md's example of a key" with scenarios {
+  feed = """
+    position  cut  shard  offset  record
+           0    2  west        0  Chen cites Duval
+           1    3  east        0  Ito cites Marsh
+           2    3  east        1  Ito withdraws Marsh
+    """
+  expect_feed(keys, feed)
 }
