@@ -161,26 +161,30 @@ has all of its log, and from then on ignores the old primary's records.
 This is proved of the code that the nodes run, for any loss, repetition and reordering of messages,
 any restarts, any replacements, and any adding and retiring of shards. It supposes that stored state
 survives a crash, and that a newcomer gets none of the messages that were sent to the old machine.
+It also supposes that whoever replaces a machine knows the shard's epoch, and which of its replicas
+are filling, even those that are down. The simulation just looks, and no message carries that.
+
+A shard's *log* is its primary's records, or while that's filling, those of the last one that had
+filled.
 
 - If any node has given a record a position, every replica of its shard holds that very record, or
   is filling in the place of a machine that did.
 - Whatever is replaced, and whenever, a position keeps its shard, offset and record, and some
   replica still holds that record.
-- A replacement is declined exactly when every other replica of the shard is filling. It then
-  changes no node, and otherwise just the one.
+- A replacement is declined exactly when every other replica of the shard is filling. One that's
+  declined changes no node, and one that goes ahead changes only the node that it names.
 - No two nodes hold different cuts under one number, or different sources for one position.
 - No leader offers a cut that moves a shard backward, or that moves a retired shard at all.
 - No node changes or drops a record or a cut unless it's replaced, and later cuts never change what
   a position means.
-- An arrival is either counted as refused, or stored once, at the end of one shard that it was sent
-  to. No tick, message or restart adds a record to a shard. Every replica holds only the start of
-  the primary's log, or while that's filling, of the last one that had filled.
-- A shard's log shrinks only as a new primary finishes filling, and keeps all that any replica
-  holds.
+- A record that arrives is either counted as refused, or stored once, at the end of one shard's log.
+  If it names a shard, no other stores it. No tick, message or restart adds a record to that log.
+- Each replica holds its shard's log, or the start of it. That log shrinks only as a new primary
+  finishes filling, and even then keeps all that any replica holds.
 - Positions are consecutive from 0. Converting one to its shard and offset and back returns the same
   number, and every record that a cut includes has exactly one, in its shard's order.
-- A shard's log ends only when it's told to retire. A replica's ends only when the shard's has, and
-  it has all of it.
+- A shard's log ends for good only if the shard was told to retire. A replica reports that end only
+  once it holds the whole log.
 - A cut retires a shard only at the very end of its log, so no record that a replica holds is left
   out.
 - No tick or message makes a node panic, outside the few short functions that add to a count, such
@@ -192,8 +196,8 @@ Each of these steps toward the feed is proved to happen, whatever any other shar
   every voter, and a backup that hasn't reached the end of the log asks for more. A primary that
   has filled answers with the next records, a batch at a time, and the backup stores those of its
   own epoch.
-- At every tick, a new primary asks each backup that it's waiting for. That answers with the next
-  records, or joins its epoch once there are none.
+- At every tick, a new primary asks each backup that it's waiting for. The backup answers with the
+  next records, or joins the primary's epoch once there are none.
 - A voter notes each report that hasn't been overtaken. A newly planned cut takes each shard that
   hasn't retired as far as the leader has heard that all of its replicas have reached in one epoch,
   and retires it once they've all reported the end in one epoch.
@@ -210,13 +214,16 @@ And this is proved of the simulation:
 
 - While some shard is sound, a record that arrives for `any` is stored by a sound shard, with or
   without a key.
-- A record with a key is either counted as refused, and changes no home, or is stored once, at the
-  end of the shard that's then its key's home, and changes no other key's. Since a shard's records
-  get positions in order, that's what keeps a key's in order while it keeps its home.
-- It's stored at the home that its key already had, and doesn't move the turn, if that shard is
-  sound. So it is if none is, unless the home is retiring or its primary is crashed or filling.
-- A run with a deadline never gives up. It ends only by settling, or with its clock at the deadline.
-  A run with none ends only by settling or stalling.
+- A record with a key is stored once or counted as refused, and never both. If it's stored, it's
+  last in the log of the shard that's then its key's home, and no other key's home changes. If it's
+  refused, no home changes.
+- If a key's home is sound, the key's record is stored there, and doesn't move the turn. That also
+  holds when no shard is sound, unless the home is retiring or its primary is crashed or filling.
+- A run with `--until T` never ends as stalled: it ends as settled, or as stopped at T. A run
+  without it ends only as settled or stalled.
+
+Those are about one record's arrival, or the ending that a run reports. That a key's records stay in
+order over a whole run, and that a run really keeps trying until T, are only tested.
 
 ## What's checked as it runs
 
