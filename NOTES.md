@@ -1,13 +1,7 @@
 # Notes
 
 ## Open questions
-- Should a key stay with a home that would take its record, but isn't sound? That's a home with a
-  backup crashed or filling, or any replica isolated. The ticket for keys moves a key only if its
-  home would refuse, but it doesn't name rule 10, which sends every record for `any` to a sound
-  shard while there is one. Rule 10 is kept, so the key moves if another shard is sound. Its later
-  records then aren't held up, but may overtake those that wait at the old home. For the key to
-  stay, rule 10 would have to leave out records whose key has a home, and `Simulation.try_home`
-  would drop its test of soundness.
+None.
 
 ## Rules that must always hold
 1. A record gets a position only once every replica of its shard holds that very record, or held it
@@ -31,7 +25,7 @@
 
 ## Other rules
 - A primary that has crashed, is filling or is retiring refuses a record. That's counted, and isn't
-  tried again.
+  tried again. Refused records don't affect the exit code.
 - A record for `any` with no key goes to the next sound shard in turn, however slow or lossy. If
   none is sound, it goes to the next whose primary will take it, or else it's refused. The next turn
   begins after the shard that took it. That's judged for each record as it arrives, and no stored
@@ -40,7 +34,8 @@
   first record for `any` is refused, the turn begins after the shards that had been added by then.
 - A record with a key goes to the key's *home*, and doesn't move the turn, if that shard is sound,
   or if none is and its primary will take the record. Otherwise, or if the key has no home, it goes
-  as one with no key would, and the shard that stores it becomes the home.
+  as one with no key would, and the shard that stores it becomes the home. So a key leaves a home
+  that isn't sound while another shard is, even if that home would take the record.
 - Nothing else changes a key's home: not a refused record, a new shard, the old home's recovery, the
   loss of the key's records, or a fault that comes and goes between two of them.
 - A key is all of the word after `any:`, even further colons, and is compared byte for byte. An
@@ -52,7 +47,9 @@
   down or filling begins to once that's running and has filled.
 - A message that's on its way to a machine when that's replaced is lost, and the newcomer never gets
   it. One that the old machine had sent arrives when it would have.
-- A new backup has filled once it holds all that its primary held at some time since the `replace`.
+- A new backup fills only by catching up with its primary: one answer has to bring it to the end of
+  the primary's log, as that stood when the answer was sent. While records keep coming, it may never
+  do so.
 - A new primary copies from the backups that it can reach while it waits for the rest, and what it
   has copied is kept even if they're then replaced. Once it has all of a backup's log, and that has
   said so, it doesn't wait for that backup again, or for a newcomer in its place.

@@ -50,6 +50,8 @@ cause too. `--until T` makes it keep trying: it then ends when it settles, or el
 | 4 | The run stalled, so what `feed` or `cuts` printed may be short. |
 | 5 | Records were lost with a replaced machine. `feed` and `cuts` exit with this in place of 0. |
 
+Refused records don't affect the exit code. Only the summary counts them.
+
 ## Scenarios
 
 A scenario may begin with `voters N` (3 by default) and `replicas N` (2 for each shard by default).
@@ -133,8 +135,10 @@ The next record takes the lost one's offset, and the command exits with 5.
 
 - The newcomer is running, connected and not slow. It's *filling* until it has caught up, over the
   network, and the summary names any that hasn't.
-- A new backup copies from its primary, once that has filled. A new primary waits to hear from every
-  backup, takes the longest log, and refuses records until then.
+- A new backup copies from its primary, once that has filled. It fills only by catching up with the
+  primary, which it may not do while records keep coming.
+- A new primary waits to hear from every backup, takes the longest log, and refuses records until
+  then.
 - A record that no remaining replica holds is *lost*, unless it was on its way to one and gets there
   in time. A record that has a position is never lost.
 - A `replace` is *declined*, and changes nothing, unless another replica of the shard isn't filling.
