@@ -702,3 +702,39 @@ test "README.md's example of a key" with scenarios {
     """
   expect_feed(keys, feed)
 }
+
+test "a slow voter doesn't take the lead from a working leader" with scenarios {
+  input = "0s add a\n0s slow voter/2 30s\n0s stream a 60000 every 10ms\n5m restart voter/1\n"
+  with_tool(() => {
+    result = run_command("position - a 59999 --until 601s", input)
+    expect result.exit_code == 0 and result.stdout == "59999\n"
+  })
+}
+
+// The slow voter misses the leader when the others do, and stands long after they've replaced it.
+const late_rival = """
+  0s add a
+  0s slow voter/2 5s
+  0s stream a 100 every 1s
+  20s isolate voter/2
+  21s reconnect voter/2
+  30500ms restart voter/1
+
+  """
+
+test "nor does one that stands in an election that's already over" with scenarios {
+  with_tool(() => {
+    result = run_command("position - a 99 --until 100s", input: late_rival)
+    expect result.exit_code == 0 and result.stdout == "99\n"
+  })
+}
+
+test "that voter still counts when the leader needs it" with scenarios {
+  input = "{late_rival}60s crash voter/0\n"
+  with_tool(() => {
+    result = run_command("position - a 99", input)
+    expect result.exit_code == 0 and result.stdout == "99\n"
+    expect result.stderr.starts_with("citefeed: settled")
+    expect rows_of(run_command("cuts -", input).stdout).all(row => row[2] == "voter/1")
+  })
+}
