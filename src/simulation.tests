@@ -900,3 +900,107 @@ test "in a storm, a key's records keep their order while it keeps its home" (
   expect Set.of(feed + refused).size == feed.size + refused.size
   expect feed.size + simulation.lost() + simulation.refused == 120
 }
+
+// A fault in one of the slow voters, or a restart of the fast leader or all of its fast followers.
+type VoterFault =
+  | restart_leader
+  | restart_followers
+  | restart(Pair)
+  | crash(Pair)
+  | isolate(Pair)
+  | reconnect(Pair)
+  | slow_further(Pair)
+
+type Wait = Int where 0 <= it <= 3000
+type VoterFaults = List<(Wait, VoterFault)> where it.size <= 4
+type Slowness = Int where 700 <= it <= 1200
+
+// A busy cluster whose voters are fast, but for the largest minority. Those have the highest
+// numbers, which win ties.
+type Contest {
+  simulation: Simulation,
+  fast: List<Node>,
+  slow: List<Node>,
+  slowness: Duration,
+  // When a leader was restarted.
+  losses: List<Duration> = [],
+}
+
+fn Contest.new(size: Int, slowness: Duration) -> Contest {
+  voters = List.filled_by(size, id => Node.voter(id))
+  var contest = Contest {
+    simulation: simulation_of("voters {size}; 0s add a; 0s stream a 1000000 every 20ms"),
+    fast: voters[..size / 2 + 1],
+    slow: voters[size / 2 + 1..],
+    slowness,
+  }
+
+  contest.act(:slow(contest.slow, slowness))
+  contest.wait(slowness * 3)
+  contest
+}
+
+fn Contest.act(edit self, action: Action) { @simulation.plan(@simulation.now, action) }
+
+fn Contest.wait(edit self, pause: Duration) { _ = @simulation.run(@simulation.now + pause) }
+
+fn Contest.leader(self) -> Node {
+  @simulation.commits.last()?.leader else panic("there's a cut")
+}
+
+fn Contest.fast_followers(self) -> List<Node> { @fast.filter(node => node != @leader()) }
+
+fn Contest.suffer(edit self, faults: VoterFaults) {
+  for (pause, fault) in faults {
+    @wait(1ms * pause)
+    if fault is :restart_leader { @losses.push(@simulation.now) }
+    @act(match fault {
+      :restart_leader => :restart([@leader()])
+      :restart_followers => :restart(@fast_followers())
+      :restart(which) => :restart([@slow[which % @slow.size]])
+      :crash(which) => :crash([@slow[which % @slow.size]])
+      :isolate(which) => :isolate([@slow[which % @slow.size]])
+      :reconnect(which) => :reconnect([@slow[which % @slow.size]])
+      :slow_further(which) => :slow([@slow[which % @slow.size]], @slowness + 300ms)
+    })
+  }
+}
+
+test "a leader that a majority keep hearing from keeps the lead" (
+  slowness: Slowness,
+  faults: VoterFaults,
+) {
+  var contest = Contest(each(3, 5), 1ms * slowness)
+  contest.suffer([(0, :restart_leader)] + faults)
+  contest.wait(contest.slowness * each(1, 3, 8))
+
+  // Whatever the slow voters are doing by now, the leader can go on with them alone.
+  contest.act(:restart(contest.slow))
+  contest.act(:reconnect(contest.slow))
+  contest.act(:crash(contest.fast_followers()))
+  contest.wait(contest.slowness * 12)
+
+  commits = contest.simulation.commits
+  for at in 1..commits.size {
+    (before, commit) = (commits[at - 1], commits[at])
+    expect commit.leader == before.leader
+      or contest.losses.any(time => before.time <= time <= commit.time)
+  }
+
+  expect commits[commits.size - 1].time > contest.simulation.now - contest.slowness * 4
+}
+
+test "a leader that's slow but steady keeps the lead when its followers restart" {
+  // All of the voters are slow until one has been elected.
+  slowness = each(5ms, 37ms, 300ms)
+  (start, restart) = (slowness * 20, slowness * 40 + 1ms * each(0..10))
+  simulation = after(
+    """
+      0s add a; 0s slow voter {slowness}; {start} slow voter/0 0s; {start} slow voter/1 0s
+      {restart} restart voter/0; {restart} restart voter/1; {restart} send a x
+      """,
+    slowness * 60,
+  )
+  expect simulation.feed() == ["x"]
+  expect simulation.commits.all(commit => commit.leader == :voter(2))
+}
