@@ -22,6 +22,8 @@ None.
     isolated or filling.
 11. While a key keeps its home, its records reach the feed in the order that they were sent.
 12. A record with a key is stored once, or counted as refused, and never both.
+13. A leader that a majority keep hearing from, counting itself, keeps the lead.
+14. While a majority of the voters can be reached, however slowly, the feed goes on.
 
 ## Other rules
 - A primary that has crashed, is filling or is retiring refuses a record. That's counted, and isn't
@@ -55,7 +57,8 @@ None.
   said so, it doesn't wait for that backup again, or for a newcomer in its place.
 - A record that no replica holds counts as waiting while it's on its way to one that could still
   take it. So a record that's counted as lost at `--until` is lost in every longer run.
-- A restart loses only a voter's reports, timers and leadership. A node needn't crash first.
+- A restart loses only a voter's reports, timers and leadership. A node needn't crash first. A
+  follower that restarts begins a new wait for the leader that it last heard from.
 - A message takes 1ms, plus the slowness at both ends and the jitter. Its fate is decided when it's
   sent, but it's lost if it arrives at a crashed node. Nodes act every 10ms.
 - Jitter comes in whole milliseconds, so less than 1ms is none.
@@ -64,6 +67,8 @@ None.
 - A leader is replaced when a majority haven't heard from it for 100ms. A voter waits 100ms longer
   for each election that it has stood in, and only a restart shrinks that wait.
 - A leader that's slow but steady keeps the lead.
+- A leader that hears of a rival's higher ballot outbids it. That holds up its cuts for a round trip
+  to a majority and a tick or two, and doesn't lengthen its wait.
 - A cut is committed only if something changed. One that just adds or retires a shard has no
   positions.
 - After the last step, a run *settles* when every stored record is in the feed or lost, every

@@ -144,6 +144,13 @@ The next record takes the lost one's offset, and the command exits with 5.
 - A `replace` is *declined*, and changes nothing, unless another replica of the shard isn't filling.
   One that's crashed or isolated counts. The summary says how many were declined.
 
+## Slow voters
+
+- A leader that has committed a cut keeps the lead while a majority, counting itself, keep hearing
+  from it, even if it's slow. A voter that still hears the leader ignores any rival, and the leader
+  outbids the rival's ballot, so that the rival can vote for it again.
+- A slow voter still counts. When a majority needs it, the feed goes on at its pace.
+
 ## How it works
 
 | In src/ | |

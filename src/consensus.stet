@@ -36,6 +36,9 @@ pub fn Message.ballot(self) -> Ballot {
   }
 }
 
+// Only a ballot that has won its election sends these.
+pub fn Message.is_from_leader(self) -> Bool { self is :offer(_, _, _) | :heartbeat(_) }
+
 // `backers` says, for each member, whether it has promised or accepted.
 pub type Role =
   | follower
@@ -60,7 +63,7 @@ pub fn Member.new(id: VoterId, group_size: GroupSize) -> Member {
 
 pub fn Member.next_number(self) -> Size { @history.cuts.size }
 
-pub fn Member.restart(edit self) {
+pub fn Member.step_down(edit self) {
   claim keeps_rules(old self, self)
 
   @role = :follower

@@ -36,7 +36,7 @@ test "a new leader commits the cut that the old one committed unheard" {
   group[0].propose(cut_of([5]))
   announce(edit group, 0, [0, 1])
 
-  group[1].restart()
+  group[1].step_down()
   elect(edit group, 2, [1, 2])
   announce(edit group, 2, [1, 2])
   expect group[2].history.feed_size() == 5 and group[2].history == group[0].history

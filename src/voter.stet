@@ -1,4 +1,8 @@
 // The rules that each voter follows: when to seek the lead, what to propose, and whom to tell.
+//
+// A slow voter may stand on doubts that are long out of date, with a ballot above the leader's.
+// Those who still hear the leader ignore that ballot, and the leader outbids it, since it may need
+// the votes of those who have promised it.
 import ./consensus { Ballot, Member }
 import ./messages { Envelope, Layout, Message, Node, ReplicaId, VoterId, batch_size }
 import ./proofs/ledger { Ledger, is_from_voter, keeps_rules }
@@ -8,11 +12,15 @@ import ./reports { Reports, supersedes }
 // How many ticks a follower waits to hear from the leader, at first.
 const first_patience = 10
 
-// Only the member's durable part survives a crash.
+// Only the member's durable part and the mandate survive a crash.
 pub type Voter {
   pub readonly member: Member,
   pub readonly reports: Reports,
   pub readonly patience: Size = first_patience,
+  // The highest ballot that it knows to have won an election.
+  mandate: Ballot? = none,
+  // It's still hearing from that ballot's owner, which may be itself, and has promised it.
+  is_loyal: Bool = false,
   ticks_to_wait: Size = 0,
   // The voters that have said that they can't hear the leader either.
   doubters: Set<VoterId> = Set(),
@@ -27,8 +35,11 @@ pub fn Voter.new(id: VoterId, layout: Layout) -> Voter {
 pub fn Voter.restart(edit self) {
   claim keeps_rules(old @member, @member)
 
-  @member.restart()
-  self = Voter { member: @member, reports: Reports(@reports.replicas) }
+  @member.step_down()
+  self = Voter { member: @member, reports: Reports(@reports.replicas), mandate: @mandate }
+
+  // The leader may be working still, so it gets a whole wait in which to be heard.
+  if @mandate is some(ballot) and ballot.owner != @member.id { @note_winner(ballot) }
 }
 
 pub fn Voter.tick(edit self) -> List<Envelope> {
@@ -65,6 +76,7 @@ pub fn Voter.tick(edit self) -> List<Envelope> {
   }
 
   if @ticks_to_wait > 0 { @ticks_to_wait -= 1 }
+  if @ticks_to_wait == 0 { @is_loyal = false }
   if @member.role is :idle_leader { @propose_if_advanced() }
 
   var sent: List<Envelope> = [@address(:voter(@peer_to_ask), :fetch_cuts(@member.next_number()))]
@@ -73,6 +85,11 @@ pub fn Voter.tick(edit self) -> List<Envelope> {
     sent.append(@to_every_voter(:consensus(announcement)))
   } else if @misses_leader() {
     sent.append(@to_every_voter(:leader_is_silent(@member.promised)))
+  }
+
+  // A leader that's outbidding a rival still has to be heard, however long that takes.
+  if @member.role is :candidate(_, _) and @is_loyal and @mandate is some(ballot) {
+    sent.append(@to_every_voter(:consensus(:heartbeat(ballot))))
   }
 
   sent
@@ -134,7 +151,9 @@ pub fn Voter.receive(edit self, from: Node, message: Message) -> List<Envelope> 
     }
     (_, :cuts(first, batch)) => @member.learn(first, batch)
     (:voter(peer), :consensus(inner)) => return @take_part(peer, inner)
-    (_, :leader_is_silent(ballot)) => {
+    (_, :leader_is_silent(ballot)) => if @is_challenged_by(ballot) {
+      @outbid_if_leading(ballot)
+    } else {
       @member.notice(ballot)
       if @misses_leader() { return [@address(from, :silent_here_too(ballot))] }
     }
@@ -157,17 +176,51 @@ fn Voter.propose_if_advanced(edit self) {
 fn Voter.take_part(edit self, peer: VoterId, message: consensus.Message) -> List<Envelope> {
   proved require @member.can_count(peer)
 
+  ballot = message.ballot()
+  if not message.is_from_leader() and @is_challenged_by(ballot) {
+    @outbid_if_leading(ballot)
+    return []
+  }
+
   number = @member.next_number()
   reply = @member.receive(peer, message)
-  if message.ballot() == @member.promised {
-    @ticks_to_wait = @patience
-    @doubters.clear()
+  if message.is_from_leader() {
+    @note_winner(ballot)
+  } else if ballot == @member.promised {
+    @wait_again()
   }
 
   if reply is some(answer) { return [@address(:voter(peer), :consensus(answer))] }
 
   // The others can't vote on the next cut until they have the one that was just committed.
   if @member.next_number() > number { @to_every_voter(@cuts_from(number)) } else { [] }
+}
+
+// This ballot would take the voter from a leader that it's still hearing from.
+fn Voter.is_challenged_by(self, ballot: Ballot) -> Bool {
+  @is_loyal and @member.promised.is_below(ballot) and ballot.owner != @member.promised.owner
+}
+
+fn Voter.outbid_if_leading(edit self, rival: Ballot) {
+  if @member.promised.owner != @member.id { return }
+  @member.notice(rival)
+  @member.campaign()
+}
+
+fn Voter.note_winner(edit self, ballot: Ballot) {
+  if @mandate is some(known) and ballot.is_below(known) { return }
+
+  // It gives way to a new leader even if its own ballot is higher. Otherwise two leaders could
+  // outbid each other for ever.
+  if @mandate != ballot and ballot.owner != @member.id { @member.step_down() }
+  @mandate = ballot
+  @is_loyal = ballot.owner == @member.promised.owner
+  if @is_loyal { @wait_again() }
+}
+
+fn Voter.wait_again(edit self) {
+  @ticks_to_wait = @patience
+  @doubters.clear()
 }
 
 fn Voter.misses_leader(self) -> Bool { @member.role is :follower and @ticks_to_wait == 0 }
