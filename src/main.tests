@@ -738,3 +738,11 @@ test "that voter still counts when the leader needs it" with scenarios {
     expect rows_of(run_command("cuts -", input).stdout).all(row => row[2] == "voter/1")
   })
 }
+
+test "a slow voter doesn't delay an election" with scenarios {
+  input = "0s add a\n0s slow voter/2 5s\n0s stream a 2000 every 50ms\n20s restart voter/1\n"
+  with_tool(() => {
+    result = run_command("position - a 405 --until 20500ms", input)
+    expect result.exit_code == 0 and result.stdout == "405\n"
+  })
+}
