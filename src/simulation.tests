@@ -950,7 +950,7 @@ fn Contest.leader(self) -> Node {
 
 fn Contest.fast_followers(self) -> List<Node> { @fast.filter(node => node != @leader()) }
 
-fn Contest.suffer(edit self, faults: VoterFaults) {
+fn Contest.suffer(edit self, faults: [(Wait, VoterFault)]) {
   for (pause, fault) in faults {
     @wait(1ms * pause)
     if fault is :restart_leader { @losses.push(@simulation.now) }
@@ -1003,4 +1003,47 @@ test "a leader that's slow but steady keeps the lead when its followers restart"
   )
   expect simulation.feed() == ["x"]
   expect simulation.commits.all(commit => commit.leader == :voter(2))
+}
+
+// How long it takes for the next cut to be committed, if that's within a second.
+fn Contest.time_to_next_cut(edit self) -> Duration? {
+  (start, count) = (@simulation.now, @simulation.commits.size)
+  @wait(1s)
+  (try @simulation.commits.get(count)).time - start
+}
+
+// The longest that any fast voter now waits for a leader.
+fn Contest.longest_wait(self) -> Duration {
+  patience = @simulation.cluster.voters[..@fast.size].map(voter => voter.patience).max()
+  tick_interval * (patience else panic("a majority is fast"))
+}
+
+test "a fast majority replace a lost leader after one wait, or two if a slow voter cuts in" (
+  slowness: Slowness,
+  faults: VoterFaults,
+  pause: Wait,
+) {
+  var contest = Contest(each(3, 5), 1ms * slowness)
+  contest.suffer(faults)
+  contest.wait(1s + 1ms * pause)
+
+  wait = contest.longest_wait()
+  contest.act(:restart([contest.leader()]))
+  contest.wait(3ms)
+  expect contest.time_to_next_cut() is some(gap) and gap <= wait * 2 + 60ms
+  expect contest.simulation.commits.all(commit => contest.fast.has(commit.leader))
+}
+
+test "a fast majority that comes back doesn't wait for a slow voter's election to end" {
+  // Without the leader, the rest need the slow voters. Those stand after three of their delays,
+  // which the others hear after four. They'd hear after six that one of them had won.
+  var contest = Contest(each(3, 5), 1s)
+  leader = contest.leader()
+  contest.act(:crash([leader]))
+  contest.wait(250ms * each(1..24))
+  contest.act(:restart([leader]))
+  expect contest.time_to_next_cut() is some(gap) and gap <= 500ms
+
+  contest.wait(10s)
+  expect contest.simulation.commits.all(commit => contest.fast.has(commit.leader))
 }
