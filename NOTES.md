@@ -66,6 +66,9 @@ None.
   Each record of a stream counts as a step on the stream's line.
 - A leader is replaced when a majority haven't heard from it for 100ms. A voter waits 100ms longer
   for each election that it has stood in, and only a restart shrinks that wait.
+- Only a leader's heartbeats and offers count as hearing from it. A candidate gets one wait from
+  each voter that promises it. After that, any majority that agrees to stand before it hears of the
+  win may do so.
 - A leader that's slow but steady keeps the lead.
 - A leader that hears of a rival's higher ballot outbids it. That holds up its cuts for a round trip
   to a majority and a tick or two, and doesn't lengthen its wait.

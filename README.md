@@ -149,7 +149,21 @@ The next record takes the lost one's offset, and the command exits with 5.
 - A leader that has committed a cut keeps the lead while a majority, counting itself, keep hearing
   from it, even if it's slow. A voter that still hears the leader ignores any rival, and the leader
   outbids the rival's ballot, so that the rival can vote for it again.
+- A voter gives up on a silent leader after one *wait*, which is 100ms at first and grows with each
+  election that it stands in. A majority that's running, connected and not slow then elects a new
+  one, as it would if the slow voters had crashed. A slow voter that asks for its votes just then
+  costs it one more wait.
 - A slow voter still counts. When a majority needs it, the feed goes on at its pace.
+
+**A slow voter can still win an election over fast ones,** and then keeps the lead like any other.
+Its request for votes has to reach them while they have no leader, and they have to hear that it has
+won before they've elected one of their own. That happens if:
+
+- its round trip to them takes no longer than about one wait, or
+- the fast voters can't elect anyone in that time, because too few of them are running and
+  connected, or because their messages are lost or delayed.
+
+A slow leader's last heartbeats also arrive late, so the others are that late to miss it.
 
 ## How it works
 

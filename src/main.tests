@@ -229,12 +229,12 @@ test "a run that stalls with every record in the feed says which nodes are behin
 const feed_of_x = "position  cut  shard  offset  record\n       0    1  a           0  x\n"
 
 test "--until keeps trying for longer than a run would without it" with scenarios {
-  // The record gets its position at 60.832s.
+  // The record gets its position at 77.432s.
   input = "0s add a\n0s lose 99%\n0s send a x\n"
   with_tool(() => {
-    result = run_command("feed - --until {each("60832ms", "5m")}", input)
+    result = run_command("feed - --until {each("77432ms", "5m")}", input)
     expect result.exit_code == 0 and result.stdout == feed_of_x
-    expect rows_of(run_command("feed - --until 60831ms", input).stdout).is_empty()
+    expect rows_of(run_command("feed - --until 77431ms", input).stdout).is_empty()
   })
 }
 

@@ -182,11 +182,12 @@ fn Voter.take_part(edit self, peer: VoterId, message: consensus.Message) -> List
     return []
   }
 
-  number = @member.next_number()
+  (number, promised) = (@member.next_number(), @member.promised)
   reply = @member.receive(peer, message)
   if message.is_from_leader() {
     @note_winner(ballot)
-  } else if ballot == @member.promised {
+  } else if @member.promised != promised {
+    // A candidate gets just one wait, so a majority that's quicker needn't wait for a slow one.
     @wait_again()
   }
 
