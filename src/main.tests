@@ -746,3 +746,57 @@ test "a slow voter doesn't delay an election" with scenarios {
     expect result.exit_code == 0 and result.stdout == "405\n"
   })
 }
+
+test "the summary says that a key moved, when its withdrawal comes first" with scenarios {
+  input = """
+    0s add a
+    0s add b
+    100ms send any:k cites
+    101ms crash a/1
+    101ms send any:k withdraws
+    150ms restart a/1
+    """
+  feed = """
+    position  cut  shard  offset  record
+           0    2  b           0  withdraws
+           1    3  a           0  cites
+    """
+  expect_feed(input, feed, notes: ["citefeed: 1 key moved"])
+}
+
+// k moves twice, j once, and m and n never.
+const moving_two = """
+  0s add a
+  0s add b
+  0s send any:k k1
+  0s send any:j j1
+  0s send any:m m1
+  100ms crash a/0
+  100ms send any:k k2
+  200ms restart a/0
+  300ms retire b
+  300ms send any:k k3
+  400ms send any:j j2
+  400ms send any:m m2
+  400ms send any:n n1
+
+  """
+
+test "a key counts once however often it moves, and a first home isn't a move" with scenarios {
+  with_tool(() => {
+    result = run_command("position - a 2", input: moving_two)
+    expect result.exit_code == 0 and result.stdout == "4\n"
+    expect result.stderr.lines()[1..] == ["citefeed: 2 keys moved"]
+  })
+}
+
+test "moved keys are named for every command, however the run ends" with scenarios {
+  (option, steps, feed_code) =
+    each(("", "", 0), ("--until 400ms", "", 0), ("", "400ms crash a/1", 4))
+  (command, exit_code) =
+    each(("feed -", feed_code), ("cuts -", feed_code), ("locate - 0", 0), ("position - a 9", 1))
+  with_tool(() => {
+    result = run_command("{command} {option}", input: "{moving_two}{steps}")
+    expect result.exit_code == exit_code and result.stderr.lines().has("citefeed: 2 keys moved")
+  })
+}
