@@ -24,6 +24,7 @@ None.
 12. A record with a key is stored once, or counted as refused, and never both.
 13. A leader that a majority keep hearing from, counting itself, keeps the lead.
 14. While a majority of the voters can be reached, however slowly, the feed goes on.
+15. If the summary names no moved key, each key's records are in the feed in the order sent.
 
 ## Other rules
 - A primary that has crashed, is filling or is retiring refuses a record. That's counted, and isn't

@@ -112,6 +112,11 @@ Without the key, the withdrawal would go to west, and come first.
 those at the new home can overtake any that are still waiting for a cut at the old one. A key also
 doesn't order records that were sent without it, or save one from being lost in a `replace`.
 
+So the summary has a line such as `citefeed: 2 keys moved`, for every command, however the run ends.
+It counts each key whose home has changed, once, whether or not its order suffered. Getting a first
+home isn't a move. If there's no such line, each key's records are in the feed in the order sent. A
+move doesn't change the exit code.
+
 ## Replacing a replica
 
 `replace` names one primary or backup, even of a retired shard. Voters can't be replaced, and nor

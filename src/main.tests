@@ -617,7 +617,7 @@ test "a key leaves a crashed primary, and doesn't go back" with scenarios {
            3    3  a           1  y
            4    3  c           1  three
     """
-  expect_feed(input, feed)
+  expect_feed(input, feed, notes: ["citefeed: 1 key moved"])
 }
 
 test "a stream's key leaves its home from the moment that it's retiring" with scenarios {
@@ -635,7 +635,7 @@ test "a stream's key leaves its home from the moment that it's retiring" with sc
            2    4  b           0  citation 3
            3    5  b           1  citation 4
     """
-  expect_feed(input, feed)
+  expect_feed(input, feed, notes: ["citefeed: 1 key moved"])
 }
 
 test "a record that no shard takes is refused once, and its key keeps its home" with scenarios {
@@ -683,7 +683,7 @@ test "a key leaves a filling primary only if a record arrives meanwhile" with sc
            5    3  a           3  five
            6    3  b           2  four
     """
-  expect_feed(input, feed)
+  expect_feed(input, feed, notes: ["citefeed: 1 key moved"])
 }
 
 test "an empty key makes the scenario bad" with scenarios {

@@ -34,6 +34,8 @@ pub type Simulation {
   pub readonly retiring: Set<ShardId> = Set(),
   pub readonly refused: Size = 0,
   pub readonly declined: Size = 0,
+  // The keys whose home has ever changed.
+  pub readonly moved_keys: Set<KeyId> = Set(),
   agenda: Heap<Appointment> = Heap(),
   batches: Batches = Batches(),
   scheduled_count: Size = 0,
@@ -261,6 +263,13 @@ fn Simulation.take_in(edit self, destination: Destination, record: Str) {
     }
   }
 
+  // A key is noted as moved just when it leaves one home for another.
+  claim every key: KeyId {
+    @moved_keys.has(key)
+      == ((old @moved_keys).has(key)
+        or ((old @homes).get(key) is some(home) and @homes.get(key) != home))
+  }
+
   // A key isn't moved or refused without cause, and staying doesn't move the turn.
   claim if destination is :keyed(key)
       and (old @homes).get(key) is some(home)
@@ -284,7 +293,9 @@ fn Simulation.try_home(edit self, key: KeyId, record: Str) -> Bool {
 }
 
 fn Simulation.try_new_home(edit self, key: KeyId, record: Str) -> Bool {
-  @homes[key] = @try_each_shard(record) else return false
+  home = @try_each_shard(record) else return false
+  if @homes.get(key) is some(earlier) and earlier != home { @moved_keys.add(key) }
+  @homes[key] = home
   true
 }
 
@@ -292,6 +303,7 @@ fn Simulation.try_new_home(edit self, key: KeyId, record: Str) -> Bool {
 // refuses. Returns the shard that stored the record.
 fn Simulation.try_each_shard(edit self, record: Str) -> ShardId? {
   claim @refused == old @refused and identical(@homes, old @homes)
+  claim identical(@moved_keys, old @moved_keys)
   claim if result is some(shard) {
     @cluster.stores_one_more(old @cluster, shard, record)
   } else {

@@ -134,6 +134,9 @@ pub fn Run.summary(self) -> List<Text> {
     lines.push("{@simulation.declined.with_noun("replacement", "replacements")} declined")
   }
 
+  moved = @simulation.moved_keys.size
+  if moved > 0 { lines.push("{moved.with_noun("key", "keys")} moved") }
+
   for shard, replicas in @simulation.cluster.shards {
     name = @scenario.shard_names[shard]
     mark = history.latest().mark(shard)
