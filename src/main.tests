@@ -800,3 +800,30 @@ test "moved keys are named for every command, however the run ends" with scenari
     expect result.exit_code == exit_code and result.stderr.lines().has("citefeed: 2 keys moved")
   })
 }
+
+test "a record that's on its way only to a replica that can't take it is lost" with scenarios {
+  // The primary answers the old a/1, which had x. The new one gets those answers, and lacks it.
+  input = """
+    replicas 3
+    0s add a
+    0s send a x
+    100ms crash a/2
+    100ms slow a/0 1s
+    1200ms replace a/1
+    1200ms send a y
+    1300ms replace a/0
+    1300ms isolate a/0
+    """
+  with_tool(() => {
+    result = run_command("feed - --until 2s", input)
+    expect result.exit_code == 5 and result.stdout == feed_of_x
+    expect result.stderr.lines()[1..] == [
+      "citefeed: 1 record lost",
+      "citefeed: a/0 is still filling",
+      "citefeed: a/1 is still filling",
+    ]
+
+    missing = run_command("position - a 1 --until 2s", input)
+    expect missing.exit_code == 1 and missing.stderr.ends_with("a has no record at offset 1\n")
+  })
+}
