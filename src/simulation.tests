@@ -771,6 +771,20 @@ fn Mishap.steps(self, time: Duration, replicas: Int) -> Text {
   }
 }
 
+// The most records that a replica of the shard would hold, if all were running, and got the batches
+// that are on their way, in the order that those are due.
+fn Simulation.most_within_reach(self, shard: ShardId) -> Size {
+  var cluster = copy @cluster
+  for due in @agenda.unordered().sorted_by(due => (due.time, due.order)) {
+    if due.event is :arrive(id, _)
+        and cluster.in_flight.get(id)?.message is some(:records(_, _, _, _)) {
+      cluster.deliver(id)
+    }
+  }
+
+  cluster.shards[shard].map(replica => replica.log.size).max() else panic("a shard has replicas")
+}
+
 // Follows one shard's records by name, to see what becomes of each.
 type Audit { stored: List<Text> = [], feed: List<Text> = [], lost: Int = 0 }
 
@@ -787,6 +801,7 @@ fn Audit.inspect(edit self, simulation: Simulation) {
   missing = @stored.count(record => not held.has(record))
   expect @lost <= simulation.lost() <= missing
   expect simulation.lost() == missing or simulation.cluster.shards[0][0].is_filling
+  expect simulation.lost() == @stored.size - simulation.most_within_reach(0)
   @lost = simulation.lost()
 }
 
@@ -823,6 +838,34 @@ test "whatever is replaced in a storm, each stored record ends up in the feed or
 
   // Only the primary ever has a record to itself.
   expect audit.lost == 0 or mishaps.any(step => step.1 is :replace(index) and index % replicas == 0)
+}
+
+test "a record that no replica holds is waiting just while it can still be taken" (
+  seed: Int,
+  jitter: Pause,
+  pause: Pause,
+  outage: Pause,
+) {
+  // The new a/1 is sent answers to the old one's requests and to its own, in any order, and misses
+  // some. Only the old primary has the last records.
+  replaced = 100ms + 1ms * (pause + each(0, 15, 30))
+  var simulation = simulation_of(
+    """
+      replicas 3; 0s add a; 0s stream a 40 every 4ms; 0s jitter {jitter}ms; 0s duplicate 20%
+      20ms crash a/2; 20ms slow a/1 {each(0, 20)}ms; 20ms slow a/0 10ms; 100ms replace a/1
+      {replaced} replace a/0; {replaced} isolate a/0
+      {replaced + 5ms} crash a/1; {replaced + 5ms + 1ms * outage} restart a/1
+      """,
+    seed,
+  )
+
+  var audit = Audit {}
+  while simulation.now < replaced + 70ms {
+    _ = simulation.step()
+    if simulation.agenda.peek()?.time != simulation.now or simulation.now == replaced {
+      audit.inspect(simulation)
+    }
+  }
 }
 
 // After any of these, a's primary still takes records, but they can't get positions yet.
