@@ -56,8 +56,9 @@ None.
 - A new primary copies from the backups that it can reach while it waits for the rest, and what it
   has copied is kept even if they're then replaced. Once it has all of a backup's log, and that has
   said so, it doesn't wait for that backup again, or for a newcomer in its place.
-- A record that no replica holds counts as waiting while it's on its way to one that could still
-  take it. So a record that's counted as lost at `--until` is lost in every longer run.
+- A record that no replica holds counts as waiting only while it's on its way to one that has, or
+  could still get in time, every record before it. One that's crashed counts, since it may restart.
+  So a record that's counted as lost at `--until` is lost in every longer run.
 - A restart loses only a voter's reports, timers and leadership. A node needn't crash first. A
   follower that restarts begins a new wait for the leader that it last heard from.
 - A message takes 1ms, plus the slowness at both ends and the jitter. Its fate is decided when it's

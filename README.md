@@ -145,7 +145,9 @@ The next record takes the lost one's offset, and the command exits with 5.
 - A new primary waits to hear from every backup, takes the longest log, and refuses records until
   then.
 - A record that no remaining replica holds is *lost*, unless it was on its way to one and gets there
-  in time. A record that has a position is never lost.
+  in time. Until then it's waiting, but only while that replica has, or could still get in time,
+  every record before it. One that's counted as lost stays lost, and one that has a position is
+  never lost.
 - A `replace` is *declined*, and changes nothing, unless another replica of the shard isn't filling.
   One that's crashed or isolated counts. The summary says how many were declined.
 

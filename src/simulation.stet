@@ -126,7 +126,7 @@ pub fn Simulation.kept(self, shard: ShardId) -> Size {
   if not replicas[0].is_filling { return replicas[0].log.size }
 
   lengths = replicas.map(
-    replica => max(replica.log.size, @batches.furthest(:replica(replica.id), replica.epoch))
+    replica => @batches.furthest(:replica(replica.id), replica.epoch, replica.log.size)
   )
   lengths.max() else panic("a shard has replicas")
 }
@@ -390,7 +390,7 @@ fn Simulation.arrive(edit self, id: MessageId, is_last_copy: Bool) {
     @seal_retiring()
   }
 
-  if is_last_copy and @batches.release(@cluster.in_flight[id]) { @cluster.discard(id) }
+  if @batches.release(@cluster.in_flight[id], is_last_copy) { @cluster.discard(id) }
   @route_new_messages()
 
   if @cluster.history_of(to).cuts.size - 1 > @commits.size {
@@ -407,7 +407,7 @@ fn Simulation.route_new_messages(edit self) {
       continue
     }
 
-    shared_id = @batches.share(id, envelope)
+    shared_id = @batches.share(id, envelope, @now, delays)
     if shared_id != id { @cluster.discard(id) }
     for at, delay in delays {
       @schedule(@now + delay, :arrive(shared_id, at == delays.size - 1))
