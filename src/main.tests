@@ -827,3 +827,21 @@ test "a record that's on its way only to a replica that can't take it is lost" w
     expect missing.exit_code == 1 and missing.stderr.ends_with("a has no record at offset 1\n")
   })
 }
+
+test "a refused record doesn't move the turn, even after one that came before any shard"
+    with scenarios {
+  input = """
+    0s send any p
+    0s add a
+    0s crash a/0
+    0s send any q
+    0s restart a/0
+    0s add b
+    0s send any r
+    """
+  feed = """
+    position  cut  shard  offset  record
+           0    1  a           0  r
+    """
+  expect_feed(input, feed, notes: ["citefeed: 2 records refused"])
+}

@@ -494,11 +494,11 @@ test "a stream for any shard leaves one from the moment that it breaks" {
     == "citation 1 citation 2 citation 3 citation 4 citation 5 citation 6"
 }
 
-test "a refused record for any moves only the very first turn" {
+test "a refused record for any doesn't move the turn, not even the very first" {
   refusal = "0s crash a/0; 0s crash b/0; 0s send any lost; 0s restart a; 0s restart b; 0s add c"
   expect after("0s add a; 0s add b; 0s send any p; {refusal}; 0s send any q", 0s).logs()
     == ["p", "q", ""]
-  expect after("0s add a; 0s add b; {refusal}; 0s send any q", 0s).logs() == ["", "", "q"]
+  expect after("0s add a; 0s add b; {refusal}; 0s send any q", 0s).logs() == ["q", "", ""]
 }
 
 type Pair = Int where 0 <= it <= 1
