@@ -245,6 +245,9 @@ fn Simulation.take_in(edit self, destination: Destination, record: Str) {
     @refused == old @refused + 1 and @cluster.stores_same_as(old @cluster)
   }
 
+  // A refused record doesn't move the turn.
+  claim @refused == old @refused or @next_shard == old @next_shard
+
   // While some shard is sound, a record for any shard is stored by a sound one, even with a key.
   claim if destination is not :shard(_)
       and any shard: ShardId { (old self).counts_as_sound(shard) } {

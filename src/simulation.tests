@@ -566,7 +566,6 @@ fn PlainShards.send_any(edit self, record: Str) {
     @turn = id + 1
   } else {
     @refused += 1
-    if @turn == 0 { @turn = @shards.size }  // As NOTES.md says of the very first turn.
   }
 }
 
