@@ -33,8 +33,7 @@ None.
   none is sound, it goes to the next whose primary will take it, or else it's refused. The next turn
   begins after the shard that took it. That's judged for each record as it arrives, and no stored
   record moves.
-- The first turn is the first shard's, and a refused record doesn't move the turn. But if the very
-  first record for `any` is refused, the turn begins after the shards that had been added by then.
+- The first turn is the first shard's, and no refused record moves the turn.
 - A record with a key goes to the key's *home*, and doesn't move the turn, if that shard is sound,
   or if none is and its primary will take the record. Otherwise, or if the key has no home, it goes
   as one with no key would, and the shard that stores it becomes the home. So a key leaves a home

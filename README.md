@@ -75,7 +75,7 @@ means the whole group.
 
 A shard is *sound* while it hasn't been told to retire and none of its replicas is crashed,
 isolated or filling. If none is sound, a record for `any` goes to the next in turn whose primary
-will take it.
+will take it. A refused record doesn't move the turn.
 
 ## Keeping a paper's citations together
 

@@ -310,7 +310,7 @@ fn Simulation.try_each_shard(edit self, record: Str) -> ShardId? {
   claim if result is some(shard) {
     @cluster.stores_one_more(old @cluster, shard, record)
   } else {
-    @cluster.stores_same_as(old @cluster)
+    @cluster.stores_same_as(old @cluster) and @next_shard == old @next_shard
   }
 
   claim if any shard: ShardId { (old self).counts_as_sound(shard) } {
@@ -318,18 +318,18 @@ fn Simulation.try_each_shard(edit self, record: Str) -> ShardId? {
   }
 
   sound = @next_sound_shard()
-  if sound is some(shard) { @next_shard = shard }
+  first = sound else @next_shard
   for tried in 0..@cluster.shards.size {
     invariant @cluster.stores_same_as(old @cluster)
 
     // A sound shard takes the record at the first try.
-    invariant if sound is some(shard) {
-      tried == 0 and @next_shard == shard and @counts_as_sound(shard)
-    }
+    invariant if sound is some(shard) { tried == 0 and @counts_as_sound(shard) }
 
-    shard = @next_shard % @cluster.shards.size
-    @next_shard = shard + 1
-    if @try_append(shard, record) { return shard }
+    shard = (first + tried) % @cluster.shards.size
+    if @try_append(shard, record) {
+      @next_shard = shard + 1
+      return shard
+    }
   }
 
   none
