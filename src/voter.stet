@@ -26,7 +26,8 @@ pub type Voter {
   doubters: Set<VoterId> = Set(),
   peer_to_ask: Size = 0,
 }
-  claim @peer_to_ask < @member.group_size
+  claim @peer_to_ask < @member.group_size and @patience > 0
+  claim if @mandate is some(ballot) { not @member.promised.is_below(ballot) }
 
 pub fn Voter.new(id: VoterId, layout: Layout) -> Voter {
   Voter { member: Member(id, layout.voters), reports: Reports(layout.replicas) }
@@ -61,6 +62,11 @@ pub fn Voter.tick(edit self) -> List<Envelope> {
         @member.role is :offering_leader(_, cut) and cut == planned
       }
     }
+  }
+
+  // It stays with its leader until the whole of its wait has passed.
+  claim if (old self).leader() is some(leader) and old @ticks_to_wait > 1 {
+    @leader() == leader and @ticks_to_wait == old @ticks_to_wait - 1
   }
 
   // It keeps making its offer to every voter.
@@ -128,6 +134,32 @@ pub fn Voter.receive(edit self, from: Node, message: Message) -> List<Envelope> 
     else => true
   }
 
+  // Hearing from a leader begins a whole wait, unless it has promised a higher ballot.
+  claim if from is :voter(_)
+      and message is :consensus(:heartbeat(ballot) | :offer(ballot, _, _))
+      and not ballot.is_below(old @member.promised) {
+    @leader() == ballot.owner and @ticks_to_wait == @patience
+  }
+
+  // Until that ends, only the winner of a later election takes it from that leader.
+  claim if (old self).leader() is some(leader) and not (old self).learns_of_winner(message) {
+    @leader() == leader and (@ticks_to_wait == old @ticks_to_wait or @ticks_to_wait == @patience)
+  }
+
+  // A leader doesn't give way to a rival who hasn't won, and stays above that rival's ballot.
+  claim if from is :voter(_)
+      and message is :consensus(:prepare(ballot)) | :leader_is_silent(ballot)
+      and ballot.owner != @member.id
+      and (old self).leader() == @member.id
+      and old @member.role is not :follower {
+    @member.role is not :follower and ballot.is_below(@member.promised)
+  }
+
+  // Nothing but a leader, or a ballot that's new to it, puts off an election.
+  claim @ticks_to_wait == old @ticks_to_wait
+    or message is :consensus(:heartbeat(_) | :offer(_, _, _))
+    or (old @member.promised).is_below(@member.promised)
+
   // No shard's report disturbs an election or a vote.
   claim if message is :report(_) { @member == old @member }
 
@@ -166,6 +198,24 @@ pub fn Voter.receive(edit self, from: Node, message: Message) -> List<Envelope> 
 
 pub spec fn Voter.is_peer(self, node: Node) -> Bool {
   node is :voter(id) and id < @member.group_size
+}
+
+// The winner that it has promised and is still hearing from, which may be itself.
+spec fn Voter.leader(self) -> VoterId? {
+  ballot = try @mandate
+  if @is_loyal and @ticks_to_wait > 0 and ballot.owner == @member.promised.owner {
+    ballot.owner
+  } else {
+    none
+  }
+}
+
+// The message is from another leader, who has won a later election than any that it knew of.
+spec fn Voter.learns_of_winner(self, message: Message) -> Bool {
+  message is :consensus(:heartbeat(ballot) | :offer(ballot, _, _))
+    and @mandate is some(known)
+    and known.is_below(ballot)
+    and ballot.owner != known.owner
 }
 
 fn Voter.propose_if_advanced(edit self) {
@@ -209,6 +259,8 @@ fn Voter.outbid_if_leading(edit self, rival: Ballot) {
 }
 
 fn Voter.note_winner(edit self, ballot: Ballot) {
+  proved require not @member.promised.is_below(ballot)
+
   if @mandate is some(known) and ballot.is_below(known) { return }
 
   // It gives way to a new leader even if its own ballot is higher. Otherwise two leaders could
