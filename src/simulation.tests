@@ -1089,3 +1089,45 @@ test "a fast majority that comes back doesn't wait for a slow voter's election t
   contest.wait(10s)
   expect contest.simulation.commits.all(commit => contest.fast.has(commit.leader))
 }
+
+type Quintet = Int where 0 <= it <= 4
+type Upset = slow(Wait) | restart | crash | isolate | reconnect
+type Upsets = List<(Wait, Quintet, Upset)> where it.size <= 8
+
+test "while a majority of the voters can be reached, however slowly, the feed goes on" (
+  seed: Int,
+  slowness: [Wait; 5],
+  upsets: Upsets,
+  first_down: Quintet,
+) {
+  (size, jitter) = (each(3, 4, 5), each(0ms, 300ms))
+  var script = "voters {size}; 0s add a; 0s jitter {jitter}; 0s send a x", time = 0ms
+  for id in 0..size { script.add("; 0s slow voter/{id} {slowness[id] / 3}ms") }
+  for (pause, id, upset) in upsets {
+    time += 1ms * pause
+    node = "voter/{id % size}"
+    script.add(match upset {
+      :slow(delay) => "; {time} slow {node} {delay / 3}ms"
+      :restart => "; {time} restart {node}"
+      :crash => "; {time} crash {node}"
+      :isolate => "; {time} isolate {node}"
+      :reconnect => "; {time} reconnect {node}"
+    })
+  }
+
+  var simulation = simulation_of("{script}; {time} send a y", seed)
+  _ = simulation.run(time)
+
+  // Just a majority are left, so each of them is needed.
+  for at in 0..size {
+    nodes: List<Node> = [:voter((first_down + at) % size)]
+    simulation.plan(time, :reconnect(nodes))
+    if at < (size - 1) / 2 {
+      simulation.plan(time, :crash(nodes))
+    } else if simulation.crashed.has(nodes[0]) {
+      simulation.plan(time, :restart(nodes))
+    }
+  }
+
+  expect simulation.run() == :settled and simulation.feed() == ["x", "y"]
+}

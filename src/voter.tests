@@ -193,3 +193,48 @@ test "a restart loses a voter's reports and leadership, but not its cuts, promis
     == (before.history, before.promised, before.vote)
   expect after.role is :follower and voters[2].reports == Reports(1)
 }
+
+const rival_ballot = Ballot { round: 5, owner: 0 }
+
+// The leader has heard of the rival, from its request for votes or from one who promised it.
+fn challenged_group() -> List<Voter> {
+  var voters = settled_group()
+  challenges: [Message; 2] = [:consensus(:prepare(rival_ballot)), :leader_is_silent(rival_ballot)]
+  expect voters[2].receive(:voter(0), challenges[each(0, 1)]).is_empty()
+  voters
+}
+
+test "a leader outbids a rival, and that doesn't lengthen its wait" {
+  var voters = challenged_group()
+  report(edit voters, 7)
+  run(edit voters, [1, 2], 2)
+  expect voters[2].member.promised == Ballot { round: 6, owner: 2 }
+  expect voters[2].member.history.feed_size() == 7
+  expect voters[2].patience == settled_group()[2].patience
+}
+
+test "a follower stays with a leader that's outbidding, however long that takes" {
+  // The follower's promises never arrive.
+  var voters = challenged_group()
+  for _ in 0..50 {
+    for sent in voters[2].tick() {
+      if sent.to is :voter(id) and id > 0 { _ = voters[id].receive(sent.from, sent.message) }
+    }
+
+    expect not voters[1].tick().any(sent => sent.message is :leader_is_silent(_))
+  }
+
+  expect voters[1].receive(:voter(0), :consensus(:prepare(Ballot { round: 9, owner: 0 })))
+    .is_empty()
+}
+
+test "a leader that's outbidding gives way if the rival turns out to have won" {
+  var voters = challenged_group()
+  voters[2].hear_leader(rival_ballot)
+  expect voters[2].member.role is :follower
+
+  // The rival has to outbid it in turn, and isn't resisted.
+  later = Ballot { round: 7, owner: 0 }
+  _ = voters[2].receive(:voter(0), :consensus(:prepare(later)))
+  expect voters[2].member.promised == later
+}
