@@ -240,7 +240,17 @@ Each of these steps toward the feed is proved to happen, whatever any other shar
 - However far behind a node is, a voter that it asks sends the next cuts that it knows, a batch at a
   time, and the node takes them in.
 
-The proofs stop at single steps. They don't say that the steps add up to progress.
+So is each of these steps toward keeping a leader, or replacing one:
+
+- A voter that hears from a leader, and has promised no higher ballot, begins a whole wait. Until
+  that ends or it restarts, it stays with that leader, unless it hears from another that has won a
+  later election.
+- A leader that's in such a wait, having heard itself, doesn't give way to a rival's request for
+  votes or to another voter's doubts. Its ballot ends up above theirs.
+- No message restarts a voter's wait, except a leader's or one that raises its ballot.
+
+The proofs stop at single steps. They don't say that the steps add up to progress, or to a leader
+keeping the lead.
 
 And this is proved of the simulation:
 
@@ -249,6 +259,8 @@ And this is proved of the simulation:
 - A record with a key is stored once or counted as refused, and never both. If it's stored, it's
   last in the log of the shard that's then its key's home, and no other key's home changes. If it's
   refused, no home changes.
+- An arrival notes a key as moved just when it takes the key from one home to another.
+- A refused record doesn't move the turn.
 - If a key's home is sound, the key's record is stored there, and doesn't move the turn. That also
   holds when no shard is sound, unless the home is retiring or its primary is crashed or filling.
 - A run with `--until T` never ends as stalled: it ends as settled, or as stopped at T. A run
@@ -271,11 +283,16 @@ order over a whole run, and that a run really keeps trying until T, are only tes
 - That the steps add up: a leader is elected, every stored record reaches the feed and a retirement
   finishes, once the shard's replicas and a majority of the voters can be reached. That's tested
   with drawn faults, both when they all heal and when a replica and a minority of the voters stay
-  down. On a calm network, a broken shard doesn't delay another's records at all.
+  down, and with a bare majority of slow voters. On a calm network, a broken shard doesn't delay
+  another's records at all.
+- That a leader which a majority keep hearing from keeps the lead, and that a fast majority replace
+  a lost one within about two waits. That's tested with drawn restarts and faults in a slow
+  minority.
 - That a newcomer finishes filling, that a retirement then finishes, and that a new primary of a
   retiring shard is told so before any record reaches it.
 - The count of lost records, and so that every stored record is in the feed, waiting or lost, and
-  just one of these. That's tested by following each record through drawn faults and replacements.
+  just one of these. That's tested by following each record through drawn faults and replacements,
+  and comparing the count with what the batches on their way could still save.
 - That a node which is behind asks for cuts, and catches up. That's tested with a voter, a new shard
   and a backup that are each over two batches behind.
 - When a voter stands for election, and that a restart loses its reports and leadership.
@@ -286,6 +303,8 @@ order over a whole run, and that a run really keeps trying until T, are only tes
   faults.
 - That only an arrival changes a home, and that over a whole run a key's records reach the feed in
   the order sent while it keeps its home. That's tested with drawn faults and replacements.
+- That the summary counts just the keys that moved. That's compared with the printed feed, on drawn
+  faults.
 - That `--until T` plays every event up to T and no other, so that it prints the feed at that time.
 - Reading scenarios, including which keys are the same, printing, including `--exact`, and that the
   feed printed is the longest that any voter has.
@@ -297,6 +316,6 @@ order over a whole run, and that a run really keeps trying until T, are only tes
 A run keeps everything in memory. Every tick is played, even while the scenario is idle, or is stuck
 and waiting for `--until`. Five million records take about 3 s and 700 MB, and each simulated hour
 of a small cluster takes a second or two. Long delays cost more, since nodes repeat their requests
-at every tick: a backup that's an hour slow takes about 20 s and 350 MB. A newcomer copies 1,024
+at every tick: a backup that's an hour slow takes about 20 s and 400 MB. A newcomer copies 1,024
 records for each round trip, and at most that for each tick, so five million take 49 simulated
 seconds or more. A million records with different keys take about 1 s and 400 MB.

@@ -439,8 +439,8 @@ pub fn Simulation.seems_stuck(self) -> Bool {
 }
 
 // How long a cluster that isn't stuck may go without progress. Before an election, the voters may
-// wait twice for a leader. That and a commit then take about seven trips. This leaves room for some
-// messages to be lost.
+// wait twice for a leader. That and a commit then take about seven trips, or eleven if the winner
+// has to outbid a rival. This leaves room for some messages to be lost.
 fn Simulation.longest_lull(self) -> Duration {
   patience = @cluster.voters.map(voter => voter.patience).max() else panic("there's a voter")
   max(10s, tick_interval * patience * 4) + @network.longest_delay() * 20
