@@ -571,8 +571,8 @@ fn PlainShards.send_any(edit self, record: Str) {
 
 fn PlainShards.send_keyed(edit self, key: Pair, record: Str) {
   if @homes[key] is some(home) and @shards[home].takes_records() {
-    breaks_rule_10 = @shards.any(shard => shard.is_sound()) and not @shards[home].is_sound()
-    if not breaks_rule_10 { return @send(home, record) }
+    has_better_shard = @shards.any(shard => shard.is_sound()) and not @shards[home].is_sound()
+    if not has_better_shard { return @send(home, record) }
   }
 
   @send_any(record)
