@@ -845,3 +845,114 @@ test "a refused record doesn't move the turn, even after one that came before an
     """
   expect_feed(input, feed, notes: ["citefeed: 2 records refused"])
 }
+
+test "a cut that only adds or retires a shard has no positions" with scenarios {
+  input = "0s add a\n0s stream a 3 every 0s\n100ms add b\n200ms retire a\n300ms send b x\n"
+  stdout = """
+    cut   time  leader   positions  a          b
+      1   22ms  voter/2  0-2        3
+      2  112ms  voter/2  none       3          0
+      3  222ms  voter/2  none       3 retired  0
+      4  322ms  voter/2  3          3 retired  1
+
+    """
+  with_tool(() => {
+    result = run_command("cuts -", input)
+    expect result.exit_code == 0 and result.stdout == stdout
+    expect result.stderr.starts_with("citefeed: settled")
+  })
+}
+
+test "a file from Windows is read, and a record keeps only its inner whitespace" with scenarios {
+  sends =
+    "0s send a   Ito  cites Marsh \t\r\n0s send a Ito  cites Marsh\r\n0s send a Ito\tDuval\r\n"
+  stdout = """
+    position  cut  shard  offset  record
+           2    1  a           2  Ito\u{fffd}Duval
+           0    1  a           0  Ito  cites Marsh
+           1    1  a           1  Ito  cites Marsh
+
+    """
+  with_tool(() => {
+    scenarios.write_file("plan.txt", "\u{feff}# From Windows.\r\n0s add a\r\n\r\n{sends}")
+    result = run_command("locate plan.txt 2 0 1")
+    expect result.exit_code == 0 and result.stdout == stdout
+  })
+}
+
+test "locate prints nothing if one of its positions isn't in the feed" with scenarios {
+  with_tool(() => {
+    result = run_command("locate - 0 1", input: "0s add a\n0s send a x\n")
+    expect result.exit_code == 1 and result.stdout == ""
+    expect result.stderr.contains("there's no position 1")
+  })
+}
+
+test "a record has no position while a slow backup lacks it" with scenarios {
+  input = "0s add a\n0s send a x\n100ms slow a/1 5s\n200ms send a y\n"
+  with_tool(() => {
+    result = run_command("position - a 1 --until 1s", input)
+    expect result.exit_code == 1 and result.stdout == ""
+    expect result.stderr.contains("no cut includes it yet")
+  })
+}
+
+test "half of the voters can't number a record or retire a shard" with scenarios {
+  input = """
+    voters 4
+    0s add a
+    0s send a x
+    100ms crash voter/0
+    100ms isolate voter/1
+    200ms send a y
+    200ms retire a
+    """
+  with_tool(() => {
+    result = run_command("feed -", input)
+    expect result.exit_code == 4 and result.stdout == feed_of_x
+    expect result.stderr.contains("a is still retiring")
+  })
+}
+
+test "the summary gives its counts in a fixed order" with scenarios {
+  input = """
+    0s add a
+    0s add b
+    0s send any:k x
+    100ms crash a/1
+    200ms send a lost
+    1s replace a/0
+    1s replace a/1
+    1s send a refused
+    1s send any:k y
+    """
+  with_tool(() => {
+    result = run_command("feed -", input)
+    expect result.exit_code == 4 and result.stdout == "{feed_of_x}       1    2  b           0  y\n"
+    expect result.stderr.lines()[1..6] == [
+      "citefeed: 1 record refused",
+      "citefeed: 1 record lost",
+      "citefeed: 1 replacement declined",
+      "citefeed: 1 key moved",
+      "citefeed: a/0 is still filling",
+    ]
+  })
+}
+
+test "several batches of records get one position each when every message is repeated"
+    with scenarios {
+  input = """
+    voters 5
+    replicas 3
+    0s add a
+    0s lose 20%
+    0s duplicate 100%
+    0s jitter 30ms
+    0s stream a 2500 every 0s
+    """
+  with_tool(() => {
+    result = run_command("position - a 2499 --seed 7", input)
+    expect result.exit_code == 0 and result.stdout == "2499\n"
+    expect result.stderr.contains("with 2,500 records")
+  })
+}
