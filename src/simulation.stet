@@ -1,22 +1,14 @@
 // Plays a scenario on a cluster, in simulated time. The same seed always gives the same run.
-import ./batches { Batches }
+import ./agenda { Agenda, tick_interval }
 import ./cluster { Cluster, MessageId }
 import ./cuts { ShardId }
 import ./history { History }
+import ./losses
 import ./messages { Node, ReplicaId }
 import ./network { Network }
 import ./replica { Replica }
 import ./scenario { Action, Destination, KeyId, Scenario }
-
-const tick_interval = 10ms
-
-type Event = perform(Action) | tick | arrive(MessageId, is_last_copy: Bool)
-
-// Events at the same time happen in the order that they were scheduled. All of a stream's records
-// count as scheduled with its step.
-data Appointment { time: Duration, order: Size, event: Event }
-
-fn is_sooner(a: Appointment, b: Appointment) -> Bool { (a.time, a.order) < (b.time, b.order) }
+import ./transit { Transit }
 
 // When a cut was first committed, and by which voter.
 pub data Commit { time: Duration, leader: Node }
@@ -36,10 +28,8 @@ pub type Simulation {
   pub readonly declined: Size = 0,
   // The keys whose home has ever changed.
   pub readonly moved_keys: Set<KeyId> = Set(),
-  agenda: Heap<Appointment> = Heap(),
-  batches: Batches = Batches(),
-  scheduled_count: Size = 0,
-  actions_left: Size = 0,
+  agenda: Agenda,
+  transit: Transit = Transit(),
   routed_count: Size = 0,
   streamed_count: Size = 0,
   stored_count: Size = 0,
@@ -49,8 +39,6 @@ pub type Simulation {
   // In order, or none if a step may have changed them. Finding them for each record would be slow.
   sound_shards: List<ShardId>? = none,
   progress: Int = 0,
-  // When the last of the messages in flight is due.
-  last_arrival: Duration = 0s,
   // The time that counts toward a stall begins here, which may still be ahead.
   quiet_from: Duration = 0s,
 }
@@ -84,10 +72,11 @@ spec fn Simulation.keeps_its_keys(self, shard: ShardId) -> Bool {
 }
 
 pub fn Simulation.new(scenario: Scenario, seed: Int) -> Simulation {
-  var simulation = Simulation { cluster: Cluster(scenario.layout), network: Network(seed) }
-  for step in scenario.steps { simulation.plan(step.time, step.action) }
-  simulation.schedule(0s, :tick)
-  simulation
+  Simulation {
+    cluster: Cluster(scenario.layout),
+    network: Network(seed),
+    agenda: Agenda(scenario.steps),
+  }
 }
 
 // Runs to the end of the scenario, and on until the cluster has settled. It stops at the deadline
@@ -102,8 +91,7 @@ pub fn Simulation.run(edit self, until: Duration? = none) -> Ending {
   }
 
   loop {
-    next = @agenda.peek() else panic("the next tick is always on the agenda")
-    if until is some(deadline) and next.time > deadline {
+    if until is some(deadline) and @agenda.next_due().time > deadline {
       @now = deadline
       return :out_of_time
     }
@@ -117,18 +105,11 @@ pub fn Simulation.history(self) -> read History {
   @cluster.history_of(@commits.last()?.leader else :voter(0))
 }
 
-// How many of a shard's records aren't lost. Until a new primary has filled, that includes any that
-// are on their way to a replica that could still take them.
+// How many of a shard's records aren't lost.
 pub fn Simulation.kept(self, shard: ShardId) -> Size {
   claim every replica in @cluster.shards[shard] { replica.log.size <= result }
 
-  replicas = @cluster.shards[shard]
-  if not replicas[0].is_filling { return replicas[0].log.size }
-
-  lengths = replicas.map(
-    replica => @batches.furthest(:replica(replica.id), replica.epoch, replica.log.size)
-  )
-  lengths.max() else panic("a shard has replicas")
+  losses.kept(@cluster.shards[shard], @transit)
 }
 
 pub fn Simulation.lost(self) -> Int {
@@ -152,18 +133,15 @@ pub spec fn Simulation.has_nothing_waiting(self) -> Bool {
 fn Simulation.step(edit self) -> Ending? {
   claim if result == :settled { @has_nothing_waiting() }
 
-  Appointment { time, order, event } =
-    @agenda.pop(is_sooner) else panic("the next tick is always on the agenda")
+  (time, event) = @agenda.pop()
   @now = time
   match event {
     :perform(action) => {
-      @actions_left -= 1
-
       // A message that's on its way may have been sent when the network was far slower.
-      @quiet_from = max(@now, @last_arrival)
-      @perform(action, order)
+      @quiet_from = max(@now, @agenda.last_delivery)
+      @perform(action)
     }
-    :arrive(id, is_last_copy) => @arrive(id, is_last_copy)
+    :deliver(id) => @deliver(id)
     :tick => {
       @tick()
       return @ending()
@@ -173,7 +151,7 @@ fn Simulation.step(edit self) -> Ending? {
   none
 }
 
-fn Simulation.perform(edit self, action: Action, order: Size) {
+fn Simulation.perform(edit self, action: Action) {
   if action is not :send(_, _) | :stream(_, _, _) { @sound_shards = none }
   match action {
     :add_shard => @cluster.add_shard()
@@ -182,14 +160,9 @@ fn Simulation.perform(edit self, action: Action, order: Size) {
       @seal_retiring()
     }
     :send(destination, record) => @take_in(destination, record)
-    :stream(destination, count, gap) => if count > 0 {
+    :stream(destination, count, _) => if count > 0 {
       @streamed_count += 1
       @take_in(destination, "citation {@streamed_count}")
-      if count > 1 {
-        rest: Event = :perform(:stream(destination, count - 1, gap))
-        @agenda.push(Appointment { time: @now + gap, order, event: rest }, is_sooner)
-        @actions_left += 1
-      }
     }
     :slow(nodes, delay) => for node in nodes { @network.slow(node, delay) }
     :crash(nodes) => @crashed.extend(nodes)
@@ -222,7 +195,7 @@ fn Simulation.replace(edit self, id: ReplicaId) {
   }
 
   node: Node = :replica(id)
-  @batches.forget(node)
+  @transit.keep_only(@cluster.in_flight)
   _ = @crashed.swap_remove(node)
   @network.reconnect(node)
   @network.slow(node, 0s)
@@ -380,10 +353,10 @@ fn Simulation.tick(edit self) {
   }
 
   @route_new_messages()
-  @schedule(@now + tick_interval, :tick)
+  @agenda.schedule_tick(@now + tick_interval)
 }
 
-fn Simulation.arrive(edit self, id: MessageId, is_last_copy: Bool) {
+fn Simulation.deliver(edit self, id: MessageId) {
   // The message has gone if it was for a machine that has since been replaced.
   to = copy @cluster.in_flight.get(id)?.to else return
   was_filling = @cluster.is_filling(to)
@@ -393,7 +366,7 @@ fn Simulation.arrive(edit self, id: MessageId, is_last_copy: Bool) {
     @seal_retiring()
   }
 
-  if @batches.release(@cluster.in_flight[id], is_last_copy) { @cluster.discard(id) }
+  if @transit.release(id, @cluster.in_flight) { @cluster.discard(id) }
   @route_new_messages()
 
   if @cluster.history_of(to).cuts.size - 1 > @commits.size {
@@ -405,24 +378,14 @@ fn Simulation.route_new_messages(edit self) {
   for id in @routed_count..@cluster.sent_count {
     envelope = @cluster.in_flight[id]
     delays = @network.delays(envelope.from, envelope.to)
-    if delays.is_empty() {
-      @cluster.discard(id)
-      continue
-    }
-
-    shared_id = @batches.share(id, envelope, @now, delays)
-    if shared_id != id { @cluster.discard(id) }
-    for at, delay in delays {
-      @schedule(@now + delay, :arrive(shared_id, at == delays.size - 1))
-      @last_arrival = max(@last_arrival, @now + delay)
-    }
+    if not @transit.send(edit @agenda, id, envelope, @now, delays) { @cluster.discard(id) }
   }
 
   @routed_count = @cluster.sent_count
 }
 
 fn Simulation.ending(edit self) -> Ending? {
-  if @actions_left > 0 { return none }
+  if @agenda.has_steps() { return none }
   if @is_settled() { return :settled }
 
   progress = @measure_progress()
@@ -435,7 +398,7 @@ fn Simulation.ending(edit self) -> Ending? {
 
 // The steps are over, and nothing has changed for a long time.
 pub fn Simulation.seems_stuck(self) -> Bool {
-  @actions_left == 0 and @now >= @quiet_from + @longest_lull()
+  not @agenda.has_steps() and @now >= @quiet_from + @longest_lull()
 }
 
 // How long a cluster that isn't stuck may go without progress. Before an election, the voters may
@@ -478,16 +441,6 @@ fn Simulation.measure_progress(self) -> Int {
 fn progress_of(replica: Replica) -> Int {
   steps_left = replica.awaited.size + Int(replica.is_filling)
   replica.log.size + Int(replica.is_sealed) + replica.epoch - steps_left
-}
-
-fn Simulation.plan(edit self, time: Duration, take action: Action) {
-  @actions_left += 1
-  @schedule(time, :perform(action))
-}
-
-fn Simulation.schedule(edit self, time: Duration, take event: Event) {
-  @agenda.push(Appointment { time, order: @scheduled_count, event }, is_sooner)
-  @scheduled_count += 1
 }
 
 fn primary_of(shard: ShardId) -> Node { :replica(ReplicaId { shard, index: 0 }) }

@@ -1,3 +1,4 @@
+import ./agenda { deliveries_in_order, next_step }
 import ./cuts { Mark }
 import ./helpers { Target, Troubles, steps_at }
 import ./history { Source }
@@ -353,8 +354,8 @@ test "a run that stalls after many elections is really stuck" {
   for at, first in faults {
     for second in faults[at..] {
       var simulation = copy worn
-      simulation.plan(end, first)
-      simulation.plan(end, second)
+      simulation.agenda.schedule_step(end, first)
+      simulation.agenda.schedule_step(end, second)
       simulation.expect_to_stall_only_if_stuck()
     }
   }
@@ -453,7 +454,7 @@ test "the feed at a deadline is what playing every event up to it gives" (
   deadline = 1s * seconds
   var simulation = simulation_of(script, seed), plain = simulation_of(script, seed)
   ending = simulation.run(deadline)
-  while plain.agenda.peek() is some(next) and next.time <= deadline { _ = plain.step() }
+  while plain.agenda.next_due().time <= deadline { _ = plain.step() }
 
   expect simulation.feed() == plain.feed()
   expect simulation.now == deadline or (ending is :settled and simulation.now < deadline)
@@ -774,11 +775,8 @@ fn Mishap.steps(self, time: Duration, replicas: Int) -> Text {
 // that are on their way, in the order that those are due.
 fn Simulation.most_within_reach(self, shard: ShardId) -> Size {
   var cluster = copy @cluster
-  for due in @agenda.unordered().sorted_by(due => (due.time, due.order)) {
-    if due.event is :arrive(id, _)
-        and cluster.in_flight.get(id)?.message is some(:records(_, _, _, _)) {
-      cluster.deliver(id)
-    }
+  for id in deliveries_in_order(@agenda) {
+    if cluster.in_flight.get(id)?.message is some(:records(_, _, _, _)) { cluster.deliver(id) }
   }
 
   cluster.shards[shard].map(replica => replica.log.size).max() else panic("a shard has replicas")
@@ -822,7 +820,7 @@ test "whatever is replaced in a storm, each stored record ends up in the feed or
   var simulation = simulation_of("{script}; 500ms restart a; 500ms reconnect a", seed)
   var audit = Audit {}
   loop {
-    is_step = simulation.agenda.peek()?.event is some(:perform(_))
+    is_step = next_step(simulation.agenda) is not none
     ending = simulation.step()
     if is_step or ending is not none { audit.inspect(simulation) }
     expect ending != :stalled
@@ -861,7 +859,7 @@ test "a record that no replica holds is waiting just while it can still be taken
   var audit = Audit {}
   while simulation.now < replaced + 70ms {
     _ = simulation.step()
-    if simulation.agenda.peek()?.time != simulation.now or simulation.now == replaced {
+    if simulation.agenda.next_due().time != simulation.now or simulation.now == replaced {
       audit.inspect(simulation)
     }
   }
@@ -919,7 +917,7 @@ test "in a storm, a key's records keep their order while it keeps its home" (
   // For each key, the records of each stay at one home.
   var stays: [List<List<Text>>; 2] = [[], []], refused = List<Text>()
   loop {
-    event = copy simulation.agenda.peek()?.event
+    action = next_step(simulation.agenda)
     (homes, refused_count) = (copy simulation.homes, simulation.refused)
     ending = simulation.step()
     expect ending != :stalled
@@ -928,7 +926,7 @@ test "in a storm, a key's records keep their order while it keeps its home" (
     record = "citation {simulation.streamed_count}"
     if simulation.refused > refused_count {
       refused.push(record)
-    } else if event is some(:perform(:stream(:keyed(key), _, _))) {
+    } else if action is some(:stream(:keyed(key), _, _)) {
       if simulation.homes.get(key) != homes.get(key) { stays[key].push([]) }
       stays[key][stays[key].size - 1].push(record)
     }
@@ -982,7 +980,9 @@ fn Contest.new(size: Int, slowness: Duration) -> Contest {
   contest
 }
 
-fn Contest.act(edit self, action: Action) { @simulation.plan(@simulation.now, action) }
+fn Contest.act(edit self, action: Action) {
+  @simulation.agenda.schedule_step(@simulation.now, action)
+}
 
 fn Contest.wait(edit self, pause: Duration) { _ = @simulation.run(@simulation.now + pause) }
 
@@ -1121,11 +1121,11 @@ test "while a majority of the voters can be reached, however slowly, the feed go
   // Just a majority are left, so each of them is needed.
   for at in 0..size {
     nodes: List<Node> = [:voter((first_down + at) % size)]
-    simulation.plan(time, :reconnect(nodes))
+    simulation.agenda.schedule_step(time, :reconnect(nodes))
     if at < (size - 1) / 2 {
-      simulation.plan(time, :crash(nodes))
+      simulation.agenda.schedule_step(time, :crash(nodes))
     } else if simulation.crashed.has(nodes[0]) {
-      simulation.plan(time, :restart(nodes))
+      simulation.agenda.schedule_step(time, :restart(nodes))
     }
   }
 

@@ -1,11 +1,12 @@
-import ./messages { ReplicaId }
+import ./agenda { Agenda }
+import ./messages { Envelope, ReplicaId }
 
 const backup: Node = :replica(ReplicaId { shard: 0, index: 1 })
 
 // How far an empty backup could get. Each batch is its first offset, its size and its copies'
 // delays, and they're sent in this order.
 fn reach(sendings: [(Size, Size, List<Duration>)]) -> Size {
-  var batches = Batches()
+  var transit = Transit(), agenda = Agenda([])
   for id, (first, size, delays) in sendings {
     envelope = Envelope {
       from: :replica(ReplicaId { shard: 0, index: 0 }),
@@ -13,10 +14,10 @@ fn reach(sendings: [(Size, Size, List<Duration>)]) -> Size {
       message: :records(0, first, List.filled(size, "x"), :more),
     }
 
-    _ = batches.share(id, envelope, 0s, delays)
+    _ = transit.send(edit agenda, id, envelope, 0s, delays)
   }
 
-  batches.furthest(backup, 0, held: 0)
+  furthest(transit, backup, 0, held: 0)
 }
 
 test "a batch counts only if a copy arrives after all that comes before it" {
