@@ -15,6 +15,8 @@ pub type VoterId = Size
 // Replica 0 is the shard's primary, which takes in its records. The others are backups.
 pub data ReplicaId { shard: ShardId, index: Size }
 
+pub fn primary_of(shard: ShardId) -> ReplicaId { ReplicaId { shard, index: 0 } }
+
 // How many times a shard's primary has been replaced. A new primary may reuse the offsets of lost
 // records, so a length says which records it covers only within one epoch.
 pub type Epoch = Size

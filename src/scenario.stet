@@ -10,10 +10,14 @@ pub type KeyId = Size
 pub type Destination = shard(ShardId) | any_shard | keyed(KeyId)
 
 pub type Action =
-  | add_shard
-  | retire(ShardId)
   | send(Destination, record: Text)
   | stream(Destination, count: Size, gap: Duration)
+  | change(Change)
+
+// An action on the machines or their network.
+pub type Change =
+  | add_shard
+  | retire(ShardId)
   | slow(List<Node>, Duration)
   | crash(List<Node>)
   | restart(List<Node>)
@@ -107,14 +111,20 @@ fn Scenario.read_group_size(self, word: Str) -> GroupSize {
 
 fn Scenario.read_action(edit self, verb: Verb, operands: [Str], line: Str) -> Action {
   match (verb, operands) {
+    (:send, [name, _, ..]) => :send(@read_destination(name), after_words(line, 3))
+    (:stream, [name, count, "every", gap]) =>
+      :stream(@read_destination(name), read_count(count), read_duration(gap))
+    else => :change(@read_change(verb, operands))
+  }
+}
+
+fn Scenario.read_change(edit self, verb: Verb, operands: [Str]) -> Change {
+  match (verb, operands) {
     (:add, [name]) => {
       @name_new_shard(name)
       :add_shard
     }
     (:retire, [name]) => :retire(@read_shard(name))
-    (:send, [name, _, ..]) => :send(@read_destination(name), after_words(line, 3))
-    (:stream, [name, count, "every", gap]) =>
-      :stream(@read_destination(name), read_count(count), read_duration(gap))
     (:slow, [name, delay]) => :slow(@read_nodes(name), read_duration(delay))
     (:crash, [name]) => :crash(@read_nodes(name))
     (:restart, [name]) => :restart(@read_nodes(name))

@@ -3,6 +3,7 @@ import ./cuts { Mark }
 import ./helpers { Target, Troubles, steps_at }
 import ./history { Source }
 import ./messages { batch_size }
+import ./scenario { Change }
 
 data Outcome { feed: Text, ending: Ending = :settled, refused: Size = 0 }
 
@@ -14,7 +15,7 @@ fn simulation_of(script: Str, seed: Int = 1) -> Simulation {
 fn Simulation.feed(self) -> List<Text> {
   List.filled_by(@history().feed_size(), position => {
     source = @history().locate(position) else panic("positions are consecutive")
-    copy @cluster.record(source)
+    copy @fleet.cluster.record(source)
   })
 }
 
@@ -89,7 +90,7 @@ test "in a storm the feed only grows, and ends with every record once" (seed: In
     expect feed.first_items(earlier.size) == earlier
     earlier = feed
 
-    cluster = simulation.cluster
+    cluster = simulation.fleet.cluster
     expect cluster.nodes().map(node => cluster.history_of(node).cuts.size).max()
       == simulation.history().cuts.size
   }
@@ -182,7 +183,7 @@ test "nodes that are over two batches of cuts behind catch up on a bad network" 
   expect simulation.run() == :settled
   expect simulation.feed().size == count + 1 and simulation.feed().has("last")
 
-  cluster = simulation.cluster
+  cluster = simulation.fleet.cluster
   expect cluster.voters[0].member.history == simulation.history()
   expect cluster.shards[1].all(replica => replica.history == simulation.history())
   expect cluster.shards[2].all(replica => replica.has_retired())
@@ -197,7 +198,8 @@ test "a backup that's over two batches of records behind catches up on a bad net
   var simulation = simulation_of(script, seed)
   expect simulation.run() == :settled
   expect simulation.history().latest().mark(0) == Mark { length: count, is_final: true }
-  expect simulation.cluster.shards[0][1].log == List.filled_by(count, at => "citation {at + 1}")
+  expect simulation.fleet.cluster.shards[0][1].log
+    == List.filled_by(count, at => "citation {at + 1}")
 }
 
 // The storms above would pass just as well on a simulator that left their faults out.
@@ -208,7 +210,7 @@ fn after(script: Str, time: Duration) -> Simulation {
 }
 
 test "a scenario's network faults reach the network" {
-  network = after("0s lose 10%; 0s duplicate 20%; 0s jitter 30ms", 0s).network
+  network = after("0s lose 10%; 0s duplicate 20%; 0s jitter 30ms", 0s).fleet.network
   expect (network.loss, network.duplication, network.jitter) == (10, 20, 30ms)
   expect play("0s lose 100%; 0s send a a0") == Outcome { feed: "", ending: :stalled }
 }
@@ -227,25 +229,25 @@ test "a fault in a group reaches all of its nodes, and so does its cure" {
 test "a message is lost if it arrives at a crashed node" {
   // The backup asks at 0ms, and the primary's answer reaches it at 2ms.
   script = "0s add a; 0s send a a0"
-  expect after(script, 2ms).cluster.shards[0][1].log == ["a0"]
-  expect after("{script}; 2ms crash a/1; 3ms restart a/1", 9ms).cluster.shards[0][1].log == []
+  expect after(script, 2ms).fleet.cluster.shards[0][1].log == ["a0"]
+  expect after("{script}; 2ms crash a/1; 3ms restart a/1", 9ms).fleet.cluster.shards[0][1].log == []
 }
 
 test "a restart takes effect whether or not the voter has crashed" {
   script = "0s add a; 0s send a a0; {each("", "100ms crash voter/2;")} 105ms restart voter/2"
-  expect after(script, 104ms).cluster.voters[2].member.role is :idle_leader
-  expect after(script, 105ms).cluster.voters[2].member.role is :follower
+  expect after(script, 104ms).fleet.cluster.voters[2].member.role is :idle_leader
+  expect after(script, 105ms).fleet.cluster.voters[2].member.role is :follower
 }
 
 test "a crashed primary doesn't hear that it's to retire until it restarts" {
   script = "0s add a; 0s crash a/0; 0s retire a; 50ms restart a/1; 100ms restart a/0"
-  expect not after(script, 99ms).cluster.shards[0][0].is_sealed
-  expect after(script, 100ms).cluster.shards[0][0].is_sealed
+  expect not after(script, 99ms).fleet.cluster.shards[0][0].is_sealed
+  expect after(script, 100ms).fleet.cluster.shards[0][0].is_sealed
 }
 
 test "a message is forgotten once it has been lost or its last copy has arrived" {
   simulation = after("0s add a; 0s lose 30%; 0s duplicate 30%; 1s send a a0", 505ms)
-  expect simulation.cluster.sent_count > 500 and simulation.cluster.in_flight.is_empty()
+  expect simulation.fleet.cluster.sent_count > 500 and simulation.fleet.cluster.in_flight.is_empty()
 }
 
 test "a record for any shard passes over every one that's closed" {
@@ -274,7 +276,7 @@ test "a run settles without a node that's cut off" {
 test "the feed includes a cut that only a crashed voter knows" {
   var simulation = simulation_of("0s add a; 0s send a a0; 23ms crash voter")
   expect simulation.run() == :stalled and simulation.feed() == ["a0"]
-  expect simulation.cluster.voters.map(voter => voter.member.history.feed_size()) == [0, 0, 1]
+  expect simulation.fleet.cluster.voters.map(voter => voter.member.history.feed_size()) == [0, 0, 1]
 }
 
 test "a run stalls 10s and 20 of the longest delays after the last change" {
@@ -347,15 +349,15 @@ test "a run that stalls after many elections is really stuck" {
   worn = after("0s add a; {script} {end} send a a0", end - 1ms)
   faults = [0, 1, 2].flat_map(id => {
     nodes: List<Node> = [:voter(id)]
-    actions: List<Action> = [:crash(nodes), :restart(nodes), :isolate(nodes)]
+    actions: List<Change> = [:crash(nodes), :restart(nodes), :isolate(nodes)]
     actions
   })
 
   for at, first in faults {
     for second in faults[at..] {
       var simulation = copy worn
-      simulation.agenda.schedule_step(end, first)
-      simulation.agenda.schedule_step(end, second)
+      simulation.agenda.schedule_step(end, :change(first))
+      simulation.agenda.schedule_step(end, :change(second))
       simulation.expect_to_stall_only_if_stuck()
     }
   }
@@ -363,7 +365,7 @@ test "a run that stalls after many elections is really stuck" {
 
 // How many records and cuts are held in messages.
 fn Simulation.cargo(self) -> Int {
-  @cluster.in_flight.values().sum(envelope => match envelope.message {
+  @fleet.cluster.in_flight.values().sum(envelope => match envelope.message {
     :records(_, _, batch, _) => batch.size
     :cuts(_, batch) => batch.size
     else => 0
@@ -406,7 +408,7 @@ test "a batch that was sent many times is forgotten once its last copy has arriv
     """
   var simulation = simulation_of(script, seed)
   _ = simulation.run(4005ms)
-  expect simulation.feed().size == 9 and simulation.cluster.in_flight.is_empty()
+  expect simulation.feed().size == 9 and simulation.fleet.cluster.in_flight.is_empty()
 }
 
 test "a stream's records arrive ahead of a later step at the same time" {
@@ -461,7 +463,7 @@ test "the feed at a deadline is what playing every event up to it gives" (
 }
 
 fn Simulation.logs(self) -> List<Text> {
-  @cluster.shards.map(replicas => replicas[0].log.join(" "))
+  @fleet.cluster.shards.map(replicas => replicas[0].log.join(" "))
 }
 
 test "a record for any shard passes over one with a replica down, until that's mended" {
@@ -643,7 +645,7 @@ test "records go to the shards that a plain model chooses" (moves: Moves) {
 
   simulation = after(script, 30ms)
   expect simulation.logs() == plain.shards.map(shard => shard.log.join(" "))
-  expect simulation.refused == plain.refused and simulation.declined == declined
+  expect simulation.refused == plain.refused and simulation.fleet.declined == declined
 }
 
 test "a newcomer is running, connected and not slow, whatever the old machine was" {
@@ -659,16 +661,16 @@ test "later steps mean the newcomer, and a restart doesn't lose what it has copi
     0s add a; 0s stream a {batch_size + 1} every 0s; 1s replace a/{index}; 1005ms crash a/{index}
     2005ms restart a/{index}
     """
-  newcomer = after(script, 2005ms).cluster.shards[0][index]
+  newcomer = after(script, 2005ms).fleet.cluster.shards[0][index]
   expect newcomer.is_filling and newcomer.log.size == batch_size
-  expect not after(script, 2100ms).cluster.shards[0][index].is_filling
+  expect not after(script, 2100ms).fleet.cluster.shards[0][index].is_filling
 }
 
 test "a newcomer gets nothing while the network loses every message" {
   index = each(0, 1)
   var simulation = simulation_of("0s add a; 0s send a x; 1s lose 100%; 1s replace a/{index}")
   expect simulation.run() == :stalled and simulation.feed() == ["x"]
-  expect simulation.cluster.shards[0][index].log.is_empty()
+  expect simulation.fleet.cluster.shards[0][index].log.is_empty()
 }
 
 test "a shard of three recovers from losing any two" {
@@ -677,18 +679,18 @@ test "a shard of three recovers from losing any two" {
     replicas 3; 0s add a; 0s send a x; 1s replace a/{first}; 1s replace a/{second}; 2s send a y
     """)
   expect simulation.run() == :settled and simulation.feed() == ["x", "y"]
-  expect simulation.cluster.shards[0].all(replica => replica.log == ["x", "y"])
+  expect simulation.fleet.cluster.shards[0].all(replica => replica.log == ["x", "y"])
 }
 
 test "a declined replacement changes nothing, not even the old machine's faults" {
   (opening, node) = each(("replicas 1; 0s add a", "a/0"), ("0s add a; 1s replace a/0", "a/1"))
   script = "{opening}; 1s {each(Breakage.all).action(node)}; 1s send a x"
   (plain, declined) = (after("{script}; 1s lose 0%", 2s), after("{script}; 1s replace {node}", 2s))
-  expect (plain.declined, declined.declined) == (0, 1)
-  expect declined.cluster.shards == plain.cluster.shards
-  expect declined.crashed == plain.crashed
-  expect declined.network.longest_delay() == plain.network.longest_delay()
-  expect plain.cluster.nodes().all(id => declined.is_up(id) == plain.is_up(id))
+  expect (plain.fleet.declined, declined.fleet.declined) == (0, 1)
+  expect declined.fleet.cluster.shards == plain.fleet.cluster.shards
+  expect declined.fleet.crashed == plain.fleet.crashed
+  expect declined.fleet.network.longest_delay() == plain.fleet.network.longest_delay()
+  expect plain.fleet.cluster.nodes().all(id => declined.fleet.is_up(id) == plain.fleet.is_up(id))
 }
 
 test "a newcomer may itself be replaced" {
@@ -732,7 +734,7 @@ test "a newcomer isn't filled by an answer that was sent to the old machine" {
     1200ms replace a/1; 1200ms isolate a/0; 2s replace a/0
     """
   simulation = after(script, 3s)
-  expect simulation.declined == 1 and simulation.feed() == ["x", "y"]
+  expect simulation.fleet.declined == 1 and simulation.feed() == ["x", "y"]
 }
 
 test "the old machines' reports don't give a position to a record that reuses an offset" {
@@ -774,7 +776,7 @@ fn Mishap.steps(self, time: Duration, replicas: Int) -> Text {
 // The most records that a replica of the shard would hold, if all were running, and got the batches
 // that are on their way, in the order that those are due.
 fn Simulation.most_within_reach(self, shard: ShardId) -> Size {
-  var cluster = copy @cluster
+  var cluster = copy @fleet.cluster
   for id in deliveries_in_order(@agenda) {
     if cluster.in_flight.get(id)?.message is some(:records(_, _, _, _)) { cluster.deliver(id) }
   }
@@ -786,7 +788,7 @@ fn Simulation.most_within_reach(self, shard: ShardId) -> Size {
 type Audit { stored: List<Text> = [], feed: List<Text> = [], lost: Int = 0 }
 
 fn Audit.inspect(edit self, simulation: Simulation) {
-  held = simulation.cluster.shards[0].flat_map(replica => copy replica.log)
+  held = simulation.fleet.cluster.shards[0].flat_map(replica => copy replica.log)
   for record in held { @stored.push_unique(record) }
   expect @stored.size == simulation.streamed_count - simulation.refused
 
@@ -797,7 +799,7 @@ fn Audit.inspect(edit self, simulation: Simulation) {
   // Nothing that's held is lost, and nothing that was lost comes back.
   missing = @stored.count(record => not held.has(record))
   expect @lost <= simulation.lost() <= missing
-  expect simulation.lost() == missing or simulation.cluster.shards[0][0].is_filling
+  expect simulation.lost() == missing or simulation.fleet.cluster.shards[0][0].is_filling
   expect simulation.lost() == @stored.size - simulation.most_within_reach(0)
   @lost = simulation.lost()
 }
@@ -829,7 +831,7 @@ test "whatever is replaced in a storm, each stored record ends up in the feed or
 
   expect audit.feed == audit.stored.filter(record => audit.feed.has(record))
   expect audit.feed.size + audit.lost == audit.stored.size
-  for replica in simulation.cluster.shards[0] {
+  for replica in simulation.fleet.cluster.shards[0] {
     expect not replica.is_filling and replica.log == audit.feed
   }
 
@@ -980,8 +982,8 @@ fn Contest.new(size: Int, slowness: Duration) -> Contest {
   contest
 }
 
-fn Contest.act(edit self, action: Action) {
-  @simulation.agenda.schedule_step(@simulation.now, action)
+fn Contest.act(edit self, change: Change) {
+  @simulation.agenda.schedule_step(@simulation.now, :change(change))
 }
 
 fn Contest.wait(edit self, pause: Duration) { _ = @simulation.run(@simulation.now + pause) }
@@ -1056,7 +1058,7 @@ fn Contest.time_to_next_cut(edit self) -> Duration? {
 
 // The longest that any fast voter now waits for a leader.
 fn Contest.longest_wait(self) -> Duration {
-  patience = @simulation.cluster.voters[..@fast.size].map(voter => voter.patience).max()
+  patience = @simulation.fleet.cluster.voters[..@fast.size].map(voter => voter.patience).max()
   tick_interval * (patience else panic("a majority is fast"))
 }
 
@@ -1121,11 +1123,11 @@ test "while a majority of the voters can be reached, however slowly, the feed go
   // Just a majority are left, so each of them is needed.
   for at in 0..size {
     nodes: List<Node> = [:voter((first_down + at) % size)]
-    simulation.agenda.schedule_step(time, :reconnect(nodes))
+    simulation.agenda.schedule_step(time, :change(:reconnect(nodes)))
     if at < (size - 1) / 2 {
-      simulation.agenda.schedule_step(time, :crash(nodes))
-    } else if simulation.crashed.has(nodes[0]) {
-      simulation.agenda.schedule_step(time, :restart(nodes))
+      simulation.agenda.schedule_step(time, :change(:crash(nodes)))
+    } else if simulation.fleet.crashed.has(nodes[0]) {
+      simulation.agenda.schedule_step(time, :change(:restart(nodes)))
     }
   }
 

@@ -53,12 +53,14 @@ pub fn Transit.release(edit self, id: MessageId, in_flight: Map<MessageId, Envel
   if not copies.is_empty() { return false }
 
   _ = @copies.swap_remove(id)
-  if label_of(in_flight[id]) is some(label) { _ = @batches.swap_remove(label) }
+  if in_flight.get(id) is some(envelope) and label_of(envelope) is some(label) {
+    _ = @batches.swap_remove(label)
+  }
+
   true
 }
 
-// Forgets the messages that are no longer in flight, since their machine has been replaced.
-pub fn Transit.keep_only(edit self, in_flight: Map<MessageId, Envelope>) {
+// A batch that has gone with a replaced machine can't stand for those that the newcomer is sent.
+pub fn Transit.forget_dropped_batches(edit self, in_flight: Map<MessageId, Envelope>) {
   @batches.retain((_, id) => in_flight.has(id))
-  @copies.retain((id, _) => in_flight.has(id))
 }

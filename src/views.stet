@@ -48,7 +48,7 @@ pub fn Run.feed_rows(self, positions: [Int], is_exact: Bool) -> Text {
       @scenario.shard_names[source.shard],
       "{source.offset}",
     ]
-    text.add(feed_row(widths, cells, @simulation.cluster.record(source), is_exact))
+    text.add(feed_row(widths, cells, @simulation.fleet.cluster.record(source), is_exact))
   }
 
   text
@@ -77,7 +77,7 @@ pub fn Run.position_of(self, shard_name: Str, offset: Size) -> Size {
     return position
   }
 
-  is_stored = shard < @simulation.cluster.shards.size and offset < @simulation.kept(shard)
+  is_stored = shard < @simulation.fleet.cluster.shards.size and offset < @simulation.kept(shard)
   fail NotFound {
     reason: if is_stored {
       "{shard_name} has a record at offset {offset}, but no cut includes it yet"
@@ -88,7 +88,7 @@ pub fn Run.position_of(self, shard_name: Str, offset: Size) -> Size {
 }
 
 pub fn Run.cuts(self) -> Text {
-  names = @scenario.shard_names[..@simulation.cluster.shards.size]
+  names = @scenario.shard_names[..@simulation.fleet.cluster.shards.size]
   heading: List<Text> = ["cut", "time", "leader", "positions"]
   var rows: List<List<Text>> = [heading + names]
   cuts = @simulation.history().cuts
@@ -130,14 +130,14 @@ pub fn Run.summary(self) -> List<Text> {
   ]
   if @simulation.refused > 0 { lines.push("{records(@simulation.refused)} refused") }
   if @has_lost_records() { lines.push("{records(@simulation.lost())} lost") }
-  if @simulation.declined > 0 {
-    lines.push("{@simulation.declined.with_noun("replacement", "replacements")} declined")
+  if @simulation.fleet.declined > 0 {
+    lines.push("{@simulation.fleet.declined.with_noun("replacement", "replacements")} declined")
   }
 
   moved = @simulation.moved_keys.size
   if moved > 0 { lines.push("{moved.with_noun("key", "keys")} moved") }
 
-  for shard, replicas in @simulation.cluster.shards {
+  for shard, replicas in @simulation.fleet.cluster.shards {
     name = @scenario.shard_names[shard]
     mark = history.latest().mark(shard)
     waiting = @simulation.kept(shard) - mark.length
@@ -146,7 +146,7 @@ pub fn Run.summary(self) -> List<Text> {
       lines.push("{name} has {records(waiting)} waiting for a cut, and its replicas hold {held}")
     }
 
-    if @simulation.retiring.has(shard) and not mark.is_final {
+    if @simulation.fleet.retiring.has(shard) and not mark.is_final {
       lines.push("{name} is still retiring")
     }
 
@@ -159,7 +159,7 @@ pub fn Run.summary(self) -> List<Text> {
 
   // While a run is going, some node is nearly always behind.
   if @simulation.seems_stuck() {
-    for node in @simulation.cluster.nodes() {
+    for node in @simulation.fleet.cluster.nodes() {
       behind = @simulation.cuts_awaited_by(node)
       if behind > 0 {
         lines.push("{@scenario.node_name(node)} is {cut_count(behind)} behind")
