@@ -4,10 +4,11 @@ import ./cluster { MessageId }
 import ./cuts { ShardId }
 import ./fleet { Fleet }
 import ./history { History }
+import ./intake { Intake }
 import ./losses
-import ./messages { Node, ReplicaId, primary_of }
+import ./messages { Node }
 import ./replica { Replica }
-import ./scenario { Action, Change, Destination, KeyId, Scenario }
+import ./scenario { Action, Change, Scenario }
 import ./transit { Transit }
 
 // When a cut was first committed, and by which voter.
@@ -17,32 +18,19 @@ pub type Ending = settled | stalled | out_of_time
 
 pub type Simulation {
   pub readonly fleet: Fleet,
+  pub readonly intake: Intake = Intake(),
+  pub readonly agenda: Agenda,
   pub readonly now: Duration = 0s,
   // The first is for cut 1.
   pub readonly commits: List<Commit> = [],
-  pub readonly refused: Size = 0,
-  // The keys whose home has ever changed.
-  pub readonly moved_keys: Set<KeyId> = Set(),
-  agenda: Agenda,
-  transit: Transit = Transit(),
+  // How many records all of the streams have made up.
+  pub readonly streamed_count: Size = 0,
+  // How many of the cluster's messages have been put on the network.
   routed_count: Size = 0,
-  streamed_count: Size = 0,
-  stored_count: Size = 0,
-  next_shard: ShardId = 0,
-  // The shard that stored each key's latest record.
-  homes: Map<KeyId, ShardId> = Map(),
+  transit: Transit = Transit(),
   progress: Int = 0,
   // The time that counts toward a stall begins here, which may still be ahead.
   quiet_from: Duration = 0s,
-}
-
-// The shard is sound, or else none is and its primary still takes records.
-spec fn Simulation.keeps_its_keys(self, shard: ShardId) -> Bool {
-  @fleet.counts_as_sound(shard)
-    or ((every other: ShardId { not @fleet.counts_as_sound(other) })
-      and not @fleet.retiring.has(shard)
-      and not @fleet.crashed.has(:replica(primary_of(shard)))
-      and not @fleet.cluster.awaits_primary(shard))
 }
 
 pub fn Simulation.new(scenario: Scenario, seed: Int) -> Simulation {
@@ -83,7 +71,7 @@ pub fn Simulation.kept(self, shard: ShardId) -> Size {
 }
 
 pub fn Simulation.lost(self) -> Int {
-  var count: Int = @stored_count
+  var count: Int = @intake.stored
   for shard in 0..@fleet.cluster.shards.size { count -= @kept(shard) }
   count
 }
@@ -126,11 +114,11 @@ fn Simulation.step(edit self) -> Ending? {
 
 fn Simulation.perform(edit self, action: Action) {
   match action {
-    :send(destination, record) => @take_in(destination, record)
+    :send(destination, record) => @intake.take_in(edit @fleet, destination, record)
     // This is just the stream's next record. The agenda has the rest.
     :stream(destination, count, _) => if count > 0 {
       @streamed_count += 1
-      @take_in(destination, "citation {@streamed_count}")
+      @intake.take_in(edit @fleet, destination, "citation {@streamed_count}")
     }
     :change(change) => @apply(change)
   }
@@ -143,110 +131,6 @@ fn Simulation.apply(edit self, change: Change) {
   // A replacement that goes ahead drops the messages for the old machine.
   in_flight = @fleet.cluster.in_flight
   if in_flight.size < held { @transit.forget_dropped_batches(in_flight) }
-}
-
-fn Simulation.take_in(edit self, destination: Destination, record: Str) {
-  // An arrival is either counted as refused, or stored once, by a shard that it was sent to.
-  claim if @refused == old @refused {
-    any shard: ShardId {
-      @fleet.cluster.stores_one_more(old @fleet.cluster, shard, record)
-        and (destination is not :shard(_) or destination == :shard(shard))
-    }
-  } else {
-    @refused == old @refused + 1 and @fleet.cluster.stores_same_as(old @fleet.cluster)
-  }
-
-  // A refused record doesn't move the turn.
-  claim @refused == old @refused or @next_shard == old @next_shard
-
-  // While some shard is sound, a record for any shard is stored by a sound one, even with a key.
-  claim if destination is not :shard(_)
-      and any shard: ShardId { (old @fleet).counts_as_sound(shard) } {
-    any shard: ShardId {
-      (old @fleet).counts_as_sound(shard)
-        and @fleet.cluster.stores_one_more(old @fleet.cluster, shard, record)
-    }
-  }
-
-  // A record with a key is stored at the end of what's then the key's home, so it's behind all that
-  // the key has there. No other home changes, and a refusal changes none.
-  claim every key: KeyId {
-    if destination == :keyed(key) and @refused == old @refused {
-      @homes.get(key) is some(home)
-        and @fleet.cluster.stores_one_more(old @fleet.cluster, home, record)
-    } else {
-      @homes.get(key) == (old @homes).get(key)
-    }
-  }
-
-  // A key is noted as moved just when it leaves one home for another.
-  claim every key: KeyId {
-    @moved_keys.has(key)
-      == ((old @moved_keys).has(key)
-        or ((old @homes).get(key) is some(home) and @homes.get(key) != home))
-  }
-
-  // A key isn't moved or refused without cause, and staying doesn't move the turn.
-  claim if destination is :keyed(key)
-      and (old @homes).get(key) is some(home)
-      and (old self).keeps_its_keys(home) {
-    @refused == old @refused and @homes.get(key) == home and @next_shard == old @next_shard
-  }
-
-  is_stored = match destination {
-    :shard(shard) => @fleet.try_append(shard, record)
-    :any_shard => @try_each_shard(record) is not none
-    :keyed(key) => @try_home(key, record) or @try_new_home(key, record)
-  }
-
-  if is_stored { @stored_count += 1 } else { @refused += 1 }
-}
-
-// A home that isn't sound would leave the record waiting, so it's only tried if no shard is sound.
-fn Simulation.try_home(edit self, key: KeyId, record: Str) -> Bool {
-  home = @homes.get(key) else return false
-  (@fleet.is_sound(home) or @fleet.next_sound_shard(@next_shard) is none)
-    and @fleet.try_append(home, record)
-}
-
-fn Simulation.try_new_home(edit self, key: KeyId, record: Str) -> Bool {
-  home = @try_each_shard(record) else return false
-  if @homes.get(key) is some(earlier) and earlier != home { @moved_keys.add(key) }
-  @homes[key] = home
-  true
-}
-
-// The shards take turns. The turn skips to a sound shard if there is one, and passes over any that
-// refuses. Returns the shard that stored the record.
-fn Simulation.try_each_shard(edit self, record: Str) -> ShardId? {
-  claim @refused == old @refused and identical(@homes, old @homes)
-  claim identical(@moved_keys, old @moved_keys)
-  claim if result is some(shard) {
-    @fleet.cluster.stores_one_more(old @fleet.cluster, shard, record)
-  } else {
-    @fleet.cluster.stores_same_as(old @fleet.cluster) and @next_shard == old @next_shard
-  }
-
-  claim if any shard: ShardId { (old @fleet).counts_as_sound(shard) } {
-    result is some(shard) and (old @fleet).counts_as_sound(shard)
-  }
-
-  sound = @fleet.next_sound_shard(@next_shard)
-  first = sound else @next_shard
-  for tried in 0..@fleet.cluster.shards.size {
-    invariant @fleet.cluster.stores_same_as(old @fleet.cluster)
-
-    // A sound shard takes the record at the first try.
-    invariant if sound is some(shard) { tried == 0 and @fleet.counts_as_sound(shard) }
-
-    shard = (first + tried) % @fleet.cluster.shards.size
-    if @fleet.try_append(shard, record) {
-      @next_shard = shard + 1
-      return shard
-    }
-  }
-
-  none
 }
 
 fn Simulation.tick(edit self) {

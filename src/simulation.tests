@@ -22,7 +22,7 @@ fn Simulation.feed(self) -> List<Text> {
 fn play(script: Str, until: Duration? = none) -> Outcome {
   var simulation = simulation_of("0s add a; 0s add b; {script}")
   ending = simulation.run(until)
-  Outcome { feed: simulation.feed().join(" "), ending, refused: simulation.refused }
+  Outcome { feed: simulation.feed().join(" "), ending, refused: simulation.intake.refused }
 }
 
 test "a slow backup holds up its own shard alone" {
@@ -260,7 +260,7 @@ test "a record for any shard passes over every one that's closed" {
     2s,
   )
   expect simulation.logs() == ["1", "2 4 6", "3 5", "", ""]
-  expect simulation.refused == 0 and simulation.feed().size == 6
+  expect simulation.intake.refused == 0 and simulation.feed().size == 6
   expect simulation.history().latest().marks.map(mark => mark.is_final)
     == [true, false, false, false, true]
 }
@@ -438,7 +438,7 @@ test "a stream is the same as sending each of its records at its line" (
   ].map(script => {
     var simulation = simulation_of(script, seed)
     _ = simulation.run(300ms)
-    (simulation.feed(), simulation.refused, copy simulation.commits)
+    (simulation.feed(), simulation.intake.refused, copy simulation.commits)
   })
 
   expect runs[0] == runs[1]
@@ -645,7 +645,7 @@ test "records go to the shards that a plain model chooses" (moves: Moves) {
 
   simulation = after(script, 30ms)
   expect simulation.logs() == plain.shards.map(shard => shard.log.join(" "))
-  expect simulation.refused == plain.refused and simulation.fleet.declined == declined
+  expect simulation.intake.refused == plain.refused and simulation.fleet.declined == declined
 }
 
 test "a newcomer is running, connected and not slow, whatever the old machine was" {
@@ -709,7 +709,7 @@ test "a shard refuses records from its replaced primary's first moment, if it's 
     "100ms retire a; 1s replace a/0",
   )
   var simulation = simulation_of("0s add a; 0s send a x; {steps}; 1s stream a 100 every 500us")
-  expect simulation.run() == :settled and simulation.refused == 100
+  expect simulation.run() == :settled and simulation.intake.refused == 100
   expect simulation.history().latest().mark(0) == Mark { length: 1, is_final: true }
 }
 
@@ -790,7 +790,7 @@ type Audit { stored: List<Text> = [], feed: List<Text> = [], lost: Int = 0 }
 fn Audit.inspect(edit self, simulation: Simulation) {
   held = simulation.fleet.cluster.shards[0].flat_map(replica => copy replica.log)
   for record in held { @stored.push_unique(record) }
-  expect @stored.size == simulation.streamed_count - simulation.refused
+  expect @stored.size == simulation.streamed_count - simulation.intake.refused
 
   feed = simulation.feed()
   expect feed.first_items(@feed.size) == @feed
@@ -894,7 +894,7 @@ test "with no shard sound, a key stays at a home that takes its record" {
 
 test "a key whose first record is refused has no home" {
   simulation = after("0s send any:k p; 0s add a; 0s add b; 0s send any q; 0s send any:k r", 0s)
-  expect simulation.logs() == ["q", "r"] and simulation.refused == 1
+  expect simulation.logs() == ["q", "r"] and simulation.intake.refused == 1
 }
 
 test "in a storm, a key's records keep their order while it keeps its home" (
@@ -920,16 +920,16 @@ test "in a storm, a key's records keep their order while it keeps its home" (
   var stays: [List<List<Text>>; 2] = [[], []], refused = List<Text>()
   loop {
     action = next_step(simulation.agenda)
-    (homes, refused_count) = (copy simulation.homes, simulation.refused)
+    (homes, refused_count) = (copy simulation.intake.homes, simulation.intake.refused)
     ending = simulation.step()
     expect ending != :stalled
     if ending == :settled { break }
 
     record = "citation {simulation.streamed_count}"
-    if simulation.refused > refused_count {
+    if simulation.intake.refused > refused_count {
       refused.push(record)
     } else if action is some(:stream(:keyed(key), _, _)) {
-      if simulation.homes.get(key) != homes.get(key) { stays[key].push([]) }
+      if simulation.intake.homes.get(key) != homes.get(key) { stays[key].push([]) }
       stays[key][stays[key].size - 1].push(record)
     }
   }
@@ -940,7 +940,7 @@ test "in a storm, a key's records keep their order while it keeps its home" (
   }
 
   expect Set.of(feed + refused).size == feed.size + refused.size
-  expect feed.size + simulation.lost() + simulation.refused == 120
+  expect feed.size + simulation.lost() + simulation.intake.refused == 120
 }
 
 // A fault in one of the slow voters, or a restart of the fast leader or all of its fast followers.

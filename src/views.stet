@@ -128,13 +128,13 @@ pub fn Run.summary(self) -> List<Text> {
   var lines: List<Text> = [
     "{verb} at {@simulation.now}, with {records(history.feed_size())} in {cuts}",
   ]
-  if @simulation.refused > 0 { lines.push("{records(@simulation.refused)} refused") }
+  if @simulation.intake.refused > 0 { lines.push("{records(@simulation.intake.refused)} refused") }
   if @has_lost_records() { lines.push("{records(@simulation.lost())} lost") }
   if @simulation.fleet.declined > 0 {
     lines.push("{@simulation.fleet.declined.with_noun("replacement", "replacements")} declined")
   }
 
-  moved = @simulation.moved_keys.size
+  moved = @simulation.intake.moved_keys.size
   if moved > 0 { lines.push("{moved.with_noun("key", "keys")} moved") }
 
   for shard, replicas in @simulation.fleet.cluster.shards {
