@@ -6,8 +6,8 @@ import ./fleet { Fleet }
 import ./history { History }
 import ./intake { Intake }
 import ./losses
+import ./lull { Lull }
 import ./messages { Node }
-import ./replica { Replica }
 import ./scenario { Action, Change, Scenario }
 import ./transit { Transit }
 
@@ -28,9 +28,7 @@ pub type Simulation {
   // How many of the cluster's messages have been put on the network.
   routed_count: Size = 0,
   transit: Transit = Transit(),
-  progress: Int = 0,
-  // The time that counts toward a stall begins here, which may still be ahead.
-  quiet_from: Duration = 0s,
+  lull: Lull = Lull(),
 }
 
 pub fn Simulation.new(scenario: Scenario, seed: Int) -> Simulation {
@@ -99,7 +97,7 @@ fn Simulation.step(edit self) -> Ending? {
   match event {
     :perform(action) => {
       // A message that's on its way may have been sent when the network was far slower.
-      @quiet_from = max(@now, @agenda.last_delivery)
+      @lull.restart(max(@now, @agenda.last_delivery))
       @perform(action)
     }
     :deliver(id) => @deliver(id)
@@ -172,25 +170,13 @@ fn Simulation.ending(edit self) -> Ending? {
   if @agenda.has_steps() { return none }
   if @is_settled() { return :settled }
 
-  progress = @measure_progress()
-  if progress != @progress {
-    (@progress, @quiet_from) = (progress, max(@now, @quiet_from))
-  }
-
+  @lull.note_progress(@fleet, @now)
   if @seems_stuck() { :stalled } else { none }
 }
 
 // The steps are over, and nothing has changed for a long time.
 pub fn Simulation.seems_stuck(self) -> Bool {
-  not @agenda.has_steps() and @now >= @quiet_from + @longest_lull()
-}
-
-// How long a cluster that isn't stuck may go without progress. Before an election, the voters may
-// wait twice for a leader. That and a commit then take about seven trips, or eleven if the winner
-// has to outbid a rival. This leaves room for some messages to be lost.
-fn Simulation.longest_lull(self) -> Duration {
-  patience = @fleet.cluster.voters.map(voter => voter.patience).max() else panic("there's a voter")
-  max(10s, tick_interval * patience * 4) + @fleet.network.longest_delay() * 20
+  not @agenda.has_steps() and @lull.is_too_long(@fleet, @now)
 }
 
 // Every stored record is in the feed or lost, and every node that can hear has filled, and knows
@@ -217,15 +203,4 @@ pub fn Simulation.cuts_awaited_by(self, node: Node) -> Int {
   if not @fleet.is_up(node) { return 0 }
   if node is :replica(id) and known.latest().mark(id.shard).is_final { return 0 }
   @history().cuts.size - known.cuts.size
-}
-
-// This grows whenever a node stores a record, is sealed, learns a cut or gets on with filling.
-fn Simulation.measure_progress(self) -> Int {
-  @fleet.cluster.nodes().sum(node => @fleet.cluster.history_of(node).cuts.size)
-    + @fleet.cluster.shards.sum(shard => shard.sum(progress_of))
-}
-
-fn progress_of(replica: Replica) -> Int {
-  steps_left = replica.awaited.size + Int(replica.is_filling)
-  replica.log.size + Int(replica.is_sealed) + replica.epoch - steps_left
 }

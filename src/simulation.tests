@@ -2,6 +2,7 @@ import ./agenda { deliveries_in_order, next_step }
 import ./cuts { Mark }
 import ./helpers { Target, Troubles, steps_at }
 import ./history { Source }
+import ./lull { measure_progress }
 import ./messages { batch_size }
 import ./scenario { Change }
 
@@ -322,9 +323,9 @@ test "a run waits for an election, however many came before it" {
 fn Simulation.expect_to_stall_only_if_stuck(edit self) {
   if @run() is :settled { return }
 
-  (progress, end) = (@measure_progress(), @now + 1m)
+  (progress, end) = (measure_progress(@fleet), @now + 1m)
   while @now < end { _ = @step() }
-  expect @measure_progress() == progress
+  expect measure_progress(@fleet) == progress
 }
 
 type Seconds = Int where 1 <= it <= 60
