@@ -297,7 +297,7 @@ pub fn Cluster.deliver(edit self, message_id: MessageId) {
     post,
     reports.Reports.note,
     consensus.Member.campaign,
-    voter.Voter.count_doubter,
+    allegiance.Allegiance.lengthen_wait,
   ]
 
   match @in_flight[message_id].to {

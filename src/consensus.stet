@@ -76,6 +76,13 @@ pub fn Member.campaign(edit self) {
   @role = :candidate(@no_backers(), none)
 }
 
+// Campaigns with a ballot above the rival's. A campaign begins one round past the highest ballot
+// that the member has seen, so it first has to notice that one. The rival is sent no promise.
+pub fn Member.outbid(edit self, rival: Ballot) {
+  @notice(rival)
+  @campaign()
+}
+
 pub fn Member.propose(edit self, cut: Cut) {
   require @role is :idle_leader
   claim keeps_rules(old self, self)

@@ -23,8 +23,9 @@ pub fn Lull.is_too_long(self, fleet: Fleet, now: Duration) -> Bool {
 // wait twice for a leader. That and a commit then take about seven trips, or eleven if the winner
 // has to outbid a rival. This leaves room for some messages to be lost.
 fn longest_lull(fleet: Fleet) -> Duration {
-  patience = fleet.cluster.voters.map(voter => voter.patience).max() else panic("there's a voter")
-  max(10s, tick_interval * patience * 4) + fleet.network.longest_delay() * 20
+  wait =
+    fleet.cluster.voters.map(voter => voter.allegiance.wait).max() else panic("there's a voter")
+  max(10s, tick_interval * wait * 4) + fleet.network.longest_delay() * 20
 }
 
 // This grows whenever a node stores a record, is sealed, learns a cut or gets on with filling.

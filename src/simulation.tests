@@ -1059,8 +1059,8 @@ fn Contest.time_to_next_cut(edit self) -> Duration? {
 
 // The longest that any fast voter now waits for a leader.
 fn Contest.longest_wait(self) -> Duration {
-  patience = @simulation.fleet.cluster.voters[..@fast.size].map(voter => voter.patience).max()
-  tick_interval * (patience else panic("a majority is fast"))
+  wait = @simulation.fleet.cluster.voters[..@fast.size].map(voter => voter.allegiance.wait).max()
+  tick_interval * (wait else panic("a majority is fast"))
 }
 
 test "a fast majority replace a lost leader after one wait, or two if a slow voter cuts in" (

@@ -3,31 +3,26 @@
 // A slow voter may stand on doubts that are long out of date, with a ballot above the leader's.
 // Those who still hear the leader ignore that ballot, and the leader outbids it, since it may need
 // the votes of those who have promised it.
+import ./allegiance { Allegiance }
 import ./consensus { Ballot, Member }
 import ./messages { Envelope, Layout, Message, Node, ReplicaId, VoterId, batch_size }
 import ./proofs/ledger { Ledger, is_from_voter, keeps_rules }
 import ./proofs/storage { has_fair_offer }
 import ./reports { Reports, supersedes }
 
-// How many ticks a follower waits to hear from the leader, at first.
-const first_patience = 10
-
 // Only the member's durable part and the mandate survive a crash.
 pub type Voter {
   pub readonly member: Member,
   pub readonly reports: Reports,
-  pub readonly patience: Size = first_patience,
-  // The highest ballot that it knows to have won an election.
-  mandate: Ballot? = none,
-  // It's still hearing from that ballot's owner, which may be itself, and has promised it.
-  is_loyal: Bool = false,
-  ticks_to_wait: Size = 0,
+  pub readonly allegiance: Allegiance = Allegiance(),
   // The voters that have said that they can't hear the leader either.
   doubters: Set<VoterId> = Set(),
   peer_to_ask: Size = 0,
 }
-  claim @peer_to_ask < @member.group_size and @patience > 0
-  claim if @mandate is some(ballot) { not @member.promised.is_below(ballot) }
+  claim @peer_to_ask < @member.group_size
+  claim if @allegiance.mandate is some(ballot) { not @member.promised.is_below(ballot) }
+  // It follows only a leader that has its promise.
+  claim if @allegiance.leader is some(leader) { leader == @member.promised.owner }
 
 pub fn Voter.new(id: VoterId, layout: Layout) -> Voter {
   Voter { member: Member(id, layout.voters), reports: Reports(layout.replicas) }
@@ -37,10 +32,14 @@ pub fn Voter.restart(edit self) {
   claim keeps_rules(old @member, @member)
 
   @member.step_down()
-  self = Voter { member: @member, reports: Reports(@reports.replicas), mandate: @mandate }
+  self = Voter {
+    member: @member,
+    reports: Reports(@reports.replicas),
+    allegiance: Allegiance(@allegiance.mandate),
+  }
 
   // The leader may be working still, so it gets a whole wait in which to be heard.
-  if @mandate is some(ballot) and ballot.owner != @member.id { @note_winner(ballot) }
+  if @allegiance.mandate is some(ballot) and ballot.owner != @member.id { @note_winner(ballot) }
 }
 
 pub fn Voter.tick(edit self) -> List<Envelope> {
@@ -65,8 +64,8 @@ pub fn Voter.tick(edit self) -> List<Envelope> {
   }
 
   // It stays with its leader until the whole of its wait has passed.
-  claim if (old self).leader() is some(leader) and old @ticks_to_wait > 1 {
-    @leader() == leader and @ticks_to_wait == old @ticks_to_wait - 1
+  claim if (old self).leader() is some(leader) and old @allegiance.ticks_left > 1 {
+    @leader() == leader and @allegiance.ticks_left == old @allegiance.ticks_left - 1
   }
 
   // It keeps making its offer to every voter.
@@ -81,8 +80,7 @@ pub fn Voter.tick(edit self) -> List<Envelope> {
     }
   }
 
-  if @ticks_to_wait > 0 { @ticks_to_wait -= 1 }
-  if @ticks_to_wait == 0 { @is_loyal = false }
+  @allegiance.tick()
   if @member.role is :idle_leader { @propose_if_advanced() }
 
   var sent: List<Envelope> = [@address(:voter(@peer_to_ask), :fetch_cuts(@member.next_number()))]
@@ -94,7 +92,7 @@ pub fn Voter.tick(edit self) -> List<Envelope> {
   }
 
   // A leader that's outbidding a rival still has to be heard, however long that takes.
-  if @member.role is :candidate(_, _) and @is_loyal and @mandate is some(ballot) {
+  if @member.role is :candidate(_, _) and @is_leading() and @allegiance.mandate is some(ballot) {
     sent.append(@to_every_voter(:consensus(:heartbeat(ballot))))
   }
 
@@ -105,7 +103,7 @@ pub fn Voter.receive(edit self, from: Node, message: Message) -> List<Envelope> 
   proved require if from is :voter(peer) { @member.can_count(peer) }
   proved require if message is :cuts(first, batch) { @member.history.is_continued_by(first, batch) }
 
-  claim never panics except [Reports.note, Member.campaign, Voter.count_doubter]
+  claim never panics except [Reports.note, Member.campaign, Allegiance.lengthen_wait]
   claim every envelope in result { envelope.to == from or @is_peer(envelope.to) }
   claim every ledger: Ledger {
     if ledger.is_sound() and ledger.describes(old @member) and ledger.vouches_for(from, message) {
@@ -138,12 +136,14 @@ pub fn Voter.receive(edit self, from: Node, message: Message) -> List<Envelope> 
   claim if from is :voter(_)
       and message is :consensus(:heartbeat(ballot) | :offer(ballot, _, _))
       and not ballot.is_below(old @member.promised) {
-    @leader() == ballot.owner and @ticks_to_wait == @patience
+    @leader() == ballot.owner and @allegiance.ticks_left == @allegiance.wait
   }
 
   // Until that ends, only the winner of a later election takes it from that leader.
   claim if (old self).leader() is some(leader) and not (old self).learns_of_winner(message) {
-    @leader() == leader and (@ticks_to_wait == old @ticks_to_wait or @ticks_to_wait == @patience)
+    @leader() == leader
+      and (@allegiance.ticks_left == old @allegiance.ticks_left
+        or @allegiance.ticks_left == @allegiance.wait)
   }
 
   // A leader doesn't give way to a rival who hasn't won, and stays above that rival's ballot.
@@ -156,7 +156,7 @@ pub fn Voter.receive(edit self, from: Node, message: Message) -> List<Envelope> 
   }
 
   // Nothing but a leader, or a ballot that's new to it, puts off an election.
-  claim @ticks_to_wait == old @ticks_to_wait
+  claim @allegiance.ticks_left == old @allegiance.ticks_left
     or message is :consensus(:heartbeat(_) | :offer(_, _, _))
     or (old @member.promised).is_below(@member.promised)
 
@@ -176,6 +176,11 @@ pub fn Voter.receive(edit self, from: Node, message: Message) -> List<Envelope> 
     @member.next_number() == max((old @member).next_number(), first + batch.size)
   }
 
+  if @challenge_in(message) is some(rival) {
+    if @is_leading() { @member.outbid(rival) }
+    return []
+  }
+
   match (from, message) {
     (:replica(id), :report(report)) => @reports.note(id, report)
     (_, :fetch_cuts(first)) => if first < @member.next_number() {
@@ -183,9 +188,7 @@ pub fn Voter.receive(edit self, from: Node, message: Message) -> List<Envelope> 
     }
     (_, :cuts(first, batch)) => @member.learn(first, batch)
     (:voter(peer), :consensus(inner)) => return @take_part(peer, inner)
-    (_, :leader_is_silent(ballot)) => if @is_challenged_by(ballot) {
-      @outbid_if_leading(ballot)
-    } else {
+    (_, :leader_is_silent(ballot)) => {
       @member.notice(ballot)
       if @misses_leader() { return [@address(from, :silent_here_too(ballot))] }
     }
@@ -202,8 +205,10 @@ pub spec fn Voter.is_peer(self, node: Node) -> Bool {
 
 // The winner that it has promised and is still hearing from, which may be itself.
 spec fn Voter.leader(self) -> VoterId? {
-  ballot = try @mandate
-  if @is_loyal and @ticks_to_wait > 0 and ballot.owner == @member.promised.owner {
+  ballot = try @allegiance.mandate
+  if @allegiance.leader is not none
+      and @allegiance.ticks_left > 0
+      and ballot.owner == @member.promised.owner {
     ballot.owner
   } else {
     none
@@ -213,7 +218,7 @@ spec fn Voter.leader(self) -> VoterId? {
 // The message is from another leader, who has won a later election than any that it knew of.
 spec fn Voter.learns_of_winner(self, message: Message) -> Bool {
   message is :consensus(:heartbeat(ballot) | :offer(ballot, _, _))
-    and @mandate is some(known)
+    and @allegiance.mandate is some(known)
     and known.is_below(ballot)
     and ballot.owner != known.owner
 }
@@ -225,20 +230,16 @@ fn Voter.propose_if_advanced(edit self) {
 
 fn Voter.take_part(edit self, peer: VoterId, message: consensus.Message) -> List<Envelope> {
   proved require @member.can_count(peer)
+  proved require @challenge_in(:consensus(message)) is none
 
-  ballot = message.ballot()
-  if not message.is_from_leader() and @is_challenged_by(ballot) {
-    @outbid_if_leading(ballot)
-    return []
-  }
+  if message.is_from_leader() { @note_winner(message.ballot()) }
 
   (number, promised) = (@member.next_number(), @member.promised)
   reply = @member.receive(peer, message)
-  if message.is_from_leader() {
-    @note_winner(ballot)
-  } else if @member.promised != promised {
+  if @member.promised != promised {
     // A candidate gets just one wait, so a majority that's quicker needn't wait for a slow one.
-    @wait_again()
+    @allegiance.wait_again()
+    @doubters.clear()
   }
 
   if reply is some(answer) { return [@address(:voter(peer), :consensus(answer))] }
@@ -247,36 +248,38 @@ fn Voter.take_part(edit self, peer: VoterId, message: consensus.Message) -> List
   if @member.next_number() > number { @to_every_voter(@cuts_from(number)) } else { [] }
 }
 
-// This ballot would take the voter from a leader that it's still hearing from.
-fn Voter.is_challenged_by(self, ballot: Ballot) -> Bool {
-  @is_loyal and @member.promised.is_below(ballot) and ballot.owner != @member.promised.owner
+// The ballot of a rival who hasn't won, if it would take this voter from the leader that it
+// follows.
+fn Voter.challenge_in(self, message: Message) -> Ballot? {
+  rival = match message {
+    :consensus(inner) if not inner.is_from_leader() => inner.ballot()
+    :leader_is_silent(ballot) => ballot
+    else => return none
+  }
+
+  leader = try @allegiance.leader
+  if rival.owner != leader and @member.promised.is_below(rival) { rival } else { none }
 }
 
-fn Voter.outbid_if_leading(edit self, rival: Ballot) {
-  if @member.promised.owner != @member.id { return }
-  @member.notice(rival)
-  @member.campaign()
-}
+// It has won an election, and still hears itself, though it may be outbidding a rival.
+fn Voter.is_leading(self) -> Bool { @allegiance.leader == @member.id }
 
 fn Voter.note_winner(edit self, ballot: Ballot) {
-  proved require not @member.promised.is_below(ballot)
-
-  if @mandate is some(known) and ballot.is_below(known) { return }
+  if @allegiance.mandate is some(known) and ballot.is_below(known) { return }
+  @member.notice(ballot)
 
   // It gives way to a new leader even if its own ballot is higher. Otherwise two leaders could
   // outbid each other for ever.
-  if @mandate != ballot and ballot.owner != @member.id { @member.step_down() }
-  @mandate = ballot
-  @is_loyal = ballot.owner == @member.promised.owner
-  if @is_loyal { @wait_again() }
+  if @allegiance.mandate != ballot and ballot.owner != @member.id { @member.step_down() }
+  if ballot.owner == @member.promised.owner {
+    @allegiance.follow(ballot)
+    @doubters.clear()
+  } else {
+    @allegiance.withhold_from(ballot)
+  }
 }
 
-fn Voter.wait_again(edit self) {
-  @ticks_to_wait = @patience
-  @doubters.clear()
-}
-
-fn Voter.misses_leader(self) -> Bool { @member.role is :follower and @ticks_to_wait == 0 }
+fn Voter.misses_leader(self) -> Bool { @member.role is :follower and not @allegiance.is_waiting() }
 
 // A voter seeks the lead only if a majority miss the leader. Otherwise one that's slow or cut off
 // would keep taking over from one that works.
@@ -287,7 +290,7 @@ fn Voter.count_doubter(edit self, peer: VoterId, ballot: Ballot) {
 
   @member.campaign()
   @doubters.clear()
-  @patience += first_patience  // On a bad network, this ends a run of elections.
+  @allegiance.lengthen_wait()  // On a bad network, this ends a run of elections.
 }
 
 fn Voter.cuts_from(self, first: Size) -> Message {

@@ -210,7 +210,7 @@ test "a leader outbids a rival, and that doesn't lengthen its wait" {
   run(edit voters, [1, 2], 2)
   expect voters[2].member.promised == Ballot { round: 6, owner: 2 }
   expect voters[2].member.history.feed_size() == 7
-  expect voters[2].patience == settled_group()[2].patience
+  expect voters[2].allegiance.wait == settled_group()[2].allegiance.wait
 }
 
 test "a follower stays with a leader that's outbidding, however long that takes" {
