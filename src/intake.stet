@@ -85,7 +85,9 @@ pub fn Intake.take_in(edit self, edit fleet: Fleet, destination: Destination, re
 }
 
 // A home that isn't sound would leave the record waiting, so it's only tried if no shard is sound.
-fn Intake.try_home(edit self, edit fleet: Fleet, key: KeyId, record: Str) -> Bool {
+fn Intake.try_home(self, edit fleet: Fleet, key: KeyId, record: Str) -> Bool {
+  claim if @homes.get(key) is some(home) and keeps_its_keys(old fleet, home) { result }
+
   home = @homes.get(key) else return false
   (fleet.is_sound(home) or fleet.next_sound_shard(@turn) is none) and fleet.try_append(home, record)
 }
