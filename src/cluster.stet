@@ -8,15 +8,15 @@ import ./batches { label_of }
 import ./cuts { ShardId }
 import ./history { History, Source, positions_are_permanent }
 import ./messages { Envelope, Layout, Node, ReplicaId, VoterId }
-import ./proofs/ledger { Ledger, voter_step }
+import ./proofs/bookkeeping { note_replica_step, note_voter_step }
+import ./proofs/ledger { Ledger }
 import ./proofs/lineage {
   Lineage, message_outlasts_replacement, replacement_keeps_lineage_sound, replies_tell_the_truth,
   start_alike,
 }
 import ./proofs/storage {
   committed_cuts_are_held, committed_cuts_continue, growth_keeps_truth, is_held, is_truthful,
-  noting, offer_is_held, offer_moves_forward, offers_are_held, offers_move_forward, replica_step,
-  reported_mark_is_held, reports_are_true,
+  offers_are_held, offers_move_forward, reported_mark_is_held, reports_are_true,
 }
 import ./replica { Replica }
 import ./reports
@@ -202,9 +202,7 @@ pub fn Cluster.append(edit self, shard: ShardId, record: Str) -> Size? {
   }
 
   offset = @shards[shard][0].append(record)
-  proof committed_cuts_are_held(@ledger, @lineages)
-  proof replica_step(@lineages, @shards[shard][0])
-  @lineages = proof_only(noting(@lineages, @shards[shard][0]))
+  note_replica_step(edit @lineages, @ledger, @shards[shard][0])
   offset
 }
 
@@ -216,9 +214,7 @@ pub fn Cluster.seal(edit self, shard: ShardId) {
   }
 
   @shards[shard][0].seal()
-  proof committed_cuts_are_held(@ledger, @lineages)
-  proof replica_step(@lineages, @shards[shard][0])
-  @lineages = proof_only(noting(@lineages, @shards[shard][0]))
+  note_replica_step(edit @lineages, @ledger, @shards[shard][0])
 }
 
 // Puts an empty newcomer in a replica's place. The messages that are on their way to the old
@@ -270,10 +266,7 @@ pub fn Cluster.replace(edit self, id: ReplicaId) -> Bool {
 
 pub fn Cluster.restart_voter(edit self, id: VoterId) {
   @voters[id].restart()
-  proof voter_step(@ledger, old @voters, id, @voters[id], [])
-  proof offer_is_held(@ledger, @voters[id], @lineages)
-  proof offer_moves_forward(@ledger, @voters[id])
-  @ledger = proof_only(@ledger.noting(@voters[id].member))
+  note_voter_step(edit @ledger, @lineages, proof_only(old @voters), @voters[id], [])
 }
 
 pub fn Cluster.tick(edit self, node: Node) {
@@ -310,10 +303,7 @@ pub fn Cluster.discard(edit self, message_id: MessageId) { _ = @in_flight.swap_r
 
 fn Cluster.tick_voter(edit self, id: VoterId) {
   sent = @voters[id].tick()
-  proof voter_step(@ledger, old @voters, id, @voters[id], sent)
-  proof offer_is_held(@ledger, @voters[id], @lineages)
-  proof offer_moves_forward(@ledger, @voters[id])
-  @ledger = proof_only(@ledger.noting(@voters[id].member))
+  note_voter_step(edit @ledger, @lineages, proof_only(old @voters), @voters[id], sent)
   post(edit @in_flight, edit @sent_count, sent)
 }
 
@@ -323,18 +313,13 @@ fn Cluster.deliver_to_voter(edit self, id: VoterId, message_id: MessageId) {
   envelope = @in_flight[message_id]
   proof committed_cuts_continue(@ledger, @voters[id].member.history)
   sent = @voters[id].receive(envelope.from, envelope.message)
-  proof voter_step(@ledger, old @voters, id, @voters[id], sent)
-  proof offer_is_held(@ledger, @voters[id], @lineages)
-  proof offer_moves_forward(@ledger, @voters[id])
-  @ledger = proof_only(@ledger.noting(@voters[id].member))
+  note_voter_step(edit @ledger, @lineages, proof_only(old @voters), @voters[id], sent)
   post(edit @in_flight, edit @sent_count, sent)
 }
 
 fn Cluster.tick_replica(edit self, id: ReplicaId) {
   sent = @shards[id.shard][id.index].tick()
-  proof committed_cuts_are_held(@ledger, @lineages)
-  proof replica_step(@lineages, @shards[id.shard][id.index])
-  @lineages = proof_only(noting(@lineages, @shards[id.shard][id.index]))
+  note_replica_step(edit @lineages, @ledger, @shards[id.shard][id.index])
   post(edit @in_flight, edit @sent_count, sent)
 }
 
@@ -344,9 +329,7 @@ fn Cluster.deliver_to_replica(edit self, id: ReplicaId, message_id: MessageId) {
   envelope = @in_flight[message_id]
   proof committed_cuts_continue(@ledger, @shards[id.shard][id.index].history)
   sent = @shards[id.shard][id.index].receive(envelope.from, envelope.message)
-  proof committed_cuts_are_held(@ledger, @lineages)
-  proof replica_step(@lineages, @shards[id.shard][id.index])
-  @lineages = proof_only(noting(@lineages, @shards[id.shard][id.index]))
+  note_replica_step(edit @lineages, @ledger, @shards[id.shard][id.index])
   prove every reply in sent { is_truthful(reply, @lineages) } by {
     replies_tell_the_truth(
       @lineages[id.shard],
