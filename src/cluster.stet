@@ -7,7 +7,7 @@ part proofs/guarantees
 import ./batches { label_of }
 import ./cuts { ShardId }
 import ./history { History, Source, positions_are_permanent }
-import ./messages { Envelope, Layout, Node, ReplicaId, VoterId }
+import ./messages { Envelope, Layout, Node, ReplicaId, VoterId, primary_index }
 import ./proofs/bookkeeping { note_replica_step, note_voter_step }
 import ./proofs/ledger { Ledger }
 import ./proofs/lineage {
@@ -121,7 +121,7 @@ pub spec fn Cluster.is_closed(self, shard: ShardId) -> Bool {
 }
 
 pub spec fn Cluster.awaits_primary(self, shard: ShardId) -> Bool {
-  shard < @shards.size and @shards[shard][0].is_filling
+  shard < @shards.size and @shards[shard][primary_index].is_filling
 }
 
 pub spec fn Cluster.stores_same_as(self, earlier: Cluster) -> Bool {
@@ -186,14 +186,15 @@ pub fn Cluster.add_shard(edit self) {
   @shards.push(
     List.filled_by(@layout.replicas, index => Replica(ReplicaId { shard, index }, @layout))
   )
-  @lineages = proof_only(@lineages + [Lineage.blank(@shards[shard], @shards[shard][0])])
+  @lineages = proof_only(@lineages + [Lineage.blank(@shards[shard], @shards[shard][primary_index])])
   proof growth_keeps_truth(old @lineages, @lineages)
   proof committed_cuts_are_held(@ledger, old @lineages)
 }
 
 // Returns the record's offset, or none if the primary is filling or has stopped taking records.
 pub fn Cluster.append(edit self, shard: ShardId, record: Str) -> Size? {
-  claim (result is none) == old (@shards[shard][0].is_sealed or @shards[shard][0].is_filling)
+  claim (result is none)
+    == old (@shards[shard][primary_index].is_sealed or @shards[shard][primary_index].is_filling)
   claim if result is some(offset) { @record(Source { shard, offset }) == record }
   claim if result is some(offset) {
     offset == (old self).stored(shard).size and @stores_one_more(old self, shard, record)
@@ -201,8 +202,8 @@ pub fn Cluster.append(edit self, shard: ShardId, record: Str) -> Size? {
     @stores_same_as(old self)
   }
 
-  offset = @shards[shard][0].append(record)
-  note_replica_step(edit @lineages, @ledger, @shards[shard][0])
+  offset = @shards[shard][primary_index].append(record)
+  note_replica_step(edit @lineages, @ledger, @shards[shard][primary_index])
   offset
 }
 
@@ -213,8 +214,8 @@ pub fn Cluster.seal(edit self, shard: ShardId) {
       == ((other == shard and not @awaits_primary(shard)) or (old self).is_closed(other))
   }
 
-  @shards[shard][0].seal()
-  note_replica_step(edit @lineages, @ledger, @shards[shard][0])
+  @shards[shard][primary_index].seal()
+  note_replica_step(edit @lineages, @ledger, @shards[shard][primary_index])
 }
 
 // Puts an empty newcomer in a replica's place. The messages that are on their way to the old
@@ -240,7 +241,7 @@ pub fn Cluster.replace(edit self, id: ReplicaId) -> Bool {
 
   if @shards[id.shard].all(other => other.id == id or other.is_filling) { return false }
 
-  epoch = @shards[id.shard][0].epoch + Int(id.index == 0)
+  epoch = @shards[id.shard][primary_index].epoch + Int(id.is_primary())
   newcomer = Replica.newcomer(id, @layout, epoch)
   spec lineage = @lineages[id.shard]
   proof committed_cuts_are_held(@ledger, @lineages)

@@ -2,14 +2,15 @@
 //
 // A record that no replica holds isn't lost yet if a batch that's on its way could still save it.
 import ./agenda { Due }
-import ./messages { Epoch, Node }
+import ./messages { Epoch, Node, primary_index }
 import ./replica { Replica }
 import ./transit { Transit }
 
 // How many of a shard's records aren't lost. Until a new primary has filled, that includes any that
 // are on their way to a replica that could still take them.
 pub fn kept(replicas: [Replica], transit: Transit) -> Size {
-  if not replicas[0].is_filling { return replicas[0].log.size }
+  primary = replicas[primary_index]
+  if not primary.is_filling { return primary.log.size }
 
   lengths = replicas.map(
     replica => furthest(transit, :replica(replica.id), replica.epoch, replica.log.size)

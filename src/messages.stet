@@ -12,10 +12,16 @@ pub data Layout { voters: GroupSize = 3, replicas: GroupSize = 2 }
 
 pub type VoterId = Size
 
-// Replica 0 is the shard's primary, which takes in its records. The others are backups.
 pub data ReplicaId { shard: ShardId, index: Size }
 
-pub fn primary_of(shard: ShardId) -> ReplicaId { ReplicaId { shard, index: 0 } }
+// This replica takes in the shard's records. The others are backups.
+pub const primary_index = 0
+
+pub fn primary_of(shard: ShardId) -> ReplicaId { ReplicaId { shard, index: primary_index } }
+
+pub fn ReplicaId.is_primary(self) -> Bool { @index == primary_index }
+
+pub fn ReplicaId.is_backup(self) -> Bool { not @is_primary() }
 
 // How many times a shard's primary has been replaced. A new primary may reuse the offsets of lost
 // records, so a length says which records it covers only within one epoch.

@@ -1,7 +1,9 @@
 // The rules that each replica of a shard follows. All of its state survives a crash.
 import ./cuts { Cut, Mark }
 import ./history { History }
-import ./messages { Envelope, Epoch, Layout, Message, Node, ReplicaId, Report, Rest, batch_size }
+import ./messages {
+  Envelope, Epoch, Layout, Message, Node, ReplicaId, Report, Rest, batch_size, primary_of,
+}
 import ./proofs/ledger { is_batch_of }
 import ./proofs/lineage { Lineage }
 
@@ -21,7 +23,7 @@ pub type Replica {
 }
   claim @voter_to_ask < @layout.voters
   claim every index in @awaited {
-    @id.index == 0 and @is_filling and 0 < index < @layout.replicas
+    @id.is_primary() and @is_filling and 0 < index < @layout.replicas
   }
 
 pub fn Replica.new(id: ReplicaId, layout: Layout) -> Replica {
@@ -31,10 +33,15 @@ pub fn Replica.new(id: ReplicaId, layout: Layout) -> Replica {
 // An empty machine that takes another's name. It mustn't be given the messages that were sent to
 // that one, or it could take an old answer to mean that it had caught up.
 pub fn Replica.newcomer(id: ReplicaId, layout: Layout, epoch: Epoch) -> Replica {
-  claim id.index > 0 or every backup in 1..layout.replicas { result.awaited.has(backup) }
+  claim id.is_backup() or every backup in 1..layout.replicas { result.awaited.has(backup) }
 
-  awaited = if id.index == 0 { List.filled_by(layout.replicas - 1, at => Size(at + 1)) } else { [] }
-  prove id.index > 0 or every backup in 1..layout.replicas { awaited[backup - 1] == backup }
+  awaited = if id.is_primary() {
+    List.filled_by(layout.replicas - 1, at => Size(at + 1))
+  } else {
+    []
+  }
+
+  prove id.is_backup() or every backup in 1..layout.replicas { awaited[backup - 1] == backup }
   Replica { id, layout, epoch, is_filling: true, awaited, history: History() }
 }
 
@@ -46,7 +53,7 @@ pub spec fn Replica.ends_at(self, length: Int) -> Bool { @is_sealed and @log.siz
 
 // Returns the record's offset, or none if it's filling or the shard has stopped taking records.
 pub fn Replica.append(edit self, record: Str) -> Size? {
-  require @id.index == 0
+  require @id.is_primary()
   claim if old @is_sealed or old @is_filling {
     result is none and self == old self
   } else {
@@ -61,7 +68,7 @@ pub fn Replica.append(edit self, record: Str) -> Size? {
 // Begins to retire the shard. It has retired once a cut gives it a final mark. A primary that's
 // filling doesn't know where the log ends, and has to be told again.
 pub fn Replica.seal(edit self) {
-  require @id.index == 0
+  require @id.is_primary()
 
   if not @is_filling { @is_sealed = true }
 }
@@ -82,11 +89,11 @@ pub fn Replica.tick(edit self) -> List<Envelope> {
   }
 
   claim if (@is_filling or not @history.latest().mark(@id.shard).is_final)
-      and @id.index > 0
+      and @id.is_backup()
       and not @is_sealed {
     result.has(Envelope {
       from: :replica(@id),
-      to: :replica(ReplicaId { ..@id, index: 0 }),
+      to: :replica(primary_of(@id.shard)),
       message: :fetch_records(@log.size, @is_filling),
     })
   }
@@ -103,8 +110,8 @@ pub fn Replica.tick(edit self) -> List<Envelope> {
   if @has_retired() and not @is_filling { return [] }
 
   var sent = List.filled_by(@layout.voters, voter => @address(:voter(voter), :report(@report())))
-  if @id.index > 0 and not @is_sealed {
-    primary = ReplicaId { shard: @id.shard, index: 0 }
+  if @id.is_backup() and not @is_sealed {
+    primary = primary_of(@id.shard)
     sent.push(@address(:replica(primary), :fetch_records(@log.size, @is_filling)))
   }
 
@@ -151,7 +158,7 @@ pub fn Replica.receive(edit self, from: Node, message: Message) -> List<Envelope
   // It takes in all of a batch of its own epoch that leaves no gap.
   claim if message is :records(epoch, first, batch, _)
       and epoch == @epoch
-      and (@id.index > 0 or old @is_filling)
+      and (@id.is_backup() or old @is_filling)
       and first <= old @log.size
       and not old @is_sealed {
     @log.size == max(old @log.size, first + batch.size)
@@ -207,7 +214,7 @@ pub fn Replica.receive(edit self, from: Node, message: Message) -> List<Envelope
 
 // Other batches may have lost records, whose offsets are being reused.
 pub fn Replica.is_open_to(self, epoch: Epoch) -> Bool {
-  epoch == @epoch and (@id.index > 0 or @is_filling)
+  epoch == @epoch and (@id.is_backup() or @is_filling)
 }
 
 // The replica signs its own name, and reports just what it holds.
@@ -216,12 +223,12 @@ pub spec fn Replica.stands_by(self, envelope: Envelope) -> Bool {
     :report(report) => report.epoch == @epoch
       and report.mark.length == @log.size
       and report.mark.is_final == @is_sealed
-    :fetch_records(_, _) => @id.index > 0 and envelope.to == :replica(ReplicaId { ..@id, index: 0 })
-    :gather(report) => @id.index == 0
+    :fetch_records(_, _) => @id.is_backup() and envelope.to == :replica(primary_of(@id.shard))
+    :gather(report) => @id.is_primary()
       and report == @report()
       and envelope.to is :replica(other)
       and other.shard == @id.shard
-      and other.index > 0
+      and other.is_backup()
     :records(_, first, batch, rest) => is_batch_of(@log, first, batch)
       and (rest is :more) == (first + batch.size < @log.size)
       and (rest is :nothing_ever) == @ends_at(first + batch.size)
@@ -267,7 +274,7 @@ fn Replica.store(edit self, first: Size, batch: [Text], rest: Rest) {
   if @is_sealed or not first <= @log.size <= first + batch.size { return }
   @log.extend(batch[@log.size - first..])
   @is_sealed = rest is :nothing_ever
-  if @id.index > 0 and rest is not :more { @is_filling = false }
+  if @id.is_backup() and rest is not :more { @is_filling = false }
 }
 
 // A backup joins a new primary's epoch only once that has all of its log, and any seal. So nothing

@@ -1,6 +1,6 @@
 // What a voter has heard of the replicas' logs, and the cut that this allows.
 import ./cuts { Cut, Mark, ShardId }
-import ./messages { GroupSize, ReplicaId, Report }
+import ./messages { GroupSize, ReplicaId, Report, primary_of }
 
 pub type Reports {
   pub readonly replicas: GroupSize,
@@ -91,7 +91,7 @@ fn Reports.reached_by_all(self, shard: ShardId) -> Mark {
     if @all_end_at(shard, end) { result == end }
   }
 
-  primary = @latest(ReplicaId { shard, index: 0 })
+  primary = @latest(primary_of(shard))
   var reached = primary.mark
   for index in 1..@replicas {
     Report { epoch, mark } = @latest(ReplicaId { shard, index })

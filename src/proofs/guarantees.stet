@@ -28,7 +28,7 @@ pub proof fn replicas_hold_one_log(cluster: Cluster, shard: ShardId) {
 
   spec replicas = cluster.shards[shard]
   claim any replica in replicas { not replica.is_filling }
-  claim replicas[0].is_filling or replicas[0].log == cluster.stored(shard)
+  claim replicas[primary_index].is_filling or replicas[primary_index].log == cluster.stored(shard)
   claim every replica in replicas { replica.log.is_prefix_of(cluster.stored(shard)) }
   claim every replica in replicas {
     if replica.is_sealed {
@@ -143,7 +143,7 @@ pub proof fn reported_ends_retire(cluster: Cluster, id: VoterId, shard: ShardId)
     planned.mark(shard).is_final and planned.length(shard) == cluster.stored(shard).size
   }
 
-  spec primary = ReplicaId { shard, index: 0 }
+  spec primary = ReplicaId { shard, index: primary_index }
   spec end = voter.reports.mark(primary)
 
   // Each report is of a sealed log, and every sealed log of one era is its primary's.
@@ -169,7 +169,7 @@ pub proof fn labels_tell_batches_apart(cluster: Cluster, one: MessageId, other: 
       and first.message is :records(epoch, start, batch, _)
       and second.message is :records(_, _, other_batch, _) {
     spec log =
-      cluster.lineages[to.shard].era(if to.index == 0 { epoch - 1 } else { epoch }).source.log
+      cluster.lineages[to.shard].era(if to.is_primary() { epoch - 1 } else { epoch }).source.log
     prove ledger.is_batch_of(log, start, batch) and ledger.is_batch_of(log, start, other_batch)
     prove batch == other_batch
   }
