@@ -283,8 +283,8 @@ pub fn Cluster.tick(edit self, node: Node) {
 }
 
 // The message stays in flight, and may be delivered again, until it's discarded.
-pub fn Cluster.deliver(edit self, message_id: MessageId) {
-  require @in_flight.has(message_id)
+pub fn Cluster.deliver(edit self, message_id: MessageId, to: Node) {
+  proved require @in_flight.get(message_id)?.to == to
 
   // No message stops a node. These four only panic if a count overflows.
   claim never panics except [
@@ -294,13 +294,15 @@ pub fn Cluster.deliver(edit self, message_id: MessageId) {
     allegiance.Allegiance.lengthen_wait,
   ]
 
-  match @in_flight[message_id].to {
+  match to {
     :voter(id) => @deliver_to_voter(id, message_id)
     :replica(id) => @deliver_to_replica(id, message_id)
   }
 }
 
-pub fn Cluster.discard(edit self, message_id: MessageId) { _ = @in_flight.swap_remove(message_id) }
+pub fn Cluster.discard(edit self, message_id: MessageId) -> ignorable Envelope? {
+  @in_flight.swap_remove(message_id)
+}
 
 fn Cluster.tick_voter(edit self, id: VoterId) {
   sent = @voters[id].tick()

@@ -47,7 +47,7 @@ fn meddle(edit cluster: Cluster, edit observer: Observer, edit rng: random.Rng, 
   envelope = copy cluster.in_flight[id]
   crosses_gap = cut_off.has(envelope.from) != cut_off.has(envelope.to)
   if not crosses_gap and rng.below(10) > 0 {
-    cluster.deliver(id)
+    cluster.deliver(id, envelope.to)
     observer.inspect(cluster, envelope.to)
   }
 
@@ -63,7 +63,8 @@ fn run_calmly(edit cluster: Cluster, ticks: Int, down: [Node] = []) {
 
     while not cluster.in_flight.is_empty() {
       for id in cluster.in_flight.keys() {
-        if not down.has(cluster.in_flight[id].to) { cluster.deliver(id) }
+        to = cluster.in_flight[id].to
+        if not down.has(to) { cluster.deliver(id, to) }
         cluster.discard(id)
       }
     }
@@ -218,10 +219,11 @@ test "whatever is replaced, positions keep their records, and all that's still h
 
     had_primary = not cluster.shards[0][0].is_filling
     for id in cluster.in_flight.keys() {
-      if jammed.has((cluster.in_flight[id].from, cluster.in_flight[id].to)) { continue }
+      (from, to) = (cluster.in_flight[id].from, cluster.in_flight[id].to)
+      if jammed.has((from, to)) { continue }
       if rng.below(10) == 0 { delayed.add(id) }
       if delayed.has(id) and rng.below(10) > 0 { continue }
-      cluster.deliver(id)
+      cluster.deliver(id, to)
       cluster.discard(id)
       observer.inspect(cluster, :voter(0))
     }

@@ -2,7 +2,7 @@
 // shards that leaves sound.
 import ./cluster { Cluster, MessageId }
 import ./cuts { ShardId }
-import ./messages { Layout, Node, ReplicaId, primary_of }
+import ./messages { Envelope, Layout, Node, ReplicaId, primary_of }
 import ./network { Network }
 import ./scenario { Change }
 
@@ -93,12 +93,12 @@ pub fn Fleet.apply(edit self, change: Change) {
 }
 
 // A message is lost if it reaches a node that has crashed.
-pub fn Fleet.deliver(edit self, id: MessageId, to: Node) {
+pub inline fn Fleet.deliver(edit self, id: MessageId, to: Node) {
   proved require @cluster.in_flight.get(id)?.to == to
 
   if @crashed.has(to) { return }
   was_filling = @cluster.is_filling(to)
-  @cluster.deliver(id)
+  @cluster.deliver(id, to)
 
   // A newcomer that has just filled may make its shard sound, or be ready to hear that it retires.
   if was_filling and not @cluster.is_filling(to) {
@@ -126,7 +126,7 @@ pub fn Fleet.try_append(edit self, shard: ShardId, record: Str) -> Bool {
 // Has the network decide how long each copy of this message takes.
 pub fn Fleet.delays(edit self, from: Node, to: Node) -> List<Duration> { @network.delays(from, to) }
 
-pub fn Fleet.discard(edit self, id: MessageId) { @cluster.discard(id) }
+pub fn Fleet.discard(edit self, id: MessageId) -> ignorable Envelope? { @cluster.discard(id) }
 
 fn Fleet.restart(edit self, node: Node) {
   proved require @sound_shards is none

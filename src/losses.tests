@@ -1,4 +1,5 @@
 import ./agenda { Agenda }
+import ./batches { label_of }
 import ./messages { Envelope, ReplicaId }
 
 const backup: Node = :replica(ReplicaId { shard: 0, index: 1 })
@@ -14,7 +15,7 @@ fn reach(sendings: [(Size, Size, List<Duration>)]) -> Size {
       message: :records(0, first, List.filled(size, "x"), :more),
     }
 
-    _ = transit.send(edit agenda, id, envelope, 0s, delays)
+    _ = transit.send(edit agenda, id, label_of(envelope), 0s, delays)
   }
 
   furthest(transit, backup, 0, held: 0)

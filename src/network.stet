@@ -33,10 +33,10 @@ pub fn Network.delays(edit self, from: Node, to: Node) -> List<Duration> {
   if @is_isolated(from) or @is_isolated(to) or @happens(@loss) { return [] }
 
   least = base_delay + (@slowness.get(from) else 0s) + (@slowness.get(to) else 0s)
-  copies = if @happens(@duplication) { 2 } else { 1 }
-  var delays = List.filled_by(copies, _ => least + Duration.from_ms(@rng.between(0, @jitter.ms())))
-  delays.sort()
-  delays
+  if not @happens(@duplication) { return [least + @draw_jitter()] }
+
+  (one, other) = (least + @draw_jitter(), least + @draw_jitter())
+  [min(one, other), max(one, other)]
 }
 
 // No message that's sent now takes longer than this.
@@ -45,3 +45,5 @@ pub fn Network.longest_delay(self) -> Duration {
 }
 
 fn Network.happens(edit self, chance: Percent) -> Bool { @rng.below(100) < chance }
+
+fn Network.draw_jitter(edit self) -> Duration { Duration.from_ms(@rng.between(0, @jitter.ms())) }

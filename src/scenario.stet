@@ -12,7 +12,8 @@ pub type Destination = shard(ShardId) | any_shard | keyed(KeyId)
 pub type Action =
   | send(Destination, record: Text)
   | stream(Destination, count: Size, gap: Duration)
-  | change(Change)
+  // Without the box, each of a scenario's millions of records would take more room.
+  | change(Box<Change>)
 
 // An action on the machines or their network.
 pub type Change =
@@ -114,7 +115,7 @@ fn Scenario.read_action(edit self, verb: Verb, operands: [Str], line: Str) -> Ac
     (:send, [name, _, ..]) => :send(@read_destination(name), after_words(line, 3))
     (:stream, [name, count, "every", gap]) =>
       :stream(@read_destination(name), read_count(count), read_duration(gap))
-    else => :change(@read_change(verb, operands))
+    else => :change(Box.of(@read_change(verb, operands)))
   }
 }
 

@@ -1,3 +1,5 @@
+fn changing(change: Change) -> Action { :change(Box.of(change)) }
+
 test "every kind of line is read" {
   scenario = parse("""
     # A comment.
@@ -22,19 +24,19 @@ test "every kind of line is read" {
   backup: Node = :replica(ReplicaId { shard: 0, index: 2 })
   expect scenario.layout == Layout { voters: 2, replicas: 3 } and scenario.shard_names == ["books"]
   expect scenario.steps.map(step => (step.time, step.action)) == [
-    (0s, :change(:add_shard)),
+    (0s, changing(:add_shard)),
     (0s, :send(:shard(0), "Ito  cites #4")),
     (5ms, :stream(:any_shard, 10, 2ms)),
-    (1s, :change(:slow([backup], 1500ms))),
-    (1s, :change(:crash([:voter(0), :voter(1)]))),
-    (1s, :change(:restart([:voter(1)]))),
-    (1s, :change(:isolate([backup]))),
-    (1s, :change(:reconnect([backup]))),
-    (1s, :change(:replace(ReplicaId { shard: 0, index: 1 }))),
-    (1m, :change(:lose(10))),
-    (1m, :change(:duplicate(100))),
-    (1m, :change(:jitter(0s))),
-    (1h, :change(:retire(0))),
+    (1s, changing(:slow([backup], 1500ms))),
+    (1s, changing(:crash([:voter(0), :voter(1)]))),
+    (1s, changing(:restart([:voter(1)]))),
+    (1s, changing(:isolate([backup]))),
+    (1s, changing(:reconnect([backup]))),
+    (1s, changing(:replace(ReplicaId { shard: 0, index: 1 }))),
+    (1m, changing(:lose(10))),
+    (1m, changing(:duplicate(100))),
+    (1m, changing(:jitter(0s))),
+    (1h, changing(:retire(0))),
   ]
   expect scenario.node_name(backup) == "books/2"
 }

@@ -1,5 +1,6 @@
 // Plays a scenario on a cluster, in simulated time. The same seed always gives the same run.
 import ./agenda { Agenda, tick_interval }
+import ./batches { label_of }
 import ./cluster { MessageId }
 import ./cuts { ShardId }
 import ./fleet { Fleet }
@@ -138,12 +139,12 @@ fn Simulation.tick(edit self) {
 }
 
 fn Simulation.deliver(edit self, id: MessageId) {
-  is_last_copy = @transit.release(id, @fleet.cluster.in_flight)
+  is_last_copy = @transit.release(id)
 
   // The message has gone if it was for a machine that has since been replaced.
   to = copy @fleet.cluster.in_flight.get(id)?.to else return
   @fleet.deliver(id, to)
-  if is_last_copy { @fleet.discard(id) }
+  if is_last_copy and @fleet.discard(id) is some(discarded) { @transit.forget(discarded) }
   @route_new_messages()
   @note_commit(to)
 }
@@ -159,8 +160,9 @@ fn Simulation.note_commit(edit self, node: Node) {
 fn Simulation.route_new_messages(edit self) {
   for id in @routed_count..@fleet.cluster.sent_count {
     envelope = @fleet.cluster.in_flight[id]
+    label = label_of(envelope)
     delays = @fleet.delays(envelope.from, envelope.to)
-    if not @transit.send(edit @agenda, id, envelope, @now, delays) { @fleet.discard(id) }
+    if not @transit.send(edit @agenda, id, label, @now, delays) { @fleet.discard(id) }
   }
 
   @routed_count = @fleet.cluster.sent_count

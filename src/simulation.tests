@@ -13,6 +13,10 @@ fn simulation_of(script: Str, seed: Int = 1) -> Simulation {
   Simulation(scenario.parse(script.replace(";", "\n")), seed)
 }
 
+fn schedule(edit simulation: Simulation, time: Duration, change: Change) {
+  simulation.agenda.schedule_step(time, :change(Box.of(change)))
+}
+
 fn Simulation.feed(self) -> List<Text> {
   List.filled_by(@history().feed_size(), position => {
     source = @history().locate(position) else panic("positions are consecutive")
@@ -357,8 +361,8 @@ test "a run that stalls after many elections is really stuck" {
   for at, first in faults {
     for second in faults[at..] {
       var simulation = copy worn
-      simulation.agenda.schedule_step(end, :change(first))
-      simulation.agenda.schedule_step(end, :change(second))
+      schedule(edit simulation, end, first)
+      schedule(edit simulation, end, second)
       simulation.expect_to_stall_only_if_stuck()
     }
   }
@@ -779,7 +783,8 @@ fn Mishap.steps(self, time: Duration, replicas: Int) -> Text {
 fn Simulation.most_within_reach(self, shard: ShardId) -> Size {
   var cluster = copy @fleet.cluster
   for id in deliveries_in_order(@agenda) {
-    if cluster.in_flight.get(id)?.message is some(:records(_, _, _, _)) { cluster.deliver(id) }
+    to = copy cluster.in_flight.get(id)?.to else continue
+    if cluster.in_flight[id].message is :records(_, _, _, _) { cluster.deliver(id, to) }
   }
 
   cluster.shards[shard].map(replica => replica.log.size).max() else panic("a shard has replicas")
@@ -983,9 +988,7 @@ fn Contest.new(size: Int, slowness: Duration) -> Contest {
   contest
 }
 
-fn Contest.act(edit self, change: Change) {
-  @simulation.agenda.schedule_step(@simulation.now, :change(change))
-}
+fn Contest.act(edit self, change: Change) { schedule(edit @simulation, @simulation.now, change) }
 
 fn Contest.wait(edit self, pause: Duration) { _ = @simulation.run(@simulation.now + pause) }
 
@@ -1124,11 +1127,11 @@ test "while a majority of the voters can be reached, however slowly, the feed go
   // Just a majority are left, so each of them is needed.
   for at in 0..size {
     nodes: List<Node> = [:voter((first_down + at) % size)]
-    simulation.agenda.schedule_step(time, :change(:reconnect(nodes)))
+    schedule(edit simulation, time, :reconnect(nodes))
     if at < (size - 1) / 2 {
-      simulation.agenda.schedule_step(time, :change(:crash(nodes)))
+      schedule(edit simulation, time, :crash(nodes))
     } else if simulation.fleet.crashed.has(nodes[0]) {
-      simulation.agenda.schedule_step(time, :change(:restart(nodes)))
+      schedule(edit simulation, time, :restart(nodes))
     }
   }
 

@@ -25,13 +25,12 @@ pub fn Transit.send(
   edit self,
   edit agenda: Agenda,
   id: MessageId,
-  envelope: Envelope,
+  label: Label?,
   now: Duration,
   delays: [Duration],
 ) -> Bool {
   if delays.is_empty() { return false }
 
-  label = label_of(envelope)
   if label is none and delays is [delay] {
     _ = agenda.schedule_delivery(now + delay, id)
     return true
@@ -47,17 +46,18 @@ pub fn Transit.send(
 }
 
 // Notes that the message's next copy has been delivered. Returns whether that was the last.
-pub fn Transit.release(edit self, id: MessageId, in_flight: Map<MessageId, Envelope>) -> Bool {
+pub fn Transit.release(edit self, id: MessageId) -> Bool {
   edit copies = @copies.get(id) else return true
   copies.pop(is_sooner)
   if not copies.is_empty() { return false }
 
   _ = @copies.swap_remove(id)
-  if in_flight.get(id) is some(envelope) and label_of(envelope) is some(label) {
-    _ = @batches.swap_remove(label)
-  }
-
   true
+}
+
+// A message that has been discarded can't stand for later batches.
+pub fn Transit.forget(edit self, discarded: Envelope) {
+  if label_of(discarded) is some(label) { _ = @batches.swap_remove(label) }
 }
 
 // A batch that has gone with a replaced machine can't stand for those that the newcomer is sent.
