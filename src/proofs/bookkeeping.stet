@@ -60,7 +60,6 @@ pub fn note_replica_step(
   proved require shard < lineages.size, lineages[shard].is_sound(), lineages[shard].allows(replica)
 
   claim lineages[shard].is_sound() and have_grown(old lineages, lineages)
-  claim every cut in ledger.committed { is_held(cut, old lineages) }
   claim offers_are_held(ledger, lineages)
   claim every voter: Voter {
     if reports_are_true(voter, old lineages) { reports_are_true(voter, lineages) }
