@@ -106,12 +106,12 @@ fn run_wildly(
   stored
 }
 
-type Few = Int where 1 <= it <= 5
+type SmallGroup = Int where 1 <= it <= 5
 
 test "whatever the network does, every stored record ends up once in one feed" (
   seed: u32,
-  voters: Few,
-  replicas: Few,
+  voters: SmallGroup,
+  replicas: SmallGroup,
 ) {
   var rng = random.new(seed), observer = Observer {}, cluster = Cluster(Layout { voters, replicas })
   cluster.add_shard()
@@ -135,8 +135,8 @@ test "whatever the network does, every stored record ends up once in one feed" (
 
 test "the other shards finish while a replica and a minority of the voters stay down" (
   seed: u32,
-  voters: Few,
-  replicas: Few,
+  voters: SmallGroup,
+  replicas: SmallGroup,
 ) {
   var rng = random.new(seed), observer = Observer {}, cluster = Cluster(Layout { voters, replicas })
   for _ in 0..3 { cluster.add_shard() }

@@ -1,6 +1,6 @@
 // These tests run the real main on a simulated machine.
 import server/scenarios { CommandResult, run_command }
-import ./helpers { Troubles, steps_at }
+import ./helpers { Millis, Troubles, rows_of, steps_at }
 
 const library: Str = embed "../examples/library.txt"
 
@@ -136,11 +136,6 @@ test "a record can't send control codes to the terminal" with scenarios {
     printed = run_command("feed -", input: "0s add a\n0s send a Müller\u{1b}[2J\u{202e}").stdout
     expect printed.ends_with("  Müller\u{fffd}[2J\u{fffd}\n")
   })
-}
-
-// The words of each line below the heading.
-fn rows_of(output: Str) -> List<List<Text>> {
-  output.lines()[1..].map(line => line.words().map(word => copy word))
 }
 
 type Shard = a | b | c
@@ -298,15 +293,13 @@ test "a stall doesn't change the codes of locate and position" with scenarios {
   })
 }
 
-type Millis = Int where 0 <= it <= 40
-
 test "feed exits with 0 only if it printed every record that wasn't refused" (
   time: Millis,
   troubles: Troubles,
 ) with scenarios {
   // Each record that follows the troubles may be stored or refused.
   input = "0s add a\n0s send a x\n{steps_at(1ms * time, troubles)}"
-  sent = 1 + troubles.count(trouble => trouble is :send)
+  sent = 1 + troubles.count(trouble => trouble.incident is :send)
   with_tool(() => {
     result = run_command("feed -", input)
     refusals = result.stderr.lines().first_where(line => line.ends_with(" refused"))

@@ -1,10 +1,12 @@
 import ./agenda { deliveries_in_order, next_step }
 import ./cuts { Mark }
-import ./helpers { Target, Troubles, steps_at }
+import ./helpers {
+  Breakage, Fault, Few, Incident, Mishaps, Pair, Pause, Seconds, Target, Trio, Troubles, breakages,
+  steps_at, timed_steps,
+}
 import ./history { Source }
 import ./lull { measure_progress }
 import ./messages { batch_size }
-import ./scenario { Change }
 
 data Outcome { feed: Text, ending: Ending = :settled, refused: Size = 0 }
 
@@ -13,8 +15,12 @@ fn simulation_of(script: Str, seed: Int = 1) -> Simulation {
   Simulation(scenario.parse(script.replace(";", "\n")), seed)
 }
 
-fn schedule(edit simulation: Simulation, time: Duration, change: Change) {
-  simulation.agenda.schedule_step(time, :change(Box.of(change)))
+// Adds steps for the voters to a run that has begun.
+fn schedule(edit simulation: Simulation, script: Str) {
+  lines = "voters {simulation.fleet.cluster.voters.size}; {script}".replace(";", "\n")
+  for step in scenario.parse(lines).steps {
+    simulation.agenda.schedule_step(step.time, step.action)
+  }
 }
 
 fn Simulation.feed(self) -> List<Text> {
@@ -115,14 +121,6 @@ test "a run depends on its seed, and on nothing else" {
   expect runs[0] == runs[1] and runs[0] != runs[2]
 }
 
-type Trio = Int where 0 <= it <= 2
-type Breakage = crash | isolate | slow
-
-// None of these is ever mended, and the slow one outlasts the test.
-fn Breakage.action(self, node: Str) -> Text {
-  if self is :slow { "slow {node} 1h" } else { "{@name} {node}" }
-}
-
 // When each of the shard's records was given its position, for those that have one.
 fn Simulation.commit_times(self, shard: ShardId) -> List<Duration> {
   List.filled_by(@history().latest().length(shard), offset => {
@@ -134,10 +132,11 @@ fn Simulation.commit_times(self, shard: ShardId) -> List<Duration> {
 
 test "a broken shard doesn't delay another's records at all" {
   (broken, healthy) = each((0, 1), (1, 0))
-  (fault, start) = (each(Breakage.all).action("s{broken}/{each(0, 1)}"), each(0ms, 100ms))
+  start = each(0ms, 100ms)
+  fault = each(breakages).steps(start, "s{broken}/{each(0, 1)}")
   opening = "0s add s0; 0s add s1; 0s stream s0 9 every 25ms; 0s stream s1 9 every 25ms"
   var calm = simulation_of(opening)
-  var troubled = simulation_of("{opening}; {start} send s{broken} stranded; {start} {fault}")
+  var troubled = simulation_of("{opening}; {start} send s{broken} stranded; {fault}")
   expect calm.run(300ms) == :settled and troubled.run(300ms) == :out_of_time
 
   expect troubled.commit_times(broken).size == start.ms() / 25
@@ -159,7 +158,7 @@ test "in a storm that never ends, the healthy shards finish and the broken one w
     voters 3; replicas 3; 0s add s0; 0s add s1; 0s add s2; 0s lose 20%; 0s duplicate 20%
     0s jitter 20ms; 0s stream s0 3 every 50ms; 0s stream s1 3 every 50ms; 0s stream s2 3 every 50ms
     300ms send s{broken} stranded; 300ms retire s{broken}
-    300ms {breakage.action("s{broken}/{index}")}
+    {breakage.steps(300ms, "s{broken}/{index}")}
     400ms restart voter; 400ms crash voter/{lost_voter}; 400ms stream s{busy} 5 every 40ms
     450ms add s{added}; 450ms stream s{added} 4 every 40ms; 500ms send s{retiring} last
     500ms retire s{retiring}
@@ -332,8 +331,6 @@ fn Simulation.expect_to_stall_only_if_stuck(edit self) {
   expect measure_progress(@fleet) == progress
 }
 
-type Seconds = Int where 1 <= it <= 60
-
 test "a run that stalls after a spell of slowness is really stuck" (
   slow: Target,
   spell: Seconds,
@@ -341,8 +338,8 @@ test "a run that stalls after a spell of slowness is really stuck" (
 ) {
   end = 1s + 1s * spell
   var simulation = simulation_of("""
-    0s add a; 1s slow {slow.node()} 12s; 1s send a a0
-    {end} slow {slow.node()} 0s; {end} crash {each(slow, Target.first_leader).node()}
+    0s add a; 1s slow {slow.node} 12s; 1s send a a0
+    {end} slow {slow.node} 0s; {end} crash {each(slow, Target.first_leader).node}
     {steps_at(end, troubles)}
     """)
   simulation.expect_to_stall_only_if_stuck()
@@ -352,17 +349,13 @@ test "a run that stalls after many elections is really stuck" {
   // The elections take long to play, so every case starts from a copy of one run.
   (script, end) = failovers(110)
   worn = after("0s add a; {script} {end} send a a0", end - 1ms)
-  faults = [0, 1, 2].flat_map(id => {
-    nodes: List<Node> = [:voter(id)]
-    actions: List<Change> = [:crash(nodes), :restart(nodes), :isolate(nodes)]
-    actions
-  })
+  kinds: [Incident] = [:crash, :restart, :isolate]
+  faults = [0, 1, 2].flat_map(id => kinds.map(kind => kind.steps(end, "voter/{id}")))
 
   for at, first in faults {
     for second in faults[at..] {
       var simulation = copy worn
-      schedule(edit simulation, end, first)
-      schedule(edit simulation, end, second)
+      schedule(edit simulation, first + second)
       simulation.expect_to_stall_only_if_stuck()
     }
   }
@@ -394,7 +387,7 @@ test "what's held in messages doesn't grow with a node's slowness" (
   // The new shard's backup lacks 200 records, and its replicas and voter 0 lack 200 cuts.
   script = """
     0s add old; 0s crash voter/0; 0s stream old 200 every 10ms
-    3s add a; 3s slow {slow.node()} {lag}s; 3s restart voter/0; 3s stream a 200 every 0s
+    3s add a; 3s slow {slow.node} {lag}s; 3s restart voter/0; 3s stream a 200 every 0s
     3s lose {chance}%; 3s duplicate {chance}%; 3s jitter {chance}ms
     """
   var simulation = simulation_of(script, seed)
@@ -421,8 +414,6 @@ test "a stream's records arrive ahead of a later step at the same time" {
     == Outcome { feed: "citation 1 citation 2 citation 3 x" }
   expect play("0s stream a 2 every 1s; 1s retire a") == Outcome { feed: "citation 1 citation 2" }
 }
-
-type Few = Int where 0 <= it <= 4
 
 test "a stream is the same as sending each of its records at its line" (
   seed: Int,
@@ -509,9 +500,7 @@ test "a refused record for any doesn't move the turn, not even the very first" {
   expect after("0s add a; 0s add b; {refusal}; 0s send any q", 0s).logs() == ["q", "", ""]
 }
 
-type Pair = Int where 0 <= it <= 1
-
-type Move =
+type Traffic =
   | send_any
   | burst(count: Few)
   | send_keyed(key: Pair)
@@ -519,13 +508,8 @@ type Move =
   | send(shard: Trio)
   | add
   | retire(shard: Trio)
-  | crash(shard: Trio, index: Pair)
-  | restart(shard: Trio, index: Pair)
-  | isolate(shard: Trio, index: Pair)
-  | reconnect(shard: Trio, index: Pair)
-  | slow(shard: Trio)
-  | replace(shard: Trio, index: Pair)
 
+type Move = traffic(Traffic) | fault(Fault, shard: Trio, index: Pair)
 type Moves = List<Move> where it.size <= 30
 
 // Where records go, from the rules alone.
@@ -545,11 +529,18 @@ fn PlainShard.is_sound(self) -> Bool {
   not @is_retiring and not @crashed.has(true) and not @isolated.has(true) and not @filling.has(true)
 }
 
-// Returns false if it's declined.
-fn PlainShard.replace(edit self, index: Pair) -> Bool {
-  if @filling[1 - index] { return false }
-  (@filling[index], @crashed[index], @isolated[index]) = (true, false, false)
-  if index == 0 { @log = [] }
+// Returns false for a replacement that's declined.
+fn PlainShard.suffer(edit self, fault: Fault, index: Pair) -> Bool {
+  if fault is :crash { @crashed[index] = true }
+  if fault is :restart | :mend { @crashed[index] = false }
+  if fault is :isolate { @isolated[index] = true }
+  if fault is :reconnect | :mend { @isolated[index] = false }
+  if fault is :replace {
+    if @filling[1 - index] { return false }
+    (@filling[index], @crashed[index], @isolated[index]) = (true, false, false)
+    if index == 0 { @log = [] }
+  }
+
   true
 }
 
@@ -593,57 +584,45 @@ test "records go to the shards that a plain model chooses" (moves: Moves) {
   var script = "0s add s0; 0s add s1; 0s add s2; 0s lose {loss}%", streamed = 0, declined = 0
   var plain = PlainShards { shards: List.filled(3, PlainShard {}) }
   for at, move in moves {
-    if move is :replace(_, _) and loss < 100 { continue }
-    script.add("; {at}ms ")
     match move {
-      :send_any => {
-        script.add("send any {at}")
+      :fault(fault, shard, index) => if fault is not :replace or loss == 100 {
+        nodes = if fault is :slow { "s{shard}" } else { "s{shard}/{index}" }
+        script.add("; {fault.steps(1ms * at, nodes)}")
+        if not plain.shards[shard].suffer(fault, index) { declined += 1 }
+      }
+      :traffic(:send_any) => {
+        script.add("; {at}ms send any {at}")
         plain.send_any("{at}")
       }
-      :burst(count) => {
-        script.add("stream any {count} every 100us")
+      :traffic(:burst(count)) => {
+        script.add("; {at}ms stream any {count} every 100us")
         for _ in 0..count {
           streamed += 1
           plain.send_any("citation {streamed}")
         }
       }
-      :send_keyed(key) => {
-        script.add("send any:s{key} {at}")
+      :traffic(:send_keyed(key)) => {
+        script.add("; {at}ms send any:s{key} {at}")
         plain.send_keyed(key, "{at}")
       }
-      :burst_keyed(key, count) => {
-        script.add("stream any:s{key} {count} every 100us")
+      :traffic(:burst_keyed(key, count)) => {
+        script.add("; {at}ms stream any:s{key} {count} every 100us")
         for _ in 0..count {
           streamed += 1
           plain.send_keyed(key, "citation {streamed}")
         }
       }
-      :send(shard) => {
-        script.add("send s{shard} {at}")
+      :traffic(:send(shard)) => {
+        script.add("; {at}ms send s{shard} {at}")
         plain.send(shard, "{at}")
       }
-      :add => {
-        script.add("add s{plain.shards.size}")
+      :traffic(:add) => {
+        script.add("; {at}ms add s{plain.shards.size}")
         plain.shards.push(PlainShard {})
       }
-      :retire(shard) => {
-        script.add("retire s{shard}")
+      :traffic(:retire(shard)) => {
+        script.add("; {at}ms retire s{shard}")
         plain.shards[shard].is_retiring = true
-      }
-      :crash(shard, index) | :restart(shard, index) => {
-        script.add("{if move is :crash(_, _) { "crash" } else { "restart" }} s{shard}/{index}")
-        plain.shards[shard].crashed[index] = move is :crash(_, _)
-      }
-      :isolate(shard, index) | :reconnect(shard, index) => {
-        script.add(
-          "{if move is :isolate(_, _) { "isolate" } else { "reconnect" }} s{shard}/{index}"
-        )
-        plain.shards[shard].isolated[index] = move is :isolate(_, _)
-      }
-      :slow(shard) => script.add("slow s{shard} 1h")
-      :replace(shard, index) => {
-        script.add("replace s{shard}/{index}")
-        if not plain.shards[shard].replace(index) { declined += 1 }
       }
     }
   }
@@ -655,8 +634,8 @@ test "records go to the shards that a plain model chooses" (moves: Moves) {
 
 test "a newcomer is running, connected and not slow, whatever the old machine was" {
   node = each("a/0", "a/1")
-  fault = each(Breakage.all).action(node)
-  script = "0s send a a0; 100ms {fault}; 1s replace {node}; 1100ms send a a1"
+  fault = each(breakages).steps(100ms, node)
+  script = "0s send a a0; {fault}; 1s replace {node}; 1100ms send a a1"
   expect play(script, until: 1200ms) == Outcome { feed: "a0 a1" }
 }
 
@@ -689,7 +668,7 @@ test "a shard of three recovers from losing any two" {
 
 test "a declined replacement changes nothing, not even the old machine's faults" {
   (opening, node) = each(("replicas 1; 0s add a", "a/0"), ("0s add a; 1s replace a/0", "a/1"))
-  script = "{opening}; 1s {each(Breakage.all).action(node)}; 1s send a x"
+  script = "{opening}; {each(breakages).steps(1s, node)}; 1s send a x"
   (plain, declined) = (after("{script}; 1s lose 0%", 2s), after("{script}; 1s replace {node}", 2s))
   expect (plain.fleet.declined, declined.fleet.declined) == (0, 1)
   expect declined.fleet.cluster.shards == plain.fleet.cluster.shards
@@ -763,21 +742,6 @@ test "filling is progress, however long it takes" {
   expect simulation.run() == :settled and simulation.now > 1m
 }
 
-type Mishap = retire | replace(Trio) | crash(Trio) | isolate(Trio) | slow(Trio) | mend(Trio)
-type Pause = Int where 0 <= it <= 30
-type Mishaps = List<(Pause, Mishap)> where it.size <= 12
-
-fn Mishap.steps(self, time: Duration, replicas: Int) -> Text {
-  match self {
-    :retire => "{time} retire a"
-    :replace(index) => "{time} replace a/{index % replicas}"
-    :crash(index) => "{time} crash a/{index % replicas}"
-    :isolate(index) => "{time} isolate a/{index % replicas}"
-    :slow(index) => "{time} slow a/{index % replicas} 40ms"
-    :mend(index) => "{time} restart a/{index % replicas}; {time} reconnect a/{index % replicas}"
-  }
-}
-
 // The most records that a replica of the shard would hold, if all were running, and got the batches
 // that are on their way, in the order that those are due.
 fn Simulation.most_within_reach(self, shard: ShardId) -> Size {
@@ -819,11 +783,7 @@ test "whatever is replaced in a storm, each stored record ends up in the feed or
     replicas {replicas}; 0s add a; 0s lose 10%; 0s duplicate 10%; 0s jitter 15ms
     0s stream a 40 every 10ms
     """
-  var time = 50ms
-  for (pause, mishap) in mishaps {
-    time += 1ms * pause
-    script.add("; {mishap.steps(time, replicas)}")
-  }
+  for (_, step) in timed_steps(mishaps, replicas) { script.add("; {step}") }
 
   var simulation = simulation_of("{script}; 500ms restart a; 500ms reconnect a", seed)
   var audit = Audit {}
@@ -842,7 +802,8 @@ test "whatever is replaced in a storm, each stored record ends up in the feed or
   }
 
   // Only the primary ever has a record to itself.
-  expect audit.lost == 0 or mishaps.any(step => step.1 is :replace(index) and index % replicas == 0)
+  expect audit.lost == 0
+    or mishaps.any(mishap => mishap.incident is :replace and mishap.index % replicas == 0)
 }
 
 test "a record that no replica holds is waiting just while it can still be taken" (
@@ -913,12 +874,7 @@ test "in a storm, a key's records keep their order while it keeps its home" (
     0s stream any:k 40 every 10ms; 0s stream any:j 40 every 10ms; 0s stream any 40 every 10ms
     """
   var steps: List<(Duration, Text)> = [(200ms, "200ms crash b/0"), (300ms, "300ms restart b/0")]
-  var time = 50ms
-  for (pause, mishap) in mishaps {
-    time += 1ms * pause
-    steps.push((time, mishap.steps(time, replicas: 2)))
-  }
-
+  steps.append(timed_steps(mishaps, replicas: 2))
   for (_, step) in steps.sorted_by(step => step.0) { script.add("; {step}") }
   var simulation = simulation_of("{script}; 500ms restart a; 500ms reconnect a", seed)
 
@@ -949,18 +905,13 @@ test "in a storm, a key's records keep their order while it keeps its home" (
   expect feed.size + simulation.lost() + simulation.intake.refused == 120
 }
 
-// A fault in one of the slow voters, or a restart of the fast leader or all of its fast followers.
-type VoterFault =
-  | restart_leader
-  | restart_followers
-  | restart(Pair)
-  | crash(Pair)
-  | isolate(Pair)
-  | reconnect(Pair)
-  | slow_further(Pair)
+type VoterFault = Incident where it is :restart | :crash | :isolate | :reconnect | :slow
+
+// The fast voters have to stay a majority, so they only restart, whatever fault is drawn.
+type Victim = leader | fast_followers | first_slow | last_slow | all_slow
 
 type Wait = Int where 0 <= it <= 3000
-type VoterFaults = List<(Wait, VoterFault)> where it.size <= 4
+type VoterFaults = List<(Wait, Victim, VoterFault)> where it.size <= 4
 type Slowness = Int where 700 <= it <= 1200
 
 // A busy cluster whose voters are fast, but for the largest minority. Those have the highest
@@ -983,12 +934,21 @@ fn Contest.new(size: Int, slowness: Duration) -> Contest {
     slowness,
   }
 
-  contest.act(:slow(contest.slow, slowness))
+  for id in size / 2 + 1..size {
+    schedule(edit contest.simulation, "0s slow voter/{id} {slowness}")
+  }
+
   contest.wait(slowness * 3)
   contest
 }
 
-fn Contest.act(edit self, change: Change) { schedule(edit @simulation, @simulation.now, change) }
+// A voter that's slowed here gets slower than the slow ones began.
+fn Contest.act(edit self, fault: VoterFault, voters: [Node]) {
+  for voter in voters {
+    :voter(id) = voter else panic("only voters contest")
+    schedule(edit @simulation, fault.steps(@simulation.now, "voter/{id}", @slowness + 300ms))
+  }
+}
 
 fn Contest.wait(edit self, pause: Duration) { _ = @simulation.run(@simulation.now + pause) }
 
@@ -998,19 +958,17 @@ fn Contest.leader(self) -> Node {
 
 fn Contest.fast_followers(self) -> List<Node> { @fast.filter(node => node != @leader()) }
 
-fn Contest.suffer(edit self, faults: [(Wait, VoterFault)]) {
-  for (pause, fault) in faults {
+fn Contest.suffer(edit self, faults: [(Wait, Victim, VoterFault)]) {
+  for (pause, victim, fault) in faults {
     @wait(1ms * pause)
-    if fault is :restart_leader { @losses.push(@simulation.now) }
-    @act(match fault {
-      :restart_leader => :restart([@leader()])
-      :restart_followers => :restart(@fast_followers())
-      :restart(which) => :restart([@slow[which % @slow.size]])
-      :crash(which) => :crash([@slow[which % @slow.size]])
-      :isolate(which) => :isolate([@slow[which % @slow.size]])
-      :reconnect(which) => :reconnect([@slow[which % @slow.size]])
-      :slow_further(which) => :slow([@slow[which % @slow.size]], @slowness + 300ms)
-    })
+    if victim is :leader { @losses.push(@simulation.now) }
+    match victim {
+      :leader => @act(:restart, [@leader()])
+      :fast_followers => @act(:restart, @fast_followers())
+      :first_slow => @act(fault, [@slow[0]])
+      :last_slow => @act(fault, [@slow[@slow.size - 1]])
+      :all_slow => @act(fault, @slow)
+    }
   }
 }
 
@@ -1019,13 +977,13 @@ test "a leader that a majority keep hearing from keeps the lead" (
   faults: VoterFaults,
 ) {
   var contest = Contest(each(3, 5), 1ms * slowness)
-  contest.suffer([(0, :restart_leader)] + faults)
+  contest.suffer([(0, :leader, :restart)] + faults)
   contest.wait(contest.slowness * each(1, 3, 8))
 
   // Whatever the slow voters are doing by now, the leader can go on with them alone.
-  contest.act(:restart(contest.slow))
-  contest.act(:reconnect(contest.slow))
-  contest.act(:crash(contest.fast_followers()))
+  contest.act(:restart, contest.slow)
+  contest.act(:reconnect, contest.slow)
+  contest.act(:crash, contest.fast_followers())
   contest.wait(contest.slowness * 12)
 
   commits = contest.simulation.commits
@@ -1076,7 +1034,7 @@ test "a fast majority replace a lost leader after one wait, or two if a slow vot
   contest.wait(1s + 1ms * pause)
 
   wait = contest.longest_wait()
-  contest.act(:restart([contest.leader()]))
+  contest.act(:restart, [contest.leader()])
   contest.wait(3ms)
   expect contest.time_to_next_cut() is some(gap) and gap <= wait * 2 + 60ms
   expect contest.simulation.commits.all(commit => contest.fast.has(commit.leader))
@@ -1087,9 +1045,9 @@ test "a fast majority that comes back doesn't wait for a slow voter's election t
   // which the others hear after four. They'd hear after six that one of them had won.
   var contest = Contest(each(3, 5), 1s)
   leader = contest.leader()
-  contest.act(:crash([leader]))
+  contest.act(:crash, [leader])
   contest.wait(250ms * each(1..24))
-  contest.act(:restart([leader]))
+  contest.act(:restart, [leader])
   expect contest.time_to_next_cut() is some(gap) and gap <= 500ms
 
   contest.wait(10s)
@@ -1097,8 +1055,8 @@ test "a fast majority that comes back doesn't wait for a slow voter's election t
 }
 
 type Quintet = Int where 0 <= it <= 4
-type Upset = slow(Wait) | restart | crash | isolate | reconnect
-type Upsets = List<(Wait, Quintet, Upset)> where it.size <= 8
+data Upset { pause: Wait, id: Quintet, fault: VoterFault, delay: Wait }
+type Upsets = List<Upset> where it.size <= 8
 
 test "while a majority of the voters can be reached, however slowly, the feed goes on" (
   seed: Int,
@@ -1109,16 +1067,9 @@ test "while a majority of the voters can be reached, however slowly, the feed go
   (size, jitter) = (each(3, 4, 5), each(0ms, 300ms))
   var script = "voters {size}; 0s add a; 0s jitter {jitter}; 0s send a x", time = 0ms
   for id in 0..size { script.add("; 0s slow voter/{id} {slowness[id] / 3}ms") }
-  for (pause, id, upset) in upsets {
-    time += 1ms * pause
-    node = "voter/{id % size}"
-    script.add(match upset {
-      :slow(delay) => "; {time} slow {node} {delay / 3}ms"
-      :restart => "; {time} restart {node}"
-      :crash => "; {time} crash {node}"
-      :isolate => "; {time} isolate {node}"
-      :reconnect => "; {time} reconnect {node}"
-    })
+  for upset in upsets {
+    time += 1ms * upset.pause
+    script.add("; {upset.fault.steps(time, "voter/{upset.id % size}", 1ms * (upset.delay / 3))}")
   }
 
   var simulation = simulation_of("{script}; {time} send a y", seed)
@@ -1126,12 +1077,12 @@ test "while a majority of the voters can be reached, however slowly, the feed go
 
   // Just a majority are left, so each of them is needed.
   for at in 0..size {
-    nodes: List<Node> = [:voter((first_down + at) % size)]
-    schedule(edit simulation, time, :reconnect(nodes))
+    id = (first_down + at) % size
+    schedule(edit simulation, "{time} reconnect voter/{id}")
     if at < (size - 1) / 2 {
-      schedule(edit simulation, time, :crash(nodes))
-    } else if simulation.fleet.crashed.has(nodes[0]) {
-      schedule(edit simulation, time, :restart(nodes))
+      schedule(edit simulation, "{time} crash voter/{id}")
+    } else if simulation.fleet.crashed.has(:voter(id)) {
+      schedule(edit simulation, "{time} restart voter/{id}")
     }
   }
 

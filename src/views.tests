@@ -1,7 +1,4 @@
-import ./helpers { Troubles, steps_at }
-
-// The first cut is committed at 22ms, and has reached every node by 33ms.
-type Millis = Int where 0 <= it <= 40
+import ./helpers { Millis, Pair, Troubles, rows_of, steps_at }
 
 test "a run that stalls says what it was waiting for, and one that settles has nothing waiting" (
   time: Millis,
@@ -25,14 +22,13 @@ test "so does one with a replacement, apart from newcomers that are down" (
   reasons = run.summary()[1..]
     .filter(line => not line.ends_with(" refused") and not line.ends_with(" lost"))
   if run.ending is :settled {
-    is_hit = after.any(trouble => trouble is :crash(_) | :isolate(_))
+    is_hit = after.any(trouble => trouble.incident is :crash | :isolate)
     expect reasons.all(line => is_hit and line.ends_with(" is still filling"))
   } else {
     expect not reasons.is_empty()
   }
 }
 
-type Pair = Int where 0 <= it <= 1
 type Sendings = List<(Millis, Troubles, Pair)> where it.size <= 6
 
 test "the summary counts the keys that are split between shards, and the rest are in order" (
@@ -49,7 +45,7 @@ test "the summary counts the keys that are split between shards, and the rest ar
   run = Run(scenario.parse(script), 1, none)
   expect run.ending is :settled
 
-  rows = run.feed(is_exact: true).lines()[1..].map(line => line.words().map(word => copy word))
+  rows = rows_of(run.feed(is_exact: true))
   var split = 0
   for key in ["k0", "k1"] {
     own = rows.filter(row => row[4] == key)
