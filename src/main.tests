@@ -2,6 +2,24 @@
 import server/scenarios { CommandResult, run_command }
 import ./helpers { Millis, Troubles, rows_of, steps_at }
 
+pub fn with_tool(scene: fn()) {
+  scenarios.run(main, autostart: false, files: [("library", library)], scene)
+}
+
+// Runs `feed` on a scenario that settles, and checks the lines that follow the summary's first.
+pub fn expect_feed(input: Str, feed: Str, notes: [Str] = []) {
+  with_tool(() => {
+    result = run_command("feed -", input)
+    expect result.exit_code == 0 and result.stdout == "{feed}\n"
+    expect result.stderr.lines()[1..] == notes
+  })
+}
+
+pub const feed_of_x = "position  cut  shard  offset  record\n       0    1  a           0  x\n"
+
+// The second record never reaches the backup.
+pub const stranded_y = "0s add a\n0s send a x\n100ms crash a/1\n200ms send a y\n"
+
 const library: Str = embed "../examples/library.txt"
 
 const replacement: Str = embed "../examples/replacement.txt"
@@ -13,10 +31,6 @@ const library_summary = """
   citefeed: 1 record refused
 
   """
-
-fn with_tool(scene: fn()) {
-  scenarios.run(main, autostart: false, files: [("library", library)], scene)
-}
 
 fn success(stdout: Str) -> CommandResult {
   CommandResult { stdout: "{stdout}\n", stderr: library_summary }
@@ -221,8 +235,6 @@ test "a run that stalls with every record in the feed says which nodes are behin
   })
 }
 
-const feed_of_x = "position  cut  shard  offset  record\n       0    1  a           0  x\n"
-
 test "--until keeps trying for longer than a run would without it" with scenarios {
   // The record gets its position at 77.432s.
   input = "0s add a\n0s lose 99%\n0s send a x\n"
@@ -232,9 +244,6 @@ test "--until keeps trying for longer than a run would without it" with scenario
     expect rows_of(run_command("feed - --until 77431ms", input).stdout).is_empty()
   })
 }
-
-// The second record never reaches the backup.
-const stranded_y = "0s add a\n0s send a x\n100ms crash a/1\n200ms send a y\n"
 
 test "a run that's stuck stops at --until, and says what's waiting" with scenarios {
   stderr = """
@@ -514,15 +523,6 @@ test "README.md's example of a replacement" with scenarios {
   })
 }
 
-// Runs `feed` on a scenario that settles, and checks the lines that follow the summary's first.
-fn expect_feed(input: Str, feed: Str, notes: [Str] = []) {
-  with_tool(() => {
-    result = run_command("feed -", input)
-    expect result.exit_code == 0 and result.stdout == "{feed}\n"
-    expect result.stderr.lines()[1..] == notes
-  })
-}
-
 test "a withdrawal follows the citation that has its key" with scenarios {
   input = """
     0s add a
@@ -715,14 +715,14 @@ const late_rival = """
 
   """
 
-test "nor does one that stands in an election that's already over" with scenarios {
+test "a slow voter doesn't take the lead by standing in an election that's over" with scenarios {
   with_tool(() => {
     result = run_command("position - a 99 --until 100s", input: late_rival)
     expect result.exit_code == 0 and result.stdout == "99\n"
   })
 }
 
-test "that voter still counts when the leader needs it" with scenarios {
+test "a slow voter that was outbid still counts when the leader needs it" with scenarios {
   input = "{late_rival}60s crash voter/0\n"
   with_tool(() => {
     result = run_command("position - a 99", input)

@@ -90,7 +90,8 @@ pub spec fn Simulation.has_nothing_waiting(self) -> Bool {
   }
 }
 
-fn Simulation.step(edit self) -> Ending? {
+// Plays the next event. Returns how the run would end, if it could end here.
+pub fn Simulation.step(edit self) -> Ending? {
   claim if result == :settled { @has_nothing_waiting() }
 
   (time, event) = @agenda.pop()

@@ -8,33 +8,62 @@ import ./history { Source }
 import ./lull { measure_progress }
 import ./messages { batch_size }
 
-data Outcome { feed: Text, ending: Ending = :settled, refused: Size = 0 }
-
 // A semicolon stands for a line break.
-fn simulation_of(script: Str, seed: Int = 1) -> Simulation {
+pub fn simulation_of(script: Str, seed: Int = 1) -> Simulation {
   Simulation(scenario.parse(script.replace(";", "\n")), seed)
 }
 
+pub fn after(script: Str, time: Duration) -> Simulation {
+  var simulation = simulation_of(script)
+  _ = simulation.run(time)
+  simulation
+}
+
 // Adds steps for the voters to a run that has begun.
-fn schedule(edit simulation: Simulation, script: Str) {
+pub fn schedule(edit simulation: Simulation, script: Str) {
   lines = "voters {simulation.fleet.cluster.voters.size}; {script}".replace(";", "\n")
   for step in scenario.parse(lines).steps {
     simulation.agenda.schedule_step(step.time, step.action)
   }
 }
 
-fn Simulation.feed(self) -> List<Text> {
-  List.filled_by(@history().feed_size(), position => {
-    source = @history().locate(position) else panic("positions are consecutive")
-    copy @fleet.cluster.record(source)
+pub data Outcome { feed: Text, ending: Ending = :settled, refused: Size = 0 }
+
+// Plays the script on two shards, a and b.
+pub fn play(script: Str, until: Duration? = none) -> Outcome {
+  var simulation = simulation_of("0s add a; 0s add b; {script}")
+  ending = simulation.run(until)
+  Outcome { feed: feed_of(simulation).join(" "), ending, refused: simulation.intake.refused }
+}
+
+pub fn feed_of(simulation: Simulation) -> List<Text> {
+  List.filled_by(simulation.history().feed_size(), position => {
+    source = simulation.history().locate(position) else panic("positions are consecutive")
+    copy simulation.fleet.cluster.record(source)
   })
 }
 
-fn play(script: Str, until: Duration? = none) -> Outcome {
-  var simulation = simulation_of("0s add a; 0s add b; {script}")
-  ending = simulation.run(until)
-  Outcome { feed: simulation.feed().join(" "), ending, refused: simulation.intake.refused }
+// Each primary's records, with spaces between them.
+pub fn logs_of(simulation: Simulation) -> List<Text> {
+  simulation.fleet.cluster.shards.map(replicas => replicas[0].log.join(" "))
 }
+
+// When each of the shard's records was given its position, for those that have one.
+pub fn commit_times(simulation: Simulation, shard: ShardId) -> List<Duration> {
+  List.filled_by(simulation.history().latest().length(shard), offset => {
+    position =
+      simulation.history().position_of(Source { shard, offset }) else panic("a cut includes it")
+    number = simulation.history().cut_number(position) else panic("it's in the feed")
+    simulation.commits[number - 1].time
+  })
+}
+
+pub const storm = """
+  voters 5; replicas 3; 0s add a; 0s add b; 0s lose 30%; 0s duplicate 20%; 0s jitter 40ms
+  0s stream any 150 every 10ms; 300ms crash voter/4; 400ms add c; 500ms isolate voter/3
+  600ms slow b/2 100ms; 700ms retire a; 800ms restart voter/4; 900ms crash c/1
+  1s reconnect voter/3; 1100ms restart voter; 1300ms restart c/1
+  """
 
 test "a slow backup holds up its own shard alone" {
   script = "0s slow a/1 1s; 0s send a a0; 1s send b b0"
@@ -86,18 +115,11 @@ test "voters that are far apart still elect a leader" {
   expect play("0s slow voter 1s; 0s send a a0") == Outcome { feed: "a0" }
 }
 
-const storm = """
-  voters 5; replicas 3; 0s add a; 0s add b; 0s lose 30%; 0s duplicate 20%; 0s jitter 40ms
-  0s stream any 150 every 10ms; 300ms crash voter/4; 400ms add c; 500ms isolate voter/3
-  600ms slow b/2 100ms; 700ms retire a; 800ms restart voter/4; 900ms crash c/1
-  1s reconnect voter/3; 1100ms restart voter; 1300ms restart c/1
-  """
-
 test "in a storm the feed only grows, and ends with every record once" (seed: Int) {
   var simulation = simulation_of(storm, seed), earlier = List<Text>()
   for tenths in 1..15 {
     expect simulation.run(100ms * tenths) == :out_of_time
-    feed = simulation.feed()
+    feed = feed_of(simulation)
     expect feed.first_items(earlier.size) == earlier
     earlier = feed
 
@@ -107,27 +129,18 @@ test "in a storm the feed only grows, and ends with every record once" (seed: In
   }
 
   expect simulation.run() == :settled
-  expect simulation.feed().first_items(earlier.size) == earlier
-  expect simulation.feed().sorted() == List.filled_by(150, at => "citation {at + 1}").sorted()
+  expect feed_of(simulation).first_items(earlier.size) == earlier
+  expect feed_of(simulation).sorted() == List.filled_by(150, at => "citation {at + 1}").sorted()
 }
 
 test "a run depends on its seed, and on nothing else" {
   runs = [7, 7, 8].map(seed => {
     var simulation = simulation_of(storm, seed)
     _ = simulation.run()
-    (simulation.feed(), simulation.now)
+    (feed_of(simulation), simulation.now)
   })
 
   expect runs[0] == runs[1] and runs[0] != runs[2]
-}
-
-// When each of the shard's records was given its position, for those that have one.
-fn Simulation.commit_times(self, shard: ShardId) -> List<Duration> {
-  List.filled_by(@history().latest().length(shard), offset => {
-    position = @history().position_of(Source { shard, offset }) else panic("a cut includes it")
-    number = @history().cut_number(position) else panic("it's in the feed")
-    @commits[number - 1].time
-  })
 }
 
 test "a broken shard doesn't delay another's records at all" {
@@ -139,9 +152,9 @@ test "a broken shard doesn't delay another's records at all" {
   var troubled = simulation_of("{opening}; {start} send s{broken} stranded; {fault}")
   expect calm.run(300ms) == :settled and troubled.run(300ms) == :out_of_time
 
-  expect troubled.commit_times(broken).size == start.ms() / 25
-  expect troubled.commit_times(healthy) == calm.commit_times(healthy)
-  expect calm.commit_times(healthy).size == 9
+  expect commit_times(troubled, broken).size == start.ms() / 25
+  expect commit_times(troubled, healthy) == commit_times(calm, healthy)
+  expect commit_times(calm, healthy).size == 9
 }
 
 test "in a storm that never ends, the healthy shards finish and the broken one waits" (
@@ -169,7 +182,7 @@ test "in a storm that never ends, the healthy shards finish and the broken one w
   latest = simulation.history().latest()
   expect latest.mark(busy) == Mark { length: 8 } and latest.mark(added) == Mark { length: 4 }
   expect latest.mark(retiring) == Mark { length: 4, is_final: true }
-  expect not simulation.feed().has("stranded") and not latest.mark(broken).is_final
+  expect not feed_of(simulation).has("stranded") and not latest.mark(broken).is_final
 }
 
 test "nodes that are over two batches of cuts behind catch up on a bad network" {
@@ -185,7 +198,7 @@ test "nodes that are over two batches of cuts behind catch up on a bad network" 
   var simulation = simulation_of(script, each(1, 2))
   expect simulation.run(start - 1ms) == :out_of_time and simulation.commits.size > 2 * batch_size
   expect simulation.run() == :settled
-  expect simulation.feed().size == count + 1 and simulation.feed().has("last")
+  expect feed_of(simulation).size == count + 1 and feed_of(simulation).has("last")
 
   cluster = simulation.fleet.cluster
   expect cluster.voters[0].member.history == simulation.history()
@@ -206,13 +219,7 @@ test "a backup that's over two batches of records behind catches up on a bad net
     == List.filled_by(count, at => "citation {at + 1}")
 }
 
-// The storms above would pass just as well on a simulator that left their faults out.
-fn after(script: Str, time: Duration) -> Simulation {
-  var simulation = simulation_of(script)
-  _ = simulation.run(time)
-  simulation
-}
-
+// The storms would pass just as well on a simulator that left their faults out.
 test "a scenario's network faults reach the network" {
   network = after("0s lose 10%; 0s duplicate 20%; 0s jitter 30ms", 0s).fleet.network
   expect (network.loss, network.duplication, network.jitter) == (10, 20, 30ms)
@@ -263,8 +270,8 @@ test "a record for any shard passes over every one that's closed" {
       """,
     2s,
   )
-  expect simulation.logs() == ["1", "2 4 6", "3 5", "", ""]
-  expect simulation.intake.refused == 0 and simulation.feed().size == 6
+  expect logs_of(simulation) == ["1", "2 4 6", "3 5", "", ""]
+  expect simulation.intake.refused == 0 and feed_of(simulation).size == 6
   expect simulation.history().latest().marks.map(mark => mark.is_final)
     == [true, false, false, false, true]
 }
@@ -279,7 +286,7 @@ test "a run settles without a node that's cut off" {
 
 test "the feed includes a cut that only a crashed voter knows" {
   var simulation = simulation_of("0s add a; 0s send a a0; 23ms crash voter")
-  expect simulation.run() == :stalled and simulation.feed() == ["a0"]
+  expect simulation.run() == :stalled and feed_of(simulation) == ["a0"]
   expect simulation.fleet.cluster.voters.map(voter => voter.member.history.feed_size()) == [0, 0, 1]
 }
 
@@ -406,7 +413,7 @@ test "a batch that was sent many times is forgotten once its last copy has arriv
     """
   var simulation = simulation_of(script, seed)
   _ = simulation.run(4005ms)
-  expect simulation.feed().size == 9 and simulation.fleet.cluster.in_flight.is_empty()
+  expect feed_of(simulation).size == 9 and simulation.fleet.cluster.in_flight.is_empty()
 }
 
 test "a stream's records arrive ahead of a later step at the same time" {
@@ -434,7 +441,7 @@ test "a stream is the same as sending each of its records at its line" (
   ].map(script => {
     var simulation = simulation_of(script, seed)
     _ = simulation.run(300ms)
-    (simulation.feed(), simulation.intake.refused, copy simulation.commits)
+    (feed_of(simulation), simulation.intake.refused, copy simulation.commits)
   })
 
   expect runs[0] == runs[1]
@@ -454,12 +461,8 @@ test "the feed at a deadline is what playing every event up to it gives" (
   ending = simulation.run(deadline)
   while plain.agenda.next_due().time <= deadline { _ = plain.step() }
 
-  expect simulation.feed() == plain.feed()
+  expect feed_of(simulation) == feed_of(plain)
   expect simulation.now == deadline or (ending is :settled and simulation.now < deadline)
-}
-
-fn Simulation.logs(self) -> List<Text> {
-  @fleet.cluster.shards.map(replicas => replicas[0].log.join(" "))
 }
 
 test "a record for any shard passes over one with a replica down, until that's mended" {
@@ -471,8 +474,8 @@ test "a record for any shard passes over one with a replica down, until that's m
       """,
     1s,
   )
-  expect simulation.logs() == ["p r", "s", "", "q t"]
-  expect simulation.feed() == ["p", "q", "r", "s", "t"]
+  expect logs_of(simulation) == ["p r", "s", "", "q t"]
+  expect feed_of(simulation) == ["p", "q", "r", "s", "t"]
 }
 
 test "with no shard sound, a record for any goes to the next primary that will take it" {
@@ -484,8 +487,8 @@ test "with no shard sound, a record for any goes to the next primary that will t
       """,
     1s,
   )
-  expect simulation.logs() == ["p r", "s t", "q"]
-  expect simulation.feed() == ["s", "t", "p", "r", "q"]
+  expect logs_of(simulation) == ["p r", "s t", "q"]
+  expect feed_of(simulation) == ["s", "t", "p", "r", "q"]
 }
 
 test "a stream for any shard leaves one from the moment that it breaks" {
@@ -495,9 +498,9 @@ test "a stream for any shard leaves one from the moment that it breaks" {
 
 test "a refused record for any doesn't move the turn, not even the very first" {
   refusal = "0s crash a/0; 0s crash b/0; 0s send any lost; 0s restart a; 0s restart b; 0s add c"
-  expect after("0s add a; 0s add b; 0s send any p; {refusal}; 0s send any q", 0s).logs()
+  expect logs_of(after("0s add a; 0s add b; 0s send any p; {refusal}; 0s send any q", 0s))
     == ["p", "q", ""]
-  expect after("0s add a; 0s add b; {refusal}; 0s send any q", 0s).logs() == ["q", "", ""]
+  expect logs_of(after("0s add a; 0s add b; {refusal}; 0s send any q", 0s)) == ["q", "", ""]
 }
 
 type Traffic =
@@ -628,7 +631,7 @@ test "records go to the shards that a plain model chooses" (moves: Moves) {
   }
 
   simulation = after(script, 30ms)
-  expect simulation.logs() == plain.shards.map(shard => shard.log.join(" "))
+  expect logs_of(simulation) == plain.shards.map(shard => shard.log.join(" "))
   expect simulation.intake.refused == plain.refused and simulation.fleet.declined == declined
 }
 
@@ -639,7 +642,7 @@ test "a newcomer is running, connected and not slow, whatever the old machine wa
   expect play(script, until: 1200ms) == Outcome { feed: "a0 a1" }
 }
 
-test "later steps mean the newcomer, and a restart doesn't lose what it has copied" {
+test "a step after a replace acts on the newcomer, whose restart loses nothing that it copied" {
   index = each(0, 1)
   script = """
     0s add a; 0s stream a {batch_size + 1} every 0s; 1s replace a/{index}; 1005ms crash a/{index}
@@ -653,7 +656,7 @@ test "later steps mean the newcomer, and a restart doesn't lose what it has copi
 test "a newcomer gets nothing while the network loses every message" {
   index = each(0, 1)
   var simulation = simulation_of("0s add a; 0s send a x; 1s lose 100%; 1s replace a/{index}")
-  expect simulation.run() == :stalled and simulation.feed() == ["x"]
+  expect simulation.run() == :stalled and feed_of(simulation) == ["x"]
   expect simulation.fleet.cluster.shards[0][index].log.is_empty()
 }
 
@@ -662,7 +665,7 @@ test "a shard of three recovers from losing any two" {
   var simulation = simulation_of("""
     replicas 3; 0s add a; 0s send a x; 1s replace a/{first}; 1s replace a/{second}; 2s send a y
     """)
-  expect simulation.run() == :settled and simulation.feed() == ["x", "y"]
+  expect simulation.run() == :settled and feed_of(simulation) == ["x", "y"]
   expect simulation.fleet.cluster.shards[0].all(replica => replica.log == ["x", "y"])
 }
 
@@ -702,13 +705,13 @@ test "a record for any shard passes over one that's filling, and only until it h
     "0s add a; 0s add b; 1s replace a/{each(0, 1)}; 1s stream any 2 every 0s; 1005ms send any x",
     2s,
   )
-  expect simulation.logs() == ["x", "citation 1 citation 2"]
+  expect logs_of(simulation) == ["x", "citation 1 citation 2"]
 }
 
 test "a filling shard doesn't delay another's records at all" {
   opening = "0s add a; 0s add b; 0s stream a 3000 every 0s; 100ms stream b 9 every 5ms"
   (calm, troubled) = (after(opening, 1s), after("{opening}; 100ms replace a/{each(0, 1)}", 1s))
-  expect troubled.commit_times(1) == calm.commit_times(1) and calm.commit_times(1).size == 9
+  expect commit_times(troubled, 1) == commit_times(calm, 1) and commit_times(calm, 1).size == 9
 }
 
 test "a newcomer isn't filled by an answer that was sent to the old machine" {
@@ -718,7 +721,7 @@ test "a newcomer isn't filled by an answer that was sent to the old machine" {
     1200ms replace a/1; 1200ms isolate a/0; 2s replace a/0
     """
   simulation = after(script, 3s)
-  expect simulation.fleet.declined == 1 and simulation.feed() == ["x", "y"]
+  expect simulation.fleet.declined == 1 and feed_of(simulation) == ["x", "y"]
 }
 
 test "the old machines' reports don't give a position to a record that reuses an offset" {
@@ -730,7 +733,7 @@ test "the old machines' reports don't give a position to a record that reuses an
     1015ms crash a/1; 1015ms reconnect voter; 2s send a v
     """
   simulation = after(script, 3s)
-  expect simulation.logs() == ["x v"] and simulation.feed() == ["x"]
+  expect logs_of(simulation) == ["x v"] and feed_of(simulation) == ["x"]
 }
 
 test "filling is progress, however long it takes" {
@@ -762,7 +765,7 @@ fn Audit.inspect(edit self, simulation: Simulation) {
   for record in held { @stored.push_unique(record) }
   expect @stored.size == simulation.streamed_count - simulation.intake.refused
 
-  feed = simulation.feed()
+  feed = feed_of(simulation)
   expect feed.first_items(@feed.size) == @feed
   @feed = feed
 
@@ -845,7 +848,7 @@ test "a key leaves a home that isn't sound for one that is, and doesn't go back"
       """,
     4s,
   )
-  expect simulation.logs() == ["p s", "q r"]
+  expect logs_of(simulation) == ["p s", "q r"]
 }
 
 test "with no shard sound, a key stays at a home that takes its record" {
@@ -856,12 +859,12 @@ test "with no shard sound, a key stays at a home that takes its record" {
       """,
     1s,
   )
-  expect simulation.logs() == ["p q", "r"]
+  expect logs_of(simulation) == ["p q", "r"]
 }
 
 test "a key whose first record is refused has no home" {
   simulation = after("0s send any:k p; 0s add a; 0s add b; 0s send any q; 0s send any:k r", 0s)
-  expect simulation.logs() == ["q", "r"] and simulation.intake.refused == 1
+  expect logs_of(simulation) == ["q", "r"] and simulation.intake.refused == 1
 }
 
 test "in a storm, a key's records keep their order while it keeps its home" (
@@ -896,7 +899,7 @@ test "in a storm, a key's records keep their order while it keeps its home" (
     }
   }
 
-  feed = simulation.feed()
+  feed = feed_of(simulation)
   for stay in stays[0] + stays[1] {
     expect feed.filter(record => stay.has(record)) == stay.filter(record => feed.has(record))
   }
@@ -1007,7 +1010,7 @@ test "a leader that's slow but steady keeps the lead when its followers restart"
       """,
     slowness * 60,
   )
-  expect simulation.feed() == ["x"]
+  expect feed_of(simulation) == ["x"]
   expect simulation.commits.all(commit => commit.leader == :voter(2))
 }
 
@@ -1086,5 +1089,5 @@ test "while a majority of the voters can be reached, however slowly, the feed go
     }
   }
 
-  expect simulation.run() == :settled and simulation.feed() == ["x", "y"]
+  expect simulation.run() == :settled and feed_of(simulation) == ["x", "y"]
 }

@@ -10,7 +10,7 @@ test "a run that stalls says what it was waiting for, and one that settles has n
   expect reasons.is_empty() == (run.ending is :settled)
 }
 
-test "so does one with a replacement, apart from newcomers that are down" (
+test "after a replace, a stalled run says why, and a settled one names only newcomers that are down" (
   time: Millis,
   before: Troubles,
   after: Troubles,
