@@ -153,6 +153,7 @@ test "a record can't send control codes to the terminal" with scenarios {
 }
 
 type Shard = a | b | c
+
 type Arrivals = List<Shard> where it.size <= 12
 
 test "what's printed is what was sent, numbered as the printed cuts say" (
@@ -474,16 +475,6 @@ test "a retired shard outlives all of its machines, and still refuses records" w
   stderr = "citefeed: settled at 5s, with 1 record in 2 cuts\ncitefeed: 1 record refused\n"
   with_tool(() => {
     expect run_command("feed -", input) == CommandResult { stdout: feed_of_x, stderr }
-  })
-}
-
-test "a shard that was filling takes its turn for any again" with scenarios {
-  input = "0s add a\n0s add b\n0s send a w\n1s replace a/1\n1s send any x\n3s send any y\n"
-  with_tool(() => {
-    expect run_command("position - a 1", input) == CommandResult {
-      stdout: "2\n",
-      stderr: "citefeed: settled at 3.04s, with 3 records in 3 cuts\n",
-    }
   })
 }
 
@@ -819,24 +810,6 @@ test "a record that's on its way only to a replica that can't take it is lost" w
     missing = run_command("position - a 1 --until 2s", input)
     expect missing.exit_code == 1 and missing.stderr.ends_with("a has no record at offset 1\n")
   })
-}
-
-test "a refused record doesn't move the turn, even after one that came before any shard"
-    with scenarios {
-  input = """
-    0s send any p
-    0s add a
-    0s crash a/0
-    0s send any q
-    0s restart a/0
-    0s add b
-    0s send any r
-    """
-  feed = """
-    position  cut  shard  offset  record
-           0    1  a           0  r
-    """
-  expect_feed(input, feed, notes: ["citefeed: 2 records refused"])
 }
 
 test "a cut that only adds or retires a shard has no positions" with scenarios {

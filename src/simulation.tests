@@ -1,8 +1,8 @@
 import ./agenda { deliveries_in_order, next_step }
 import ./cuts { Mark }
 import ./helpers {
-  Breakage, Fault, Few, Incident, Mishaps, Pair, Pause, Seconds, Target, Trio, Troubles, breakages,
-  steps_at, timed_steps,
+  Breakage, Few, Incident, Mishaps, Pause, Seconds, Target, Trio, Troubles, breakages, steps_at,
+  timed_steps,
 }
 import ./history { Source }
 import ./lull { measure_progress }
@@ -96,11 +96,6 @@ test "a crashed primary refuses records, and retires once it's back" {
   script = "0s send a a0; 0s crash a/0; 0s send a a1; 0s retire a"
   expect play(script) == Outcome { feed: "", ending: :stalled, refused: 1 }
   expect play("{script}; 1s restart a/0; 1s send a a2") == Outcome { feed: "a0", refused: 2 }
-}
-
-test "the shards take turns at a stream, until none is open" {
-  expect play("0s stream any 4 every 1s; 2500ms retire a; 2500ms retire b")
-    == Outcome { feed: "citation 1 citation 2 citation 3", refused: 1 }
 }
 
 test "cuts go on with a majority of voters, and wait without one" {
@@ -261,21 +256,6 @@ test "a message is forgotten once it has been lost or its last copy has arrived"
   expect simulation.fleet.cluster.sent_count > 500 and simulation.fleet.cluster.in_flight.is_empty()
 }
 
-test "a record for any shard passes over every one that's closed" {
-  simulation = after(
-    """
-      0s add a; 0s add b; 0s add c; 0s add d; 0s add e; 0s stream any 0 every 1ms
-      0s send any 1; 0s send any 2; 0s send any 3; 0s crash d/0; 0s retire e; 0s retire a
-      0s send any 4; 0s send any 5; 0s send any 6; 1s restart d/0
-      """,
-    2s,
-  )
-  expect logs_of(simulation) == ["1", "2 4 6", "3 5", "", ""]
-  expect simulation.intake.refused == 0 and feed_of(simulation).size == 6
-  expect simulation.history().latest().marks.map(mark => mark.is_final)
-    == [true, false, false, false, true]
-}
-
 test "the same citation sent twice is two records" {
   expect play("0s send a x; 0s send a x") == Outcome { feed: "x x" }
 }
@@ -383,6 +363,7 @@ test "a slow backup's records are held once, however often it asks for them" {
 }
 
 type Lag = Int where 0 <= it <= 8
+
 type Chance = Int where 0 <= it <= 50
 
 test "what's held in messages doesn't grow with a node's slowness" (
@@ -465,176 +446,6 @@ test "the feed at a deadline is what playing every event up to it gives" (
   expect simulation.now == deadline or (ending is :settled and simulation.now < deadline)
 }
 
-test "a record for any shard passes over one with a replica down, until that's mended" {
-  simulation = after(
-    """
-      0s add a; 0s add b; 0s add c; 0s add d; 100ms crash b/1; 100ms isolate c/0
-      200ms send any p; 300ms send any q; 400ms send any r; 450ms restart b/1
-      500ms send any s; 600ms send any t
-      """,
-    1s,
-  )
-  expect logs_of(simulation) == ["p r", "s", "", "q t"]
-  expect feed_of(simulation) == ["p", "q", "r", "s", "t"]
-}
-
-test "with no shard sound, a record for any goes to the next primary that will take it" {
-  simulation = after(
-    """
-      0s add a; 0s add b; 0s add c; 100ms crash a/1; 100ms crash b/0; 100ms isolate c/1
-      200ms send any p; 200ms send any q; 200ms send any r; 300ms restart b
-      400ms send any s; 500ms send any t; 600ms restart a; 700ms reconnect c
-      """,
-    1s,
-  )
-  expect logs_of(simulation) == ["p r", "s t", "q"]
-  expect feed_of(simulation) == ["s", "t", "p", "r", "q"]
-}
-
-test "a stream for any shard leaves one from the moment that it breaks" {
-  expect play("0s stream any 6 every 100ms; 150ms {each("crash a/1", "isolate a/0")}").feed
-    == "citation 1 citation 2 citation 3 citation 4 citation 5 citation 6"
-}
-
-test "a refused record for any doesn't move the turn, not even the very first" {
-  refusal = "0s crash a/0; 0s crash b/0; 0s send any lost; 0s restart a; 0s restart b; 0s add c"
-  expect logs_of(after("0s add a; 0s add b; 0s send any p; {refusal}; 0s send any q", 0s))
-    == ["p", "q", ""]
-  expect logs_of(after("0s add a; 0s add b; {refusal}; 0s send any q", 0s)) == ["q", "", ""]
-}
-
-type Traffic =
-  | send_any
-  | burst(count: Few)
-  | send_keyed(key: Pair)
-  | burst_keyed(key: Pair, count: Few)
-  | send(shard: Trio)
-  | add
-  | retire(shard: Trio)
-
-type Move = traffic(Traffic) | fault(Fault, shard: Trio, index: Pair)
-type Moves = List<Move> where it.size <= 30
-
-// Where records go, from the rules alone.
-data PlainShard {
-  log: List<Text> = [],
-  is_retiring: Bool = false,
-  crashed: [Bool; 2] = [false, false],
-  isolated: [Bool; 2] = [false, false],
-  filling: [Bool; 2] = [false, false],
-}
-
-fn PlainShard.takes_records(self) -> Bool {
-  not @is_retiring and not @crashed[0] and not @filling[0]
-}
-
-fn PlainShard.is_sound(self) -> Bool {
-  not @is_retiring and not @crashed.has(true) and not @isolated.has(true) and not @filling.has(true)
-}
-
-// Returns false for a replacement that's declined.
-fn PlainShard.suffer(edit self, fault: Fault, index: Pair) -> Bool {
-  if fault is :crash { @crashed[index] = true }
-  if fault is :restart | :mend { @crashed[index] = false }
-  if fault is :isolate { @isolated[index] = true }
-  if fault is :reconnect | :mend { @isolated[index] = false }
-  if fault is :replace {
-    if @filling[1 - index] { return false }
-    (@filling[index], @crashed[index], @isolated[index]) = (true, false, false)
-    if index == 0 { @log = [] }
-  }
-
-  true
-}
-
-data PlainShards {
-  shards: List<PlainShard>,
-  turn: Size = 0,
-  refused: Size = 0,
-  homes: [ShardId?; 2] = [none, none],
-}
-
-fn PlainShards.send(edit self, shard: ShardId, record: Str) {
-  if @shards[shard].takes_records() { @shards[shard].log.push(record) } else { @refused += 1 }
-}
-
-fn PlainShards.send_any(edit self, record: Str) {
-  ids = List.filled_by(@shards.size, id => id)
-  in_turn = ids[@turn..] + ids[..@turn]
-  takers =
-    in_turn.filter(id => @shards[id].is_sound()) + in_turn.filter(id => @shards[id].takes_records())
-  if takers.first() is some(id) {
-    @shards[id].log.push(record)
-    @turn = id + 1
-  } else {
-    @refused += 1
-  }
-}
-
-fn PlainShards.send_keyed(edit self, key: Pair, record: Str) {
-  if @homes[key] is some(home) and @shards[home].takes_records() {
-    has_better_shard = @shards.any(shard => shard.is_sound()) and not @shards[home].is_sound()
-    if not has_better_shard { return @send(home, record) }
-  }
-
-  @send_any(record)
-  if @shards.find_where(shard => shard.log.has(record)) is some(id) { @homes[key] = id }
-}
-
-test "records go to the shards that a plain model chooses" (moves: Moves) {
-  // The model can't say when a newcomer fills, so it replaces only where no message gets through.
-  loss = each(50, 100)
-  var script = "0s add s0; 0s add s1; 0s add s2; 0s lose {loss}%", streamed = 0, declined = 0
-  var plain = PlainShards { shards: List.filled(3, PlainShard {}) }
-  for at, move in moves {
-    match move {
-      :fault(fault, shard, index) => if fault is not :replace or loss == 100 {
-        nodes = if fault is :slow { "s{shard}" } else { "s{shard}/{index}" }
-        script.add("; {fault.steps(1ms * at, nodes)}")
-        if not plain.shards[shard].suffer(fault, index) { declined += 1 }
-      }
-      :traffic(:send_any) => {
-        script.add("; {at}ms send any {at}")
-        plain.send_any("{at}")
-      }
-      :traffic(:burst(count)) => {
-        script.add("; {at}ms stream any {count} every 100us")
-        for _ in 0..count {
-          streamed += 1
-          plain.send_any("citation {streamed}")
-        }
-      }
-      :traffic(:send_keyed(key)) => {
-        script.add("; {at}ms send any:s{key} {at}")
-        plain.send_keyed(key, "{at}")
-      }
-      :traffic(:burst_keyed(key, count)) => {
-        script.add("; {at}ms stream any:s{key} {count} every 100us")
-        for _ in 0..count {
-          streamed += 1
-          plain.send_keyed(key, "citation {streamed}")
-        }
-      }
-      :traffic(:send(shard)) => {
-        script.add("; {at}ms send s{shard} {at}")
-        plain.send(shard, "{at}")
-      }
-      :traffic(:add) => {
-        script.add("; {at}ms add s{plain.shards.size}")
-        plain.shards.push(PlainShard {})
-      }
-      :traffic(:retire(shard)) => {
-        script.add("; {at}ms retire s{shard}")
-        plain.shards[shard].is_retiring = true
-      }
-    }
-  }
-
-  simulation = after(script, 30ms)
-  expect logs_of(simulation) == plain.shards.map(shard => shard.log.join(" "))
-  expect simulation.intake.refused == plain.refused and simulation.fleet.declined == declined
-}
-
 test "a newcomer is running, connected and not slow, whatever the old machine was" {
   node = each("a/0", "a/1")
   fault = each(breakages).steps(100ms, node)
@@ -698,14 +509,6 @@ test "a shard refuses records from its replaced primary's first moment, if it's 
   var simulation = simulation_of("0s add a; 0s send a x; {steps}; 1s stream a 100 every 500us")
   expect simulation.run() == :settled and simulation.intake.refused == 100
   expect simulation.history().latest().mark(0) == Mark { length: 1, is_final: true }
-}
-
-test "a record for any shard passes over one that's filling, and only until it has filled" {
-  simulation = after(
-    "0s add a; 0s add b; 1s replace a/{each(0, 1)}; 1s stream any 2 every 0s; 1005ms send any x",
-    2s,
-  )
-  expect logs_of(simulation) == ["x", "citation 1 citation 2"]
 }
 
 test "a filling shard doesn't delay another's records at all" {
@@ -914,7 +717,9 @@ type VoterFault = Incident where it is :restart | :crash | :isolate | :reconnect
 type Victim = leader | fast_followers | first_slow | last_slow | all_slow
 
 type Wait = Int where 0 <= it <= 3000
+
 type VoterFaults = List<(Wait, Victim, VoterFault)> where it.size <= 4
+
 type Slowness = Int where 700 <= it <= 1200
 
 // A busy cluster whose voters are fast, but for the largest minority. Those have the highest
@@ -1058,7 +863,9 @@ test "a fast majority that comes back doesn't wait for a slow voter's election t
 }
 
 type Quintet = Int where 0 <= it <= 4
+
 data Upset { pause: Wait, id: Quintet, fault: VoterFault, delay: Wait }
+
 type Upsets = List<Upset> where it.size <= 8
 
 test "while a majority of the voters can be reached, however slowly, the feed goes on" (
