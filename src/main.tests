@@ -24,8 +24,6 @@ const library: Str = embed "../examples/library.txt"
 
 const replacement: Str = embed "../examples/replacement.txt"
 
-const keys: Str = embed "../examples/keys.txt"
-
 const library_summary = """
   citefeed: settled at 940ms, with 7 records in 8 cuts
   citefeed: 1 record refused
@@ -514,179 +512,6 @@ test "README.md's example of a replacement" with scenarios {
   })
 }
 
-test "a withdrawal follows the citation that has its key" with scenarios {
-  input = """
-    0s add a
-    0s add b
-    0s send any first
-    100ms send any:10.1000/182 Ito cites Marsh
-    100ms send any:10.1000/182 Ito withdraws Marsh
-    100ms send any last
-    """
-  feed = """
-    position  cut  shard  offset  record
-           0    1  a           0  first
-           1    2  a           1  last
-           2    2  b           0  Ito cites Marsh
-           3    2  b           1  Ito withdraws Marsh
-    """
-  expect_feed(input, feed)
-}
-
-test "only a key's first record moves the turn" with scenarios {
-  input = """
-    0s add a
-    0s add b
-    0s add c
-    0s stream any:k 3 every 0s
-    0s send any x
-    0s send any:k y
-    0s send any:j z
-    0s send any w
-    """
-  feed = """
-    position  cut  shard  offset  record
-           0    1  a           0  citation 1
-           1    1  a           1  citation 2
-           2    1  a           2  citation 3
-           3    1  a           3  y
-           4    1  a           4  w
-           5    1  b           0  x
-           6    1  c           0  z
-    """
-  expect_feed(input, feed)
-}
-
-test "a key stays at a slow home, and when a shard is added" with scenarios {
-  input = """
-    0s add a
-    0s add b
-    0s send any:b one
-    0s send any:B two
-    100ms add c
-    100ms slow a/1 200ms
-    100ms send any:b three
-    100ms send any:B four
-    100ms send any five
-    """
-  feed = """
-    position  cut  shard  offset  record
-           0    1  a           0  one
-           1    1  b           0  two
-           2    3  b           1  four
-           3    3  c           0  five
-           4    4  a           1  three
-    """
-  expect_feed(input, feed)
-}
-
-test "a key leaves a crashed primary, and doesn't go back" with scenarios {
-  input = """
-    0s add a
-    0s add b
-    0s add c
-    0s send any:k one
-    0s send any x
-    100ms crash a/0
-    200ms send any:k two
-    300ms restart a/0
-    400ms send any:k three
-    400ms send any y
-    """
-  feed = """
-    position  cut  shard  offset  record
-           0    1  a           0  one
-           1    1  b           0  x
-           2    2  c           0  two
-           3    3  a           1  y
-           4    3  c           1  three
-    """
-  expect_feed(input, feed, notes: ["citefeed: 1 key moved"])
-}
-
-test "a stream's key leaves its home from the moment that it's retiring" with scenarios {
-  input = """
-    0s add a
-    0s add b
-    0s add c
-    0s stream any:k 4 every 100ms
-    150ms retire a
-    """
-  feed = """
-    position  cut  shard  offset  record
-           0    1  a           0  citation 1
-           1    2  a           1  citation 2
-           2    4  b           0  citation 3
-           3    5  b           1  citation 4
-    """
-  expect_feed(input, feed, notes: ["citefeed: 1 key moved"])
-}
-
-test "a record that no shard takes is refused once, and its key keeps its home" with scenarios {
-  input = """
-    0s add a
-    0s add b
-    0s send any:k one
-    100ms crash a/0
-    100ms crash b/0
-    200ms send any:k refused
-    300ms restart a/0
-    300ms restart b/0
-    400ms send any:k two
-    400ms send any x
-    """
-  feed = """
-    position  cut  shard  offset  record
-           0    1  a           0  one
-           1    2  a           1  two
-           2    2  b           0  x
-    """
-  expect_feed(input, feed, notes: ["citefeed: 1 record refused"])
-}
-
-test "a key leaves a filling primary only if a record arrives meanwhile" with scenarios {
-  input = """
-    0s add a
-    0s add b
-    0s send any:k one
-    0s send any x
-    0s send any:m two
-    1s replace a/0
-    1s send any:k three
-    2s send any:k four
-    2s send any y
-    2s send any:m five
-    """
-  feed = """
-    position  cut  shard  offset  record
-           0    1  a           0  one
-           1    1  a           1  two
-           2    1  b           0  x
-           3    2  b           1  three
-           4    3  a           2  y
-           5    3  a           3  five
-           6    3  b           2  four
-    """
-  expect_feed(input, feed, notes: ["citefeed: 1 key moved"])
-}
-
-test "an empty key makes the scenario bad" with scenarios {
-  with_tool(() => {
-    expect run_command("feed -", input: "0s add a\n0s send any:k x\n0s send any: y\n")
-      == CommandResult { exit_code: 2, stderr: "citefeed: line 3: expected a key after 'any:'\n" }
-  })
-}
-
-test "README.md's example of a key" with scenarios {
-  feed = """
-    position  cut  shard  offset  record
-           0    2  west        0  Chen cites Duval
-           1    3  east        0  Ito cites Marsh
-           2    3  east        1  Ito withdraws Marsh
-    """
-  expect_feed(keys, feed)
-}
-
 test "a slow voter doesn't take the lead from a working leader" with scenarios {
   input = "0s add a\n0s slow voter/2 30s\n0s stream a 60000 every 10ms\n5m restart voter/1\n"
   with_tool(() => {
@@ -728,60 +553,6 @@ test "a slow voter doesn't delay an election" with scenarios {
   with_tool(() => {
     result = run_command("position - a 405 --until 20500ms", input)
     expect result.exit_code == 0 and result.stdout == "405\n"
-  })
-}
-
-test "the summary says that a key moved, when its withdrawal comes first" with scenarios {
-  input = """
-    0s add a
-    0s add b
-    100ms send any:k cites
-    101ms crash a/1
-    101ms send any:k withdraws
-    150ms restart a/1
-    """
-  feed = """
-    position  cut  shard  offset  record
-           0    2  b           0  withdraws
-           1    3  a           0  cites
-    """
-  expect_feed(input, feed, notes: ["citefeed: 1 key moved"])
-}
-
-// k moves twice, j once, and m and n never.
-const moving_two = """
-  0s add a
-  0s add b
-  0s send any:k k1
-  0s send any:j j1
-  0s send any:m m1
-  100ms crash a/0
-  100ms send any:k k2
-  200ms restart a/0
-  300ms retire b
-  300ms send any:k k3
-  400ms send any:j j2
-  400ms send any:m m2
-  400ms send any:n n1
-
-  """
-
-test "a key counts once however often it moves, and a first home isn't a move" with scenarios {
-  with_tool(() => {
-    result = run_command("position - a 2", input: moving_two)
-    expect result.exit_code == 0 and result.stdout == "4\n"
-    expect result.stderr.lines()[1..] == ["citefeed: 2 keys moved"]
-  })
-}
-
-test "moved keys are named for every command, however the run ends" with scenarios {
-  (option, steps, feed_code) =
-    each(("", "", 0), ("--until 400ms", "", 0), ("", "400ms crash a/1", 4))
-  (command, exit_code) =
-    each(("feed -", feed_code), ("cuts -", feed_code), ("locate - 0", 0), ("position - a 9", 1))
-  with_tool(() => {
-    result = run_command("{command} {option}", input: "{moving_two}{steps}")
-    expect result.exit_code == exit_code and result.stderr.lines().has("citefeed: 2 keys moved")
   })
 }
 

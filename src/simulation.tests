@@ -640,77 +640,6 @@ test "a record that no replica holds is waiting just while it can still be taken
   }
 }
 
-// After any of these, a's primary still takes records, but they can't get positions yet.
-const hindrances: [Str] = ["crash a/1", "isolate a/0", "isolate a/1", "replace a/1"]
-
-test "a key leaves a home that isn't sound for one that is, and doesn't go back" {
-  simulation = after(
-    """
-      0s add a; 0s add b; 0s send any:k p; 1s {each(hindrances)}; 1s send any:k q
-      2s restart a; 2s reconnect a; 3s send any:k r; 3s send any s
-      """,
-    4s,
-  )
-  expect logs_of(simulation) == ["p s", "q r"]
-}
-
-test "with no shard sound, a key stays at a home that takes its record" {
-  simulation = after(
-    """
-      0s add a; 0s add b; 0s send any:k p; 1s crash b/1; 1s {each(hindrances)}
-      1s send any:k q; 1s send any r
-      """,
-    1s,
-  )
-  expect logs_of(simulation) == ["p q", "r"]
-}
-
-test "a key whose first record is refused has no home" {
-  simulation = after("0s send any:k p; 0s add a; 0s add b; 0s send any q; 0s send any:k r", 0s)
-  expect logs_of(simulation) == ["q", "r"] and simulation.intake.refused == 1
-}
-
-test "in a storm, a key's records keep their order while it keeps its home" (
-  seed: Int,
-  mishaps: Mishaps,
-) {
-  // Shard a has the mishaps, and b is slow. From 200ms to 300ms, there may be nowhere else to go.
-  var script = """
-    0s add a; 0s add b; 0s lose 10%; 0s duplicate 10%; 0s jitter 15ms; 0s slow b/1 30ms
-    0s stream any:k 40 every 10ms; 0s stream any:j 40 every 10ms; 0s stream any 40 every 10ms
-    """
-  var steps: List<(Duration, Text)> = [(200ms, "200ms crash b/0"), (300ms, "300ms restart b/0")]
-  steps.append(timed_steps(mishaps, replicas: 2))
-  for (_, step) in steps.sorted_by(step => step.0) { script.add("; {step}") }
-  var simulation = simulation_of("{script}; 500ms restart a; 500ms reconnect a", seed)
-
-  // For each key, the records of each stay at one home.
-  var stays: [List<List<Text>>; 2] = [[], []], refused = List<Text>()
-  loop {
-    action = next_step(simulation.agenda)
-    (homes, refused_count) = (copy simulation.intake.homes, simulation.intake.refused)
-    ending = simulation.step()
-    expect ending != :stalled
-    if ending == :settled { break }
-
-    record = "citation {simulation.streamed_count}"
-    if simulation.intake.refused > refused_count {
-      refused.push(record)
-    } else if action is some(:stream(:keyed(key), _, _)) {
-      if simulation.intake.homes.get(key) != homes.get(key) { stays[key].push([]) }
-      stays[key][stays[key].size - 1].push(record)
-    }
-  }
-
-  feed = feed_of(simulation)
-  for stay in stays[0] + stays[1] {
-    expect feed.filter(record => stay.has(record)) == stay.filter(record => feed.has(record))
-  }
-
-  expect Set.of(feed + refused).size == feed.size + refused.size
-  expect feed.size + simulation.lost() + simulation.intake.refused == 120
-}
-
 type VoterFault = Incident where it is :restart | :crash | :isolate | :reconnect | :slow
 
 // The fast voters have to stay a majority, so they only restart, whatever fault is drawn.

@@ -1,4 +1,4 @@
-import ./helpers { Millis, Pair, Troubles, rows_of, steps_at }
+import ./helpers { Millis, Troubles, steps_at }
 
 test "a run that stalls says what it was waiting for, and one that settles has nothing waiting" (
   time: Millis,
@@ -27,35 +27,4 @@ test "after a replace, a stalled run says why, and a settled one names only newc
   } else {
     expect not reasons.is_empty()
   }
-}
-
-type Sendings = List<(Millis, Troubles, Pair)> where it.size <= 6
-
-test "the summary counts the keys that are split between shards, and the rest are in order" (
-  sendings: Sendings,
-) {
-  // Shard a has the troubles, and b is slow. A record is its key and a rising number.
-  var script = "0s add a\n0s add b\n0s slow b/1 30ms\n", time = 0ms
-  for at, (pause, troubles, key) in sendings {
-    time += 1ms * pause
-    script.add("{steps_at(time, troubles)}{time} send any:k{key} k{key} {at}\n")
-  }
-
-  script.add("{time} restart a\n{time} reconnect a\n{time} restart voter\n{time} reconnect voter")
-  run = Run(scenario.parse(script), 1, none)
-  expect run.ending is :settled
-
-  rows = rows_of(run.feed(is_exact: true))
-  var split = 0
-  for key in ["k0", "k1"] {
-    own = rows.filter(row => row[4] == key)
-    if own.any(row => row[2] != own[0][2]) {
-      split += 1
-    } else {
-      expect own.map(row => copy row[5]).is_sorted()
-    }
-  }
-
-  expected: [List<Text>; 3] = [[], ["1 key moved"], ["2 keys moved"]]
-  expect run.summary().filter(line => line.ends_with(" moved")) == expected[split]
 }
