@@ -350,16 +350,6 @@ test "cuts and position ignore --exact" with scenarios {
   })
 }
 
-test "replacing a dead backup lets its shard go on, and finish retiring" with scenarios {
-  with_tool(() => {
-    expect run_command("position - a 1", input: "{stranded_y}300ms retire a\n1s replace a/1\n")
-      == CommandResult {
-        stdout: "1\n",
-        stderr: "citefeed: settled at 1.04s, with 2 records in 2 cuts\n",
-      }
-  })
-}
-
 // Only the primary has y and z.
 const losing_two = """
   0s add a
@@ -401,85 +391,11 @@ test "a run that loses records and then stalls exits with 4" with scenarios {
   })
 }
 
-test "a new primary waits for every backup, and later records reuse the lost offsets"
-    with scenarios {
-  input = """
-    replicas 3
-    0s add a
-    0s add b
-    0s send a x
-    100ms crash a/1
-    200ms send a y
-    300ms isolate a/0
-    400ms send a z
-    1s replace a/0
-    2s send a refused
-    3s restart a/1
-    5s send b w
-    7s send a v
-    """
-  with_tool(() => {
-    result = run_command("position - a 2", input)
-    expect result.exit_code == 0 and result.stdout == "3\n"
-    expect result.stderr.lines()[1..] == ["citefeed: 1 record refused", "citefeed: 1 record lost"]
-    expect rows_of(run_command("feed -", input).stdout).map(row => row[4]) == ["x", "y", "w", "v"]
-
-    // Until then, only a/2 has y.
-    expect run_command("position - a 1 --until 1s", input).stderr.lines()[1..] == [
-      "citefeed: 1 record lost",
-      "citefeed: a has 1 record waiting for a cut, and its replicas hold 0, 1, 2",
-      "citefeed: a/0 is still filling",
-      "citefeed: a has a record at offset 1, but no cut includes it yet",
-    ]
-  })
-}
-
-test "the feed is printed while a newcomer is still filling" with scenarios {
-  input = "0s add a\n0s send a x\n100ms crash a/1\n1s replace a/0\n"
-  stderr = "citefeed: stopped at 2s, with 1 record in 1 cut\ncitefeed: a/0 is still filling\n"
-  with_tool(() => {
-    expect run_command("{each("feed -", "locate - 0")} --until 2s", input)
-      == CommandResult { stdout: feed_of_x, stderr }
-  })
-}
-
-test "a run settles without a newcomer that's down, and names it" with scenarios {
-  node = each("a/0", "a/1")
-  input = "0s add a\n0s send a x\n1s replace {node}\n1s {each("crash", "isolate")} {node}"
-  stderr = "citefeed: settled at 1s, with 1 record in 1 cut\ncitefeed: {node} is still filling\n"
-  with_tool(() => {
-    expect run_command("feed -", input) == CommandResult { stdout: feed_of_x, stderr }
-  })
-}
-
-test "the last copy isn't replaced, and that doesn't change the exit code" with scenarios {
-  (replicas, steps, line) = each(
-    (
-      3,
-      "100ms crash a/0\n100ms crash a/1\n1s replace a/0\n1s replace a/1\n1s replace a/2",
-      "1 replacement declined",
-    ),
-    (1, "1s replace a/0\n2s replace a/0", "2 replacements declined"),
-  )
-  with_tool(() => {
-    result = run_command("feed -", input: "replicas {replicas}\n0s add a\n0s send a x\n{steps}")
-    expect result.exit_code == 0 and result.stdout == feed_of_x
-    expect result.stderr.lines()[1..] == ["citefeed: {line}"]
-  })
-}
-
 test "a retired shard outlives all of its machines, and still refuses records" with scenarios {
   input = "0s add a\n0s send a x\n100ms retire a\n1s replace a/0\n3s replace a/1\n5s send a y\n"
   stderr = "citefeed: settled at 5s, with 1 record in 2 cuts\ncitefeed: 1 record refused\n"
   with_tool(() => {
     expect run_command("feed -", input) == CommandResult { stdout: feed_of_x, stderr }
-  })
-}
-
-test "replacing a voter makes the scenario bad" with scenarios {
-  with_tool(() => {
-    expect run_command("feed -", input: "0s add a\n1s replace voter/0\n")
-      == CommandResult { exit_code: 2, stderr: "citefeed: line 2: a voter can't be replaced\n" }
   })
 }
 

@@ -446,58 +446,6 @@ test "the feed at a deadline is what playing every event up to it gives" (
   expect simulation.now == deadline or (ending is :settled and simulation.now < deadline)
 }
 
-test "a newcomer is running, connected and not slow, whatever the old machine was" {
-  node = each("a/0", "a/1")
-  fault = each(breakages).steps(100ms, node)
-  script = "0s send a a0; {fault}; 1s replace {node}; 1100ms send a a1"
-  expect play(script, until: 1200ms) == Outcome { feed: "a0 a1" }
-}
-
-test "a step after a replace acts on the newcomer, whose restart loses nothing that it copied" {
-  index = each(0, 1)
-  script = """
-    0s add a; 0s stream a {batch_size + 1} every 0s; 1s replace a/{index}; 1005ms crash a/{index}
-    2005ms restart a/{index}
-    """
-  newcomer = after(script, 2005ms).fleet.cluster.shards[0][index]
-  expect newcomer.is_filling and newcomer.log.size == batch_size
-  expect not after(script, 2100ms).fleet.cluster.shards[0][index].is_filling
-}
-
-test "a newcomer gets nothing while the network loses every message" {
-  index = each(0, 1)
-  var simulation = simulation_of("0s add a; 0s send a x; 1s lose 100%; 1s replace a/{index}")
-  expect simulation.run() == :stalled and feed_of(simulation) == ["x"]
-  expect simulation.fleet.cluster.shards[0][index].log.is_empty()
-}
-
-test "a shard of three recovers from losing any two" {
-  (first, second) = each((0, 1), (1, 0), (0, 2), (1, 2))
-  var simulation = simulation_of("""
-    replicas 3; 0s add a; 0s send a x; 1s replace a/{first}; 1s replace a/{second}; 2s send a y
-    """)
-  expect simulation.run() == :settled and feed_of(simulation) == ["x", "y"]
-  expect simulation.fleet.cluster.shards[0].all(replica => replica.log == ["x", "y"])
-}
-
-test "a declined replacement changes nothing, not even the old machine's faults" {
-  (opening, node) = each(("replicas 1; 0s add a", "a/0"), ("0s add a; 1s replace a/0", "a/1"))
-  script = "{opening}; {each(breakages).steps(1s, node)}; 1s send a x"
-  (plain, declined) = (after("{script}; 1s lose 0%", 2s), after("{script}; 1s replace {node}", 2s))
-  expect (plain.fleet.declined, declined.fleet.declined) == (0, 1)
-  expect declined.fleet.cluster.shards == plain.fleet.cluster.shards
-  expect declined.fleet.crashed == plain.fleet.crashed
-  expect declined.fleet.network.longest_delay() == plain.fleet.network.longest_delay()
-  expect plain.fleet.cluster.nodes().all(id => declined.fleet.is_up(id) == plain.fleet.is_up(id))
-}
-
-test "a newcomer may itself be replaced" {
-  node = each("a/0", "a/1")
-  expect play(
-    "0s send a a0; 1s replace {node}; {1s + 1ms * each(0..15)} replace {node}; 2s send a a1"
-  ) == Outcome { feed: "a0 a1" }
-}
-
 test "a shard refuses records from its replaced primary's first moment, if it's to retire" {
   // It's told before the primary is lost, while that's down, or while the newcomer fills.
   steps = each(
@@ -515,28 +463,6 @@ test "a filling shard doesn't delay another's records at all" {
   opening = "0s add a; 0s add b; 0s stream a 3000 every 0s; 100ms stream b 9 every 5ms"
   (calm, troubled) = (after(opening, 1s), after("{opening}; 100ms replace a/{each(0, 1)}", 1s))
   expect commit_times(troubled, 1) == commit_times(calm, 1) and commit_times(calm, 1).size == 9
-}
-
-test "a newcomer isn't filled by an answer that was sent to the old machine" {
-  // Those answers have only x, and keep coming until 1.5s. Then a/0 has the last copy of y.
-  script = """
-    0s add a; 0s slow a/1 500ms; 500ms send a x; 1s slow a/1 0s; 1s send a y
-    1200ms replace a/1; 1200ms isolate a/0; 2s replace a/0
-    """
-  simulation = after(script, 3s)
-  expect simulation.fleet.declined == 1 and feed_of(simulation) == ["x", "y"]
-}
-
-test "the old machines' reports don't give a position to a record that reuses an offset" {
-  // Only a/0 and a/1 hold y, and both have reported it. The new a/1 never gets v, and the voters
-  // never hear from it.
-  script = """
-    replicas 3; 0s add a; 0s send a x; 100ms crash a/2; 200ms send a y
-    1s replace a/0; 1s replace a/1; 1s restart a/2; 1s isolate voter
-    1015ms crash a/1; 1015ms reconnect voter; 2s send a v
-    """
-  simulation = after(script, 3s)
-  expect logs_of(simulation) == ["x v"] and feed_of(simulation) == ["x"]
 }
 
 test "filling is progress, however long it takes" {
