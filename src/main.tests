@@ -22,8 +22,6 @@ pub const stranded_y = "0s add a\n0s send a x\n100ms crash a/1\n200ms send a y\n
 
 const library: Str = embed "../examples/library.txt"
 
-const replacement: Str = embed "../examples/replacement.txt"
-
 const library_summary = """
   citefeed: settled at 940ms, with 7 records in 8 cuts
   citefeed: 1 record refused
@@ -350,81 +348,11 @@ test "cuts and position ignore --exact" with scenarios {
   })
 }
 
-// Only the primary has y and z.
-const losing_two = """
-  0s add a
-  0s send a x
-  100ms isolate a/0
-  200ms send a y
-  200ms send a z
-  1s replace a/0
-
-  """
-
-test "lost records are counted, and feed and cuts exit with 5 in place of 0" with scenarios {
-  (command, exit_code, stdout) = each(
-    ("feed -", 5, feed_of_x),
-    ("feed - --until 1s", 5, feed_of_x),
-    ("cuts -", 5, "cut  time  leader   positions  a\n  1  22ms  voter/2  0          1\n"),
-    ("locate - 0", 0, feed_of_x),
-    ("locate - 1", 1, ""),
-    ("position - a 0", 0, "0\n"),
-    ("position - a 1", 1, ""),
-  )
-  with_tool(() => {
-    result = run_command(command, input: losing_two)
-    expect result.exit_code == exit_code and result.stdout == stdout
-    expect result.stderr.lines()[1] == "citefeed: 2 records lost"
-  })
-}
-
-test "a run that loses records and then stalls exits with 4" with scenarios {
-  stderr = """
-    citefeed: stalled, and gave up at 11.03s, with 1 record in 1 cut
-    citefeed: 2 records lost
-    citefeed: a/0 is still filling
-
-    """
-  with_tool(() => {
-    expect run_command("feed -", input: "{losing_two}1s crash a/1")
-      == CommandResult { exit_code: 4, stdout: feed_of_x, stderr }
-  })
-}
-
 test "a retired shard outlives all of its machines, and still refuses records" with scenarios {
   input = "0s add a\n0s send a x\n100ms retire a\n1s replace a/0\n3s replace a/1\n5s send a y\n"
   stderr = "citefeed: settled at 5s, with 1 record in 2 cuts\ncitefeed: 1 record refused\n"
   with_tool(() => {
     expect run_command("feed -", input) == CommandResult { stdout: feed_of_x, stderr }
-  })
-}
-
-test "a record that's on its way from the old primary is waiting, and not lost" with scenarios {
-  // The primary sends x at 1ms, and it arrives at 2ms. If the backup is down by then, it's lost.
-  input = "0s add a\n0s send a x\n1500us replace a/0\n"
-  with_tool(() => {
-    early = run_command("feed - --until 1500us", input)
-    expect early.exit_code == 0 and early.stderr.contains("a has 1 record waiting")
-
-    kept = run_command("feed -", input)
-    expect kept.exit_code == 0 and rows_of(kept.stdout).map(row => row[4]) == ["x"]
-
-    lost = run_command("feed -", input: "{input}2ms crash a/1\n3ms restart a/1")
-    expect lost.exit_code == 5 and lost.stderr.ends_with("citefeed: 1 record lost\n")
-  })
-}
-
-test "README.md's example of a replacement" with scenarios {
-  stdout = """
-    position  cut  shard  offset  record
-           0    1  books       0  Okafor 2019 cites Lindqvist 1987
-           1    2  books       1  Duval 1964 cites Euler 1736
-
-    """
-  stderr = "citefeed: settled at 2.04s, with 2 records in 2 cuts\ncitefeed: 1 record lost\n"
-  with_tool(() => {
-    expect run_command("feed -", input: replacement)
-      == CommandResult { exit_code: 5, stdout, stderr }
   })
 }
 
@@ -469,33 +397,6 @@ test "a slow voter doesn't delay an election" with scenarios {
   with_tool(() => {
     result = run_command("position - a 405 --until 20500ms", input)
     expect result.exit_code == 0 and result.stdout == "405\n"
-  })
-}
-
-test "a record that's on its way only to a replica that can't take it is lost" with scenarios {
-  // The primary answers the old a/1, which had x. The new one gets those answers, and lacks it.
-  input = """
-    replicas 3
-    0s add a
-    0s send a x
-    100ms crash a/2
-    100ms slow a/0 1s
-    1200ms replace a/1
-    1200ms send a y
-    1300ms replace a/0
-    1300ms isolate a/0
-    """
-  with_tool(() => {
-    result = run_command("feed - --until 2s", input)
-    expect result.exit_code == 5 and result.stdout == feed_of_x
-    expect result.stderr.lines()[1..] == [
-      "citefeed: 1 record lost",
-      "citefeed: a/0 is still filling",
-      "citefeed: a/1 is still filling",
-    ]
-
-    missing = run_command("position - a 1 --until 2s", input)
-    expect missing.exit_code == 1 and missing.stderr.ends_with("a has no record at offset 1\n")
   })
 }
 

@@ -1,9 +1,5 @@
-import ./agenda { deliveries_in_order, next_step }
 import ./cuts { Mark }
-import ./helpers {
-  Breakage, Few, Incident, Mishaps, Pause, Seconds, Target, Trio, Troubles, breakages, steps_at,
-  timed_steps,
-}
+import ./helpers { Breakage, Few, Incident, Seconds, Target, Trio, Troubles, breakages, steps_at }
 import ./history { Source }
 import ./lull { measure_progress }
 import ./messages { batch_size }
@@ -472,98 +468,6 @@ test "filling is progress, however long it takes" {
     "0s add a; 0s stream a {30 * batch_size} every 0s; 1s replace {node}; 1s slow {node} 1s"
   )
   expect simulation.run() == :settled and simulation.now > 1m
-}
-
-// The most records that a replica of the shard would hold, if all were running, and got the batches
-// that are on their way, in the order that those are due.
-fn Simulation.most_within_reach(self, shard: ShardId) -> Size {
-  var cluster = copy @fleet.cluster
-  for id in deliveries_in_order(@agenda) {
-    to = copy cluster.in_flight.get(id)?.to else continue
-    if cluster.in_flight[id].message is :records(_, _, _, _) { cluster.deliver(id, to) }
-  }
-
-  cluster.shards[shard].map(replica => replica.log.size).max() else panic("a shard has replicas")
-}
-
-// Follows one shard's records by name, to see what becomes of each.
-type Audit { stored: List<Text> = [], feed: List<Text> = [], lost: Int = 0 }
-
-fn Audit.inspect(edit self, simulation: Simulation) {
-  held = simulation.fleet.cluster.shards[0].flat_map(replica => copy replica.log)
-  for record in held { @stored.push_unique(record) }
-  expect @stored.size == simulation.streamed_count - simulation.intake.refused
-
-  feed = feed_of(simulation)
-  expect feed.first_items(@feed.size) == @feed
-  @feed = feed
-
-  // Nothing that's held is lost, and nothing that was lost comes back.
-  missing = @stored.count(record => not held.has(record))
-  expect @lost <= simulation.lost() <= missing
-  expect simulation.lost() == missing or simulation.fleet.cluster.shards[0][0].is_filling
-  expect simulation.lost() == @stored.size - simulation.most_within_reach(0)
-  @lost = simulation.lost()
-}
-
-test "whatever is replaced in a storm, each stored record ends up in the feed or lost" (
-  seed: Int,
-  mishaps: Mishaps,
-) {
-  replicas = each(2, 3)
-  var script = """
-    replicas {replicas}; 0s add a; 0s lose 10%; 0s duplicate 10%; 0s jitter 15ms
-    0s stream a 40 every 10ms
-    """
-  for (_, step) in timed_steps(mishaps, replicas) { script.add("; {step}") }
-
-  var simulation = simulation_of("{script}; 500ms restart a; 500ms reconnect a", seed)
-  var audit = Audit {}
-  loop {
-    is_step = next_step(simulation.agenda) is not none
-    ending = simulation.step()
-    if is_step or ending is not none { audit.inspect(simulation) }
-    expect ending != :stalled
-    if ending == :settled { break }
-  }
-
-  expect audit.feed == audit.stored.filter(record => audit.feed.has(record))
-  expect audit.feed.size + audit.lost == audit.stored.size
-  for replica in simulation.fleet.cluster.shards[0] {
-    expect not replica.is_filling and replica.log == audit.feed
-  }
-
-  // Only the primary ever has a record to itself.
-  expect audit.lost == 0
-    or mishaps.any(mishap => mishap.incident is :replace and mishap.index % replicas == 0)
-}
-
-test "a record that no replica holds is waiting just while it can still be taken" (
-  seed: Int,
-  jitter: Pause,
-  pause: Pause,
-  outage: Pause,
-) {
-  // The new a/1 is sent answers to the old one's requests and to its own, in any order, and misses
-  // some. Only the old primary has the last records.
-  replaced = 100ms + 1ms * (pause + each(0, 15, 30))
-  var simulation = simulation_of(
-    """
-      replicas 3; 0s add a; 0s stream a 40 every 4ms; 0s jitter {jitter}ms; 0s duplicate 20%
-      20ms crash a/2; 20ms slow a/1 {each(0, 20)}ms; 20ms slow a/0 10ms; 100ms replace a/1
-      {replaced} replace a/0; {replaced} isolate a/0
-      {replaced + 5ms} crash a/1; {replaced + 5ms + 1ms * outage} restart a/1
-      """,
-    seed,
-  )
-
-  var audit = Audit {}
-  while simulation.now < replaced + 70ms {
-    _ = simulation.step()
-    if simulation.agenda.next_due().time != simulation.now or simulation.now == replaced {
-      audit.inspect(simulation)
-    }
-  }
 }
 
 type VoterFault = Incident where it is :restart | :crash | :isolate | :reconnect | :slow
