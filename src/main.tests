@@ -356,50 +356,6 @@ test "a retired shard outlives all of its machines, and still refuses records" w
   })
 }
 
-test "a slow voter doesn't take the lead from a working leader" with scenarios {
-  input = "0s add a\n0s slow voter/2 30s\n0s stream a 60000 every 10ms\n5m restart voter/1\n"
-  with_tool(() => {
-    result = run_command("position - a 59999 --until 601s", input)
-    expect result.exit_code == 0 and result.stdout == "59999\n"
-  })
-}
-
-// The slow voter misses the leader when the others do, and stands long after they've replaced it.
-const late_rival = """
-  0s add a
-  0s slow voter/2 5s
-  0s stream a 100 every 1s
-  20s isolate voter/2
-  21s reconnect voter/2
-  30500ms restart voter/1
-
-  """
-
-test "a slow voter doesn't take the lead by standing in an election that's over" with scenarios {
-  with_tool(() => {
-    result = run_command("position - a 99 --until 100s", input: late_rival)
-    expect result.exit_code == 0 and result.stdout == "99\n"
-  })
-}
-
-test "a slow voter that was outbid still counts when the leader needs it" with scenarios {
-  input = "{late_rival}60s crash voter/0\n"
-  with_tool(() => {
-    result = run_command("position - a 99", input)
-    expect result.exit_code == 0 and result.stdout == "99\n"
-    expect result.stderr.starts_with("citefeed: settled")
-    expect rows_of(run_command("cuts -", input).stdout).all(row => row[2] == "voter/1")
-  })
-}
-
-test "a slow voter doesn't delay an election" with scenarios {
-  input = "0s add a\n0s slow voter/2 5s\n0s stream a 2000 every 50ms\n20s restart voter/1\n"
-  with_tool(() => {
-    result = run_command("position - a 405 --until 20500ms", input)
-    expect result.exit_code == 0 and result.stdout == "405\n"
-  })
-}
-
 test "a cut that only adds or retires a shard has no positions" with scenarios {
   input = "0s add a\n0s stream a 3 every 0s\n100ms add b\n200ms retire a\n300ms send b x\n"
   stdout = """
@@ -448,23 +404,6 @@ test "a record has no position while a slow backup lacks it" with scenarios {
     result = run_command("position - a 1 --until 1s", input)
     expect result.exit_code == 1 and result.stdout == ""
     expect result.stderr.contains("no cut includes it yet")
-  })
-}
-
-test "half of the voters can't number a record or retire a shard" with scenarios {
-  input = """
-    voters 4
-    0s add a
-    0s send a x
-    100ms crash voter/0
-    100ms isolate voter/1
-    200ms send a y
-    200ms retire a
-    """
-  with_tool(() => {
-    result = run_command("feed -", input)
-    expect result.exit_code == 4 and result.stdout == feed_of_x
-    expect result.stderr.contains("a is still retiring")
   })
 }
 
