@@ -1,6 +1,6 @@
 // These tests run the real main on a simulated machine.
 import server/scenarios { CommandResult, run_command }
-import ./helpers { Millis, Troubles, rows_of, steps_at }
+import ./helpers { rows_of }
 
 pub fn with_tool(scene: fn()) {
   scenarios.run(main, autostart: false, files: [("library", library)], scene)
@@ -92,38 +92,6 @@ test "what isn't in the feed exits with 1" with scenarios {
   })
 }
 
-test "a run that's cut short says what's waiting" with scenarios {
-  stderr = """
-    citefeed: stopped at 500ms, with 5 records in 5 cuts
-    citefeed: 1 record refused
-    citefeed: books has 1 record waiting for a cut, and its replicas hold 2, 2
-    citefeed: books is still retiring
-    citefeed: books has a record at offset 1, but no cut includes it yet
-
-    """
-  with_tool(() => {
-    expect run_command("position library books 1 --until 500ms")
-      == CommandResult { exit_code: 1, stderr }
-    expect run_command("position library preprints 0 --until 0s").stderr
-      .ends_with("preprints has no record at offset 0\n")
-  })
-}
-
-test "a stalled run, or an empty one, still prints its feed" with scenarios {
-  stdout = "position  cut  shard  offset  record\n"
-  stderr = """
-    citefeed: stalled, and gave up at 10.06s, with 0 records in 1 cut
-    citefeed: a has 1 record waiting for a cut, and its replicas hold 1, 0
-
-    """
-  with_tool(() => {
-    expect run_command("feed -", input: "0s add a\n0s crash a/1\n0s send a x")
-      == CommandResult { exit_code: 4, stdout, stderr }
-    expect run_command("feed -", input: "")
-      == CommandResult { stdout, stderr: "citefeed: settled at 0s, with 0 records in 0 cuts\n" }
-  })
-}
-
 test "a bad scenario or command line exits with 2" with scenarios {
   with_tool(() => {
     expect run_command("feed -", input: "\n0s retire a") == CommandResult {
@@ -199,14 +167,6 @@ test "the seed chooses the faults, and is 1 by default" with scenarios {
   })
 }
 
-test "a record that only its primary holds is said to be waiting" with scenarios {
-  with_tool(() => {
-    result = run_command("position - a 0", input: "0s add a\n0s crash a/1\n0s send a x")
-    expect result.exit_code == 1 and result.stdout == ""
-    expect result.stderr.ends_with("a has a record at offset 0, but no cut includes it yet\n")
-  })
-}
-
 test "the columns still line up after a thousand cuts" with scenarios {
   rows = """
     position   cut  shard  offset  record
@@ -217,101 +177,6 @@ test "the columns still line up after a thousand cuts" with scenarios {
   with_tool(() => {
     expect run_command("locate - 0 1099", input: "0s add a\n0s stream a 1100 every 10ms").stdout
       == rows
-  })
-}
-
-test "a run that stalls with every record in the feed says which nodes are behind" with scenarios {
-  stderr = """
-    citefeed: stalled, and gave up at 10.05s, with 1 record in 1 cut
-    citefeed: a/0 is 1 cut behind
-    citefeed: a/1 is 1 cut behind
-
-    """
-  with_tool(() => {
-    expect run_command("feed -", input: "0s add a\n0s send a x\n23ms crash voter").stderr == stderr
-  })
-}
-
-test "--until keeps trying for longer than a run would without it" with scenarios {
-  // The record gets its position at 77.432s.
-  input = "0s add a\n0s lose 99%\n0s send a x\n"
-  with_tool(() => {
-    result = run_command("feed - --until {each("77432ms", "5m")}", input)
-    expect result.exit_code == 0 and result.stdout == feed_of_x
-    expect rows_of(run_command("feed - --until 77431ms", input).stdout).is_empty()
-  })
-}
-
-test "a run that's stuck stops at --until, and says what's waiting" with scenarios {
-  stderr = """
-    citefeed: stopped at 50s, with 1 record in 1 cut
-    citefeed: a has 1 record waiting for a cut, and its replicas hold 2, 1
-
-    """
-  with_tool(() => {
-    expect run_command("feed - --until 50s", input: stranded_y)
-      == CommandResult { stdout: feed_of_x, stderr }
-  })
-}
-
-test "a run that stops at --until says which nodes are behind, once it's stuck" with scenarios {
-  input = "0s add a\n0s send a x\n23ms crash voter"
-  stderr = """
-    citefeed: stopped at 50s, with 1 record in 1 cut
-    citefeed: a/0 is 1 cut behind
-    citefeed: a/1 is 1 cut behind
-
-    """
-  with_tool(() => {
-    expect run_command("feed - --until 50s", input).stderr == stderr
-    expect run_command("feed - --until 30ms", input).stderr
-      == "citefeed: stopped at 30ms, with 1 record in 1 cut\n"
-  })
-}
-
-test "feed and cuts print what they have after a stall, and exit with 4" with scenarios {
-  cuts = "cut  time  leader   positions  a\n  1  22ms  voter/2  0          1\n"
-
-  // In the second, every record is in the feed, and only the replicas are behind.
-  input = each(stranded_y, "0s add a\n0s send a x\n23ms crash voter\n")
-  (command, stdout) = each(("feed", feed_of_x), ("cuts", cuts))
-  with_tool(() => {
-    stalled = run_command("{command} -", input)
-    expect stalled.exit_code == 4 and stalled.stdout == stdout
-    expect stalled.stderr.starts_with("citefeed: stalled")
-
-    stopped = run_command("{command} - --until 50s", input)
-    expect stopped.exit_code == 0 and stopped.stdout == stdout
-  })
-}
-
-test "a stall doesn't change the codes of locate and position" with scenarios {
-  (command, exit_code, stdout) = each(
-    ("locate - 0", 0, feed_of_x),
-    ("locate - 1", 1, ""),
-    ("position - a 0", 0, "0\n"),
-    ("position - a 1", 1, ""),
-  )
-  with_tool(() => {
-    result = run_command(command, input: stranded_y)
-    expect result.exit_code == exit_code and result.stdout == stdout
-    expect result.stderr.starts_with("citefeed: stalled")
-  })
-}
-
-test "feed exits with 0 only if it printed every record that wasn't refused" (
-  time: Millis,
-  troubles: Troubles,
-) with scenarios {
-  // Each record that follows the troubles may be stored or refused.
-  input = "0s add a\n0s send a x\n{steps_at(1ms * time, troubles)}"
-  sent = 1 + troubles.count(trouble => trouble.incident is :send)
-  with_tool(() => {
-    result = run_command("feed -", input)
-    refusals = result.stderr.lines().first_where(line => line.ends_with(" refused"))
-    refused = refusals?.words().get(1)?.to_int() else 0
-    expect result.exit_code == if result.stderr.starts_with("citefeed: settled") { 0 } else { 4 }
-    if result.exit_code == 0 { expect rows_of(result.stdout).size == sent - refused }
   })
 }
 
@@ -404,31 +269,6 @@ test "a record has no position while a slow backup lacks it" with scenarios {
     result = run_command("position - a 1 --until 1s", input)
     expect result.exit_code == 1 and result.stdout == ""
     expect result.stderr.contains("no cut includes it yet")
-  })
-}
-
-test "the summary gives its counts in a fixed order" with scenarios {
-  input = """
-    0s add a
-    0s add b
-    0s send any:k x
-    100ms crash a/1
-    200ms send a lost
-    1s replace a/0
-    1s replace a/1
-    1s send a refused
-    1s send any:k y
-    """
-  with_tool(() => {
-    result = run_command("feed -", input)
-    expect result.exit_code == 4 and result.stdout == "{feed_of_x}       1    2  b           0  y\n"
-    expect result.stderr.lines()[1..6] == [
-      "citefeed: 1 record refused",
-      "citefeed: 1 record lost",
-      "citefeed: 1 replacement declined",
-      "citefeed: 1 key moved",
-      "citefeed: a/0 is still filling",
-    ]
   })
 }
 

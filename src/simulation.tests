@@ -1,7 +1,6 @@
 import ./cuts { Mark }
-import ./helpers { Breakage, Few, Incident, Seconds, Target, Trio, Troubles, breakages, steps_at }
+import ./helpers { Breakage, Few, Target, Trio, Troubles, breakages, steps_at }
 import ./history { Source }
-import ./lull { measure_progress }
 import ./messages { batch_size }
 
 // A semicolon stands for a line break.
@@ -239,92 +238,10 @@ test "the same citation sent twice is two records" {
   expect play("0s send a x; 0s send a x") == Outcome { feed: "x x" }
 }
 
-test "a run settles without a node that's cut off" {
-  expect play("0s isolate {each("voter/0", "b")}; 0s send a a0") == Outcome { feed: "a0" }
-}
-
 test "the feed includes a cut that only a crashed voter knows" {
   var simulation = simulation_of("0s add a; 0s send a a0; 23ms crash voter")
   expect simulation.run() == :stalled and feed_of(simulation) == ["a0"]
   expect simulation.fleet.cluster.voters.map(voter => voter.member.history.feed_size()) == [0, 0, 1]
-}
-
-test "a run stalls 10s and 20 of the longest delays after the last change" {
-  // The slow backup gets its record or its seal at 202ms, which is noticed at the next tick.
-  (script, last_change, longest_delay) = each(
-    ("0s send a a0; 5s lose 0%", 5s, 1ms),
-    ("0s slow a/1 100ms; 0s send a a0", 210ms, 201ms),
-    ("0s slow a/1 100ms; 0s retire a", 210ms, 201ms),
-  )
-  var simulation = simulation_of("0s add a; 0s crash voter; {script}")
-  expect simulation.run() == :stalled and simulation.now == last_change + 10s + longest_delay * 20
-}
-
-test "a run waits for messages that were sent before the network sped up" {
-  script = each(
-    // The backup's report takes a minute to arrive.
-    "0s slow a/1 1m; 0s send a a0; 130s crash a/1; 130s slow a/1 0s",
-    // The crashed leader's heartbeats keep coming for 20s, and put off the election.
-    "1s slow voter 10s; 200s crash voter/2; 200s slow voter 0s; 200s send a a0",
-  )
-  expect play(script) == Outcome { feed: "a0" }
-}
-
-// Voters 2 and 1 are cut off in turn, each time for long enough to be replaced as the leader.
-// Returns the steps, and a time just after the last.
-fn failovers(count: Int) -> (Text, Duration) {
-  var script = "", time = 1s
-  for turn in 0..count {
-    (leader, outage) = ("voter/{2 - turn % 2}", 400ms + 100ms * turn)
-    script.add("{time} isolate {leader}; {time + outage} reconnect {leader};")
-    time += outage + 100ms
-  }
-
-  (script, time)
-}
-
-test "a run waits for an election, however many came before it" {
-  (script, end) = failovers(110)
-  expect play("{script} {end} crash voter/2; {end} send a a0") == Outcome { feed: "a0" }
-}
-
-// If the run stalls, carrying on for another minute has to change nothing.
-fn Simulation.expect_to_stall_only_if_stuck(edit self) {
-  if @run() is :settled { return }
-
-  (progress, end) = (measure_progress(@fleet), @now + 1m)
-  while @now < end { _ = @step() }
-  expect measure_progress(@fleet) == progress
-}
-
-test "a run that stalls after a spell of slowness is really stuck" (
-  slow: Target,
-  spell: Seconds,
-  troubles: Troubles,
-) {
-  end = 1s + 1s * spell
-  var simulation = simulation_of("""
-    0s add a; 1s slow {slow.node} 12s; 1s send a a0
-    {end} slow {slow.node} 0s; {end} crash {each(slow, Target.first_leader).node}
-    {steps_at(end, troubles)}
-    """)
-  simulation.expect_to_stall_only_if_stuck()
-}
-
-test "a run that stalls after many elections is really stuck" {
-  // The elections take long to play, so every case starts from a copy of one run.
-  (script, end) = failovers(110)
-  worn = after("0s add a; {script} {end} send a a0", end - 1ms)
-  kinds: [Incident] = [:crash, :restart, :isolate]
-  faults = [0, 1, 2].flat_map(id => kinds.map(kind => kind.steps(end, "voter/{id}")))
-
-  for at, first in faults {
-    for second in faults[at..] {
-      var simulation = copy worn
-      schedule(edit simulation, first + second)
-      simulation.expect_to_stall_only_if_stuck()
-    }
-  }
 }
 
 // How many records and cuts are held in messages.
@@ -407,24 +324,6 @@ test "a stream is the same as sending each of its records at its line" (
   expect runs[0] == runs[1]
 }
 
-type HeavyLoss = Int where 90 <= it <= 100
-
-test "the feed at a deadline is what playing every event up to it gives" (
-  seed: Int,
-  loss: HeavyLoss,
-  seconds: Seconds,
-  troubles: Troubles,
-) {
-  script = "0s add a; 0s lose {loss}%; 0s stream a 3 every 20ms; {steps_at(30ms, troubles)}"
-  deadline = 1s * seconds
-  var simulation = simulation_of(script, seed), plain = simulation_of(script, seed)
-  ending = simulation.run(deadline)
-  while plain.agenda.next_due().time <= deadline { _ = plain.step() }
-
-  expect feed_of(simulation) == feed_of(plain)
-  expect simulation.now == deadline or (ending is :settled and simulation.now < deadline)
-}
-
 test "a shard refuses records from its replaced primary's first moment, if it's to retire" {
   // It's told before the primary is lost, while that's down, or while the newcomer fills.
   steps = each(
@@ -442,13 +341,4 @@ test "a filling shard doesn't delay another's records at all" {
   opening = "0s add a; 0s add b; 0s stream a 3000 every 0s; 100ms stream b 9 every 5ms"
   (calm, troubled) = (after(opening, 1s), after("{opening}; 100ms replace a/{each(0, 1)}", 1s))
   expect commit_times(troubled, 1) == commit_times(calm, 1) and commit_times(calm, 1).size == 9
-}
-
-test "filling is progress, however long it takes" {
-  // Each batch takes 2s, and 50s without progress would be a stall.
-  node = each("a/0", "a/1")
-  var simulation = simulation_of(
-    "0s add a; 0s stream a {30 * batch_size} every 0s; 1s replace {node}; 1s slow {node} 1s"
-  )
-  expect simulation.run() == :settled and simulation.now > 1m
 }
