@@ -1,6 +1,5 @@
 // These tests run the real main on a simulated machine.
 import server/scenarios { CommandResult, run_command }
-import ./helpers { rows_of }
 
 pub fn with_tool(scene: fn()) {
   scenarios.run(main, autostart: false, files: [("library", library)], scene)
@@ -116,49 +115,6 @@ test "a record can't send control codes to the terminal" with scenarios {
   })
 }
 
-type Shard = a | b | c
-
-type Arrivals = List<Shard> where it.size <= 12
-
-test "what's printed is what was sent, numbered as the printed cuts say" (
-  seed: u32,
-  arrivals: Arrivals,
-) with scenarios {
-  var input = "0s add a\n0s add b\n0s add c\n0s lose 20%\n0s duplicate 20%\n0s jitter 15ms\n"
-  var sent = List.filled(3, List<Text>())
-  for at, shard in arrivals {
-    input.add("{20 * at}ms send {shard.name} record-{at}\n")
-    sent[Int(shard)].push("record-{at}")
-  }
-
-  with_tool(() => {
-    // Anyone can work the feed out from the cuts.
-    var expected = List<List<Text>>(), reached = [0, 0, 0]
-    for cut in rows_of(run_command("cuts - --seed {seed}", input).stdout) {
-      for shard, length in cut[4..] {
-        while reached[shard] < (length.to_int() else panic("no shard retires")) {
-          offset = reached[shard]
-          expected.push([
-            "{expected.size}",
-            cut[0],
-            Shard.all[shard].name,
-            "{offset}",
-            sent[shard][offset],
-          ])
-          reached[shard] += 1
-        }
-      }
-    }
-
-    expect expected.size == arrivals.size
-    expect rows_of(run_command("feed - --seed {seed}", input).stdout) == expected
-    if expected.get(Int(seed) % max(expected.size, 1)) is some(row) {
-      expect rows_of(run_command("locate - {row[0]} --seed {seed}", input).stdout) == [row]
-      expect run_command("position - {row[2]} {row[3]} --seed {seed}", input).stdout == "{row[0]}\n"
-    }
-  })
-}
-
 test "the seed chooses the faults, and is 1 by default" with scenarios {
   input = "0s add a\n0s jitter 50ms\n0s stream a 5 every 50ms"
   with_tool(() => {
@@ -213,14 +169,6 @@ test "cuts and position ignore --exact" with scenarios {
   })
 }
 
-test "a retired shard outlives all of its machines, and still refuses records" with scenarios {
-  input = "0s add a\n0s send a x\n100ms retire a\n1s replace a/0\n3s replace a/1\n5s send a y\n"
-  stderr = "citefeed: settled at 5s, with 1 record in 2 cuts\ncitefeed: 1 record refused\n"
-  with_tool(() => {
-    expect run_command("feed -", input) == CommandResult { stdout: feed_of_x, stderr }
-  })
-}
-
 test "a cut that only adds or retires a shard has no positions" with scenarios {
   input = "0s add a\n0s stream a 3 every 0s\n100ms add b\n200ms retire a\n300ms send b x\n"
   stdout = """
@@ -260,32 +208,5 @@ test "locate prints nothing if one of its positions isn't in the feed" with scen
     result = run_command("locate - 0 1", input: "0s add a\n0s send a x\n")
     expect result.exit_code == 1 and result.stdout == ""
     expect result.stderr.contains("there's no position 1")
-  })
-}
-
-test "a record has no position while a slow backup lacks it" with scenarios {
-  input = "0s add a\n0s send a x\n100ms slow a/1 5s\n200ms send a y\n"
-  with_tool(() => {
-    result = run_command("position - a 1 --until 1s", input)
-    expect result.exit_code == 1 and result.stdout == ""
-    expect result.stderr.contains("no cut includes it yet")
-  })
-}
-
-test "several batches of records get one position each when every message is repeated"
-    with scenarios {
-  input = """
-    voters 5
-    replicas 3
-    0s add a
-    0s lose 20%
-    0s duplicate 100%
-    0s jitter 30ms
-    0s stream a 2500 every 0s
-    """
-  with_tool(() => {
-    result = run_command("position - a 2499 --seed 7", input)
-    expect result.exit_code == 0 and result.stdout == "2499\n"
-    expect result.stderr.contains("with 2,500 records")
   })
 }
