@@ -1,4 +1,5 @@
-// These tests run the real main on a simulated machine.
+// The helpers that run the real main on a simulated machine for all of tests/, and then the tests
+// of the command line and of printing.
 import server/scenarios { CommandResult, run_command }
 
 pub fn with_tool(scene: fn()) {

@@ -1,4 +1,6 @@
-import ./helpers { Few, Target, Troubles, steps_at }
+// The helpers that play a scenario for all of tests/, and then the tests of the simulator itself:
+// its seed, its faults and its streams.
+import ./helpers { Few, Troubles, steps_at }
 import ./history { Source }
 
 // A semicolon stands for a line break.
@@ -97,60 +99,6 @@ test "a restart takes effect whether or not the voter has crashed" {
   script = "0s add a; 0s send a a0; {each("", "100ms crash voter/2;")} 105ms restart voter/2"
   expect after(script, 104ms).fleet.cluster.voters[2].member.role is :idle_leader
   expect after(script, 105ms).fleet.cluster.voters[2].member.role is :follower
-}
-
-test "a message is forgotten once it has been lost or its last copy has arrived" {
-  simulation = after("0s add a; 0s lose 30%; 0s duplicate 30%; 1s send a a0", 505ms)
-  expect simulation.fleet.cluster.sent_count > 500 and simulation.fleet.cluster.in_flight.is_empty()
-}
-
-// How many records and cuts are held in messages.
-fn Simulation.cargo(self) -> Int {
-  @fleet.cluster.in_flight.values().sum(envelope => match envelope.message {
-    :records(_, _, batch, _) => batch.size
-    :cuts(_, batch) => batch.size
-    else => 0
-  })
-}
-
-test "a slow backup's records are held once, however often it asks for them" {
-  // Each voter is also sending it the one cut.
-  expect after("0s add a; 0s slow a/1 10s; 0s stream a 1000 every 1ms", 19s).cargo() == 1000 + 3
-}
-
-type Lag = Int where 0 <= it <= 8
-
-type Chance = Int where 0 <= it <= 50
-
-test "what's held in messages doesn't grow with a node's slowness" (
-  seed: Int,
-  slow: Target,
-  lag: Lag,
-  chance: Chance,
-) {
-  // The new shard's backup lacks 200 records, and its replicas and voter 0 lack 200 cuts.
-  script = """
-    0s add old; 0s crash voter/0; 0s stream old 200 every 10ms
-    3s add a; 3s slow {slow.node} {lag}s; 3s restart voter/0; 3s stream a 200 every 0s
-    3s lose {chance}%; 3s duplicate {chance}%; 3s jitter {chance}ms
-    """
-  var simulation = simulation_of(script, seed)
-  for second in 3..20 {
-    _ = simulation.run(1s * second)
-
-    // Each of the three may be sent what it lacks by each voter, as it stood at a few times.
-    expect simulation.cargo() <= 200 + 3 * 3 * 3 * 200
-  }
-}
-
-test "a batch that was sent many times is forgotten once its last copy has arrived" (seed: Int) {
-  script = """
-    0s add a; 0s slow a/1 300ms; 0s lose 30%; 0s duplicate 30%; 0s jitter 30ms
-    0s stream a 9 every 50ms; 3s slow a/1 0s; 3s jitter 0s; 5s send a last
-    """
-  var simulation = simulation_of(script, seed)
-  _ = simulation.run(4005ms)
-  expect feed_of(simulation).size == 9 and simulation.fleet.cluster.in_flight.is_empty()
 }
 
 test "a stream's records arrive ahead of a later step at the same time" {
