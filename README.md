@@ -1,36 +1,61 @@
 # citefeed
 
-One order from many shards. Shards store citation records first, and number them later. Each shard
-copies its arrivals between its own replicas, and reports only log lengths to a small voting group.
-The voters commit *cuts*, which say how far each shard has safely reached, and every node works out
-the same feed positions from them.
+A citation index takes in records faster than one machine could put them in order. So it spreads
+them over *shards*, which store them first and number them later, to make one permanent *feed*.
 
-The command plays a scenario on a simulated network, and answers a question about the feed.
+citefeed is for trying that design out. You write a *scenario*, which says when records arrive and
+what goes wrong. The command plays it on a simulated network, and then prints the feed, or says
+where any record in it came from.
+
+## How a record gets its position
+
+- A shard is a group of machines, called *replicas*, that each keep a copy of its *log* of records.
+  One is the *primary*, which takes in new records. The others are *backups*, which copy from it.
+- A record's *offset* is its place in its shard's log, and its *position* is its place in the feed.
+  Both count from 0.
+- The replicas report only the lengths of their logs to a small group of *voters*.
+- One voter is the *leader*. It offers a *cut*, which says how far all of each shard's replicas have
+  reached, and *commits* that cut once a majority of the voters accept it. It does so only when
+  something has changed.
+- Every *node*, whether it's a replica or a voter, works out the same positions from the cuts: by
+  cut, then by shard, then by offset. A cut that only adds or retires a shard has no positions.
+- When the voters stop hearing from their leader, they elect another. Each candidate stands with a
+  *ballot*, which is a number that ranks it against the others. A voter that backs a ballot promises
+  to ignore lower ones.
+- Nodes act at each *tick*, which comes every 10ms of simulated time, and when a message arrives.
 
 ## Running it
 
-Build it with `stet build`, which writes tmp/main.
+Build it with `stet build`, which writes tmp/main. The scenario in examples/slow.txt starts two
+shards, slows down the backup of one, and sends three records:
 
-    $ tmp/main feed examples/library.txt
-    citefeed: settled at 940ms, with 7 records in 8 cuts
-    citefeed: 1 record refused
-    position  cut  shard      offset  record
-           0    2  journals        0  Ito 2024 cites Okafor 2019
-           1    3  journals        1  Ito 2024 cites Marsh 2001
-           2    4  journals        2  Baptiste 2025 cites Ito 2024
-           3    4  preprints       0  Chen 2026 cites Baptiste 2025
-           4    5  books           0  Okafor 2019 cites Lindqvist 1987
-           5    6  books           1  Marsh 2001 cites Duval 1964
-           6    8  preprints       1  Chen 2026 cites Duval 1964
+    0ms   add journals
+    0ms   add books
+    0ms   slow books/1 150ms
+    100ms send books Okafor 2019 cites Lindqvist 1987
+    150ms send journals Ito 2024 cites Okafor 2019
+    200ms send journals Ito 2024 cites Marsh 2001
 
-Okafor's record arrived first, but its shard was slow, and the others didn't wait for it.
+`feed` plays it until the run *settles*, with nothing left to wait for, and prints the feed:
+
+    $ tmp/main feed examples/slow.txt
+    citefeed: settled at 640ms, with 3 records in 4 cuts
+    position  cut  shard     offset  record
+           0    2  journals       0  Ito 2024 cites Okafor 2019
+           1    3  journals       1  Ito 2024 cites Marsh 2001
+           2    4  books          0  Okafor 2019 cites Lindqvist 1987
+
+Okafor's record arrived first, but its shard was slow to copy it, and the others didn't wait.
 
 | Command | Prints |
 |-|-|
-| `tmp/main cuts examples/library.txt` | each cut, when it was committed, and by whom |
-| `tmp/main locate examples/library.txt 5 0` | the shard, offset and record at positions 5 and 0 |
-| `tmp/main position examples/library.txt books 1` | the position of that shard's offset 1, which is 5 |
-| `tmp/main feed examples/library.txt --until 300ms` | the feed as it stood at that time |
+| `tmp/main cuts examples/slow.txt` | each cut, when it was committed, and by whom |
+| `tmp/main locate examples/slow.txt 2 0` | the shard, offset and record at positions 2 and 0 |
+| `tmp/main position examples/slow.txt books 0` | the position of that shard's offset 0, which is 2 |
+| `tmp/main feed examples/slow.txt --until 300ms` | the feed as it stood at that time |
+
+examples/library.txt is a longer scenario, in which a leader crashes, a shard joins and another
+retires.
 
 `--seed N` chooses the network's random faults, and the same seed gives the same run. A scenario
 named `-` is read from standard input. The summary of the run goes to standard error.
@@ -74,8 +99,8 @@ A NODE is `voter/0` or `books/1`, where replica 0 is the shard's primary. `voter
 means the whole group.
 
 A shard is *sound* while it hasn't been told to retire and none of its replicas is crashed,
-isolated or filling. If none is sound, a record for `any` goes to the next in turn whose primary
-will take it. A refused record doesn't move the turn.
+isolated or still *filling* with records after a `replace`. If none is sound, a record for `any`
+goes to the next in turn whose primary will take it. A refused record doesn't move the turn.
 
 ## Keeping a paper's citations together
 
@@ -103,9 +128,10 @@ Without the key, the withdrawal would go to west, and come first.
 - A key's first record takes its turn like any other, and the shard that stores it becomes the key's
   *home*. Later ones go there, even if it's slow, and don't move the turn. Adding a shard moves no
   key.
-- A record is treated like its key's first if the home would refuse it, because that's retiring or
-  its primary is crashed or filling. So it is if the home isn't sound and another shard is. The key
-  stays at its new home when the old one recovers.
+- A record is treated like its key's first in two cases. One is that the home would refuse it,
+  because that's retiring or its primary is crashed or filling. The other is that the home isn't
+  sound and another shard is. Nothing else moves a key, and it stays at its new home when the old
+  one recovers.
 - A record that no shard takes is refused, and leaves its key's home as it was.
 
 **A key's records can still get out of order when its home changes.** No stored record moves, so
@@ -176,28 +202,52 @@ A slow leader's last heartbeats also arrive late, so the others are that late to
 
 | In src/ | |
 |-|-|
-| cuts, history | Cuts, and the positions that follow from them: by cut, then shard, then offset |
+| cuts, history | Cuts, and the positions that follow from them |
 | replica | A backup fetches records from its primary, a new primary gathers them from its backups, and every replica reports its length |
 | reports | The next cut takes each shard as far as its slowest replica, among reports of one epoch |
-| consensus, voter | Multi-Paxos on the cuts, and the election of a leader |
+| consensus, voter, allegiance | Multi-Paxos on the cuts, the election of a leader, and whom a voter follows |
 | messages, cluster | What the nodes say, and all of them together |
-| network, batches, scenario, simulation | Delays, faults and simulated time |
+| scenario, simulation, agenda | Reading a scenario, playing it, and the order of its events |
+| fleet | Crashes, retirements and replacements, and which shards are sound |
+| intake | Which shard stores a record: the turn for `any`, and the keys' homes |
+| network, transit, batches | A message's delays, and holding it once until its last copy is delivered |
+| losses, lull | Which records are lost, and when a run has stalled |
 | views, main | The command |
 | proofs/ | Why the rules hold. Start with guarantees.stet and history.stet |
+| tests/ | Tests of whole runs, with a file for each subject. A module's own tests are beside it |
 
 Each new primary begins an *epoch*, since it may reuse offsets. A backup joins that once the primary
 has all of its log, and from then on ignores the old primary's records.
 
-## What's proved
+## What's proved, and what's only tested
 
-This is proved of the code that the nodes run, for any loss, repetition and reordering of messages,
-any restarts, any replacements, and any adding and retiring of shards. It supposes that stored state
-survives a crash, and that a newcomer gets none of the messages that were sent to the old machine.
-It also supposes that whoever replaces a machine knows the shard's epoch, and which of its replicas
-are filling, even those that are down. The simulation just looks, and no message carries that.
+These promises of SPEC.md are proved of the code that the nodes run:
 
-A shard's *log* is its primary's records, or while that's filling, those of the last one that had
-filled.
+- A cut includes only records that every replica of their shard holds, or held before it was
+  replaced.
+- A cut never moves backward.
+- Positions are consecutive and permanent, and every node works out the same ones.
+- Converting a position to its shard and offset, and back, returns the same number.
+
+It isn't proved that a stored record ever gets a position, or that a leader is elected and keeps the
+lead. Those are only tested. So are most of the simulation, the reading of scenarios, the printing
+and the exit codes. `stet prove` checks the proofs, and `stet test --scripts` runs the tests. The
+rest of this section has the details.
+
+### What the proofs assume
+
+The proofs about the nodes allow any loss, repetition and reordering of messages, any restarts, any
+replacements, and any adding and retiring of shards. They assume three things:
+
+- Stored state survives a crash.
+- A newcomer gets none of the messages that were sent to the old machine.
+- Whoever replaces a machine knows the shard's epoch, and which of its replicas are filling, even
+  those that are down. The simulation just looks, and no message carries that.
+
+### Proved of records, cuts and positions
+
+Here a shard's log is its primary's records, or while that's filling, those of the last primary that
+had filled.
 
 - If any node has given a record a position, every replica of its shard holds that very record, or
   is filling in the place of a machine that did.
@@ -222,6 +272,8 @@ filled.
 - No tick or message makes a node panic, outside the few short functions that add to a count, such
   as the one that notes a report. The proof leaves those out, since a count could overflow.
 
+### Proved of single steps
+
 Each of these steps toward the feed is proved to happen, whatever any other shard is doing:
 
 - At every tick until it learns that its shard has retired, a replica reports its log's length to
@@ -240,7 +292,7 @@ Each of these steps toward the feed is proved to happen, whatever any other shar
 - However far behind a node is, a voter that it asks sends the next cuts that it knows, a batch at a
   time, and the node takes them in.
 
-So is each of these steps toward keeping a leader, or replacing one:
+These steps toward keeping a leader, or replacing one, are also proved:
 
 - A voter that hears from a leader, and has promised no higher ballot, begins a whole wait. Until
   that ends or it restarts, it stays with that leader, unless it hears from another that has won a
@@ -252,7 +304,7 @@ So is each of these steps toward keeping a leader, or replacing one:
 The proofs stop at single steps. They don't say that the steps add up to progress, or to a leader
 keeping the lead.
 
-And this is proved of the simulation:
+### Proved of the simulation
 
 - While some shard is sound, a record that arrives for `any` is stored by a sound shard, with or
   without a key.
@@ -269,7 +321,7 @@ And this is proved of the simulation:
 Those are about one record's arrival, or the ending that a run reports. That a key's records stay in
 order over a whole run, and that a run really keeps trying until T, are only tested.
 
-## What's checked as it runs
+### Checked as it runs
 
 - A leader checks that a cut doesn't move backward before it commits it. That's proved never to
   fail.
@@ -278,7 +330,7 @@ order over a whole run, and that a run really keeps trying until T, are only tes
   that's running and connected has filled.
 - A count that overflowed would stop the program.
 
-## What's only tested
+### Only tested
 
 - That the steps add up: a leader is elected, every stored record reaches the feed and a retirement
   finishes, once the shard's replicas and a majority of the voters can be reached. That's tested
@@ -314,8 +366,13 @@ order over a whole run, and that a run really keeps trying until T, are only tes
 ## Limits
 
 A run keeps everything in memory. Every tick is played, even while the scenario is idle, or is stuck
-and waiting for `--until`. Five million records take about 3 s and 700 MB, and each simulated hour
-of a small cluster takes a second or two. Long delays cost more, since nodes repeat their requests
-at every tick: a backup that's an hour slow takes about 20 s and 400 MB. A newcomer copies 1,024
-records for each round trip, and at most that for each tick, so five million take 49 simulated
-seconds or more. A million records with different keys take about 1 s and 400 MB.
+and waiting for `--until`.
+
+- Five million records take about 3 s and 700 MB.
+- A million records with different keys take about 1 s and 400 MB.
+- Each simulated hour of a small cluster takes a second or two.
+- Long delays cost more, since nodes repeat their requests at every tick. A node copies 1,024
+  records or cuts for each round trip, so the cost grows with each 1,024. A backup that's an hour
+  slow takes about 16 s for 1,000 records and 62 s for 5,000, and about 400 MB for either.
+- A newcomer copies 1,024 records for each round trip, and at most that for each tick, so five
+  million take 49 simulated seconds or more.

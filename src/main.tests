@@ -20,6 +20,8 @@ pub const feed_of_x = "position  cut  shard  offset  record\n       0    1  a   
 // The second record never reaches the backup.
 pub const stranded_y = "0s add a\n0s send a x\n100ms crash a/1\n200ms send a y\n"
 
+const slow: Str = embed "../examples/slow.txt"
+
 const library: Str = embed "../examples/library.txt"
 
 const library_summary = """
@@ -34,6 +36,21 @@ fn success(stdout: Str) -> CommandResult {
 
 fn not_found(reason: Str) -> CommandResult {
   CommandResult { exit_code: 1, stderr: "{library_summary}citefeed: {reason}\n" }
+}
+
+test "README.md's first example" with scenarios {
+  stdout = """
+    position  cut  shard     offset  record
+           0    2  journals       0  Ito 2024 cites Okafor 2019
+           1    3  journals       1  Ito 2024 cites Marsh 2001
+           2    4  books          0  Okafor 2019 cites Lindqvist 1987
+
+    """
+  stderr = "citefeed: settled at 640ms, with 3 records in 4 cuts\n"
+  with_tool(() => {
+    expect run_command("feed -", input: slow) == CommandResult { stdout, stderr }
+    expect run_command("position - books 0", input: slow).stdout == "2\n"
+  })
 }
 
 test "feed prints every record" with scenarios {
@@ -106,6 +123,13 @@ test "a bad scenario or command line exits with 2" with scenarios {
     expect run_command(
       each("locate library", "feed library --until=-1s", "position library books -1")
     ).exit_code == 2
+  })
+}
+
+test "a step that's out of order makes the scenario bad, and its line is named" with scenarios {
+  with_tool(() => {
+    result = run_command("feed -", input: "0s add a\n2s send a x\n1s send a y\n")
+    expect result.exit_code == 2 and result.stdout == "" and result.stderr.contains("line 3")
   })
 }
 
