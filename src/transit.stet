@@ -6,7 +6,7 @@
 import ./agenda { Agenda, Due }
 import ./batches { Label, label_of }
 import ./cluster { MessageId }
-import ./messages { Envelope, Node }
+import ./messages { Envelope }
 
 fn is_sooner(a: Due, b: Due) -> Bool { a < b }
 

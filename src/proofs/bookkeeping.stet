@@ -8,7 +8,7 @@ import ../voter { Voter }
 import ./ledger { Ledger, is_from_voter, voter_step }
 import ./lineage { Lineage }
 import ./storage {
-  committed_cuts_are_held, has_fair_offer, have_grown, is_held, is_truthful, noting, offer_is_held,
+  committed_cuts_are_held, has_fair_offer, have_grown, is_truthful, noting, offer_is_held,
   offer_moves_forward, offers_are_held, offers_move_forward, replica_step, reports_are_true,
 }
 
@@ -44,7 +44,11 @@ pub fn note_voter_step(
   }
 
   proof voter_step(ledger, before, id, voter, sent)
+
+  // Any cut that it now offers is held by the replicas.
   proof offer_is_held(ledger, voter, lineages)
+
+  // That cut also moves no shard backward.
   proof offer_moves_forward(ledger, voter)
   ledger = proof_only(ledger.noting(voter.member))
 }

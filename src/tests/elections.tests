@@ -7,12 +7,6 @@ import ../main { feed_of_x, with_tool }
 import ../messages { Node }
 import ../simulation { Outcome, Simulation, after, feed_of, play, schedule, simulation_of }
 
-type Quintet = Int where 0 <= it <= 4
-
-data Upset { pause: Wait, id: Quintet, fault: VoterFault, delay: Wait }
-
-type Upsets = List<Upset> where it.size <= 8
-
 // The slow voter misses the leader when the others do, and stands long after they've replaced it.
 const late_rival = """
   0s add a
@@ -24,16 +18,19 @@ const late_rival = """
 
   """
 
+// These two are in milliseconds.
+type Wait = Int where 0 <= it <= 3000
+type Slowness = Int where 700 <= it <= 1200
+
+type Quintet = Int where 0 <= it <= 4
 type VoterFault = Incident where it is :restart | :crash | :isolate | :reconnect | :slow
+
+data Upset { pause: Wait, id: Quintet, fault: VoterFault, delay: Wait }
+type Upsets = List<Upset> where it.size <= 8
 
 // The fast voters have to stay a majority, so they only restart, whatever fault is drawn.
 type Victim = leader | fast_followers | first_slow | last_slow | all_slow
-
-type Wait = Int where 0 <= it <= 3000
-
 type VoterFaults = List<(Wait, Victim, VoterFault)> where it.size <= 4
-
-type Slowness = Int where 700 <= it <= 1200
 
 // A busy cluster whose voters are fast, but for the largest minority. Those have the highest
 // numbers, which win ties.
