@@ -23,6 +23,13 @@ pub fn ReplicaId.is_primary(self) -> Bool { @index == primary_index }
 
 pub fn ReplicaId.is_backup(self) -> Bool { not @is_primary() }
 
+// Claims share those three with the code, so this says on its own what they mean.
+claim every id: ReplicaId {
+  id.is_primary() == (id.index == 0)
+    and id.is_backup() == (id.index > 0)
+    and primary_of(id.shard) == ReplicaId { ..id, index: 0 }
+}
+
 // How many times a shard's primary has been replaced. A new primary may reuse the offsets of lost
 // records, so a length says which records it covers only within one epoch.
 pub type Epoch = Size
